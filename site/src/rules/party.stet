@@ -1,0 +1,61 @@
+// Characters and parties, and what it means for a party to be ready. Every claim about the sheet
+// rests on the definitions here.
+import ./guild { Calling, Obstacle, Skill, clash_between }
+
+pub const party_size = 5
+
+pub type Seat = Int where 0 <= it < party_size
+
+// One box that can be ticked for a character.
+pub type Choice = calling(Calling) | skill(Skill)
+
+// A character as far as it has been filled in.
+pub data Character { calling: Calling? = none, skills: List<Skill> = [] }
+
+pub type Party = List<Character> where it.size == party_size
+
+pub fn blank_party() -> Party { List.filled(party_size, Character {}) }
+
+pub fn Character.has(self, choice: Choice) -> Bool {
+  match choice {
+    :calling(calling) => @calling == calling
+    :skill(skill) => @skills.has(skill)
+  }
+}
+
+pub fn Character.handles(self, obstacle: Obstacle) -> Bool {
+  @skills.any(skill => skill.handles(obstacle))
+}
+
+// A finished character has a calling, and two different skills that it teaches and that don't
+// clash.
+pub fn Character.is_finished(self) -> Bool {
+  calling = @calling else return false
+  [a, b] = @skills else return false
+  a != b and calling.teaches(a) and calling.teaches(b) and clash_between(a, b) is none
+}
+
+// Whether this character has every choice that the draft has.
+pub fn Character.keeps(self, draft: Character) -> Bool {
+  (draft.calling is none or @calling == draft.calling)
+    and draft.skills.all(skill => @skills.has(skill))
+}
+
+pub fn count_hands(party: [Character], obstacle: Obstacle) -> Int {
+  party.count(character => character.handles(obstacle))
+}
+
+// A party is ready when everyone is finished, and two different characters handle each obstacle.
+pub fn is_ready(party: [Character], obstacles: [Obstacle]) -> Bool {
+  party.all(character => character.is_finished())
+    and obstacles.all(obstacle => count_hands(party, obstacle) >= 2)
+}
+
+pub spec fn keeps_all(party: [Character], drafts: [Character]) -> Bool {
+  party.size == drafts.size and every seat in 0..drafts.size { party[seat].keeps(drafts[seat]) }
+}
+
+// Some ready party has every choice that has been made so far.
+pub spec fn is_completable(drafts: [Character], obstacles: [Obstacle]) -> Bool {
+  any party: List<Character> { keeps_all(party, drafts) and is_ready(party, obstacles) }
+}
