@@ -41,6 +41,8 @@ pub fn Character.keeps(self, draft: Character) -> Bool {
     and draft.skills.all(skill => @skills.has(skill))
 }
 
+pub spec fn Character.finishes(self, draft: Character) -> Bool { @is_finished() and @keeps(draft) }
+
 pub fn count_hands(party: [Character], obstacle: Obstacle) -> Int {
   party.count(character => character.handles(obstacle))
 }

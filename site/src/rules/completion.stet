@@ -1,0 +1,44 @@
+// Whether a party that's partly filled in can still be made ready.
+import ./characters { ways_to_finish }
+import ./cover { Need, ObstacleSet, Offers, can_meet, is_meetable }
+import ./guild { Obstacle }
+import ./party { Character, Party, party_size, is_completable, is_ready, keeps_all }
+
+part proofs/completion
+
+pub fn can_complete(drafts: Party, obstacles: [Obstacle]) -> Bool {
+  claim result == is_completable(drafts, obstacles)
+
+  need = Need.two_for_each(obstacles)
+  seats = drafts.map(draft => offers_of(draft, obstacles))
+  proof search_is_exact(drafts, obstacles, seats, need)
+  can_meet(need, seats)
+}
+
+// Many ways to finish a draft are alike for tonight's obstacles, and the search needs only one.
+fn offers_of(draft: Character, obstacles: [Obstacle]) -> Offers {
+  claim are_offers_of(result, draft, obstacles)
+
+  ways = ways_to_finish(draft)
+  var offers: Offers = []
+  for at, character in ways {
+    invariant every offer in offers {
+      any way in ways { stands_for(offer, way, obstacles) }
+    }
+
+    invariant every i in 0..at {
+      any offer in offers { stands_for(offer, ways[i], obstacles) }
+    }
+
+    offer = handled_by(character, obstacles)
+    if not offers.has(offer) { offers.push(offer) }
+  }
+
+  offers
+}
+
+fn handled_by(character: Character, obstacles: [Obstacle]) -> ObstacleSet {
+  claim stands_for(result, character, obstacles)
+
+  ObstacleSet.of(obstacles.filter(obstacle => character.handles(obstacle)))
+}

@@ -1,0 +1,125 @@
+// The search at the heart of the page. It knows nothing of callings or skills: each seat offers a
+// few sets of obstacles, and it looks for one set from each seat that together meet a need.
+import ./guild { Obstacle }
+
+// One bit for each obstacle, since a click may cost a hundred thousand steps of the search.
+pub type ObstacleSet { bits: u16 = 0 }
+  claim @bits < 1024
+
+pub fn ObstacleSet.has(self, obstacle: Obstacle) -> Bool { ((@bits >> Int(obstacle)) & 1) == 1 }
+
+fn ObstacleSet.plus(self, added: Obstacle) -> ObstacleSet {
+  claim every obstacle: Obstacle {
+    result.has(obstacle) == (@has(obstacle) or obstacle == added)
+  }
+
+  ObstacleSet { bits: @bits | (u16(1) << Int(added)) }
+}
+
+pub fn ObstacleSet.of(obstacles: [Obstacle]) -> ObstacleSet {
+  claim every obstacle: Obstacle { result.has(obstacle) == obstacles.has(obstacle) }
+
+  var set = ObstacleSet {}
+  for obstacle in obstacles { set = set.plus(obstacle) }
+  set
+}
+
+fn ObstacleSet.count_shared(self, other: ObstacleSet) -> Int { (@bits & other.bits).count_ones() }
+
+// The hands that are still wanted. An obstacle wants one for each of the two sets that it's in.
+pub type Need { first: ObstacleSet, second: ObstacleSet }
+  claim (@second.bits & ~@first.bits) == 0
+
+pub spec fn Need.hands_for(self, obstacle: Obstacle) -> Int {
+  if @second.has(obstacle) { 2 } else if @first.has(obstacle) { 1 } else { 0 }
+}
+
+pub fn Need.two_for_each(obstacles: [Obstacle]) -> Need {
+  claim every obstacle: Obstacle {
+    result.hands_for(obstacle) == if obstacles.has(obstacle) { 2 } else { 0 }
+  }
+
+  set = ObstacleSet.of(obstacles)
+  Need { first: set, second: set }
+}
+
+pub fn Need.is_met(self) -> Bool {
+  claim result == every obstacle: Obstacle { @hands_for(obstacle) == 0 }
+
+  @first.bits == 0
+}
+
+fn Need.total(self) -> Int { @first.bits.count_ones() + @second.bits.count_ones() }
+
+// What's still wanted once someone has joined who handles these obstacles.
+pub fn Need.after(self, handled: ObstacleSet) -> Need {
+  claim every obstacle: Obstacle {
+    result.hands_for(obstacle)
+      == max(0, @hands_for(obstacle) - if handled.has(obstacle) { 1 } else { 0 })
+  }
+
+  Need {
+    first: ObstacleSet { bits: (@first.bits & ~handled.bits) | @second.bits },
+    second: ObstacleSet { bits: @second.bits & ~handled.bits },
+  }
+}
+
+// The sets of obstacles that one seat could be made to handle.
+pub type Offers = List<ObstacleSet>
+
+// The plain search, which tries everything.
+pub spec fn is_meetable(need: Need, seats: [Offers]) -> Bool {
+  if seats.is_empty() { return need.is_met() }
+  any offer in seats[0] { is_meetable(need.after(offer), seats[1..]) }
+}
+
+pub fn can_meet(need: Need, seats: [Offers]) -> Bool {
+  claim result == is_meetable(need, seats)
+
+  if seats.is_empty() { return need.is_met() }
+
+  // Counting rules out most dead ends long before the last seat.
+  if seats.sum(offers => most_help(offers, need.first)) < need.total() {
+    proof counting_is_safe(need, seats, need.first)
+    return false
+  }
+
+  for offer in seats[0] {
+    if can_meet(need.after(offer), seats[1..]) { return true }
+  }
+
+  false
+}
+
+// The largest number of these obstacles that one seat could handle.
+fn most_help(offers: Offers, wanted: ObstacleSet) -> Int {
+  claim 0 <= result <= 16
+  claim every offer in offers { offer.count_shared(wanted) <= result }
+
+  var most = 0
+  for offer in offers { most = max(most, offer.count_shared(wanted)) }
+  most
+}
+
+proof fn counting_is_safe(need: Need, seats: [Offers], wanted: ObstacleSet) {
+  require (need.first.bits & ~wanted.bits) == 0
+  claim if is_meetable(need, seats) {
+    need.total() <= seats.sum(offers => most_help(offers, wanted))
+  }
+
+  if seats.is_empty() { return }
+  prove every offer in seats[0] {
+    if is_meetable(need.after(offer), seats[1..]) {
+      need.total() <= seats.sum(offers => most_help(offers, wanted))
+    }
+  } by {
+    one_seat_helps_so_much(need, offer, wanted)
+    counting_is_safe(need.after(offer), seats[1..], wanted)
+  }
+}
+
+proof fn one_seat_helps_so_much(need: Need, offer: ObstacleSet, wanted: ObstacleSet) {
+  require (need.first.bits & ~wanted.bits) == 0
+  claim (need.after(offer).first.bits & ~wanted.bits) == 0
+  claim need.total() <= need.after(offer).total() + offer.count_shared(wanted)
+}
