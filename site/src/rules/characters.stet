@@ -46,7 +46,7 @@ fn finished_as(calling: Calling) -> List<Character> {
     every b in calling.skills { pairs.has((a, b)) }
   }
 
-  characters = pairs.map(((a, b)) => Character { calling, skills: [a, b] })
+  characters = pairs.map(((a, b)) => Character { calling, skills: [a] }.with_choice(:skill(b)))
   prove every character: Character {
     if character.is_finished() and character.calling == calling { characters.has(character) }
   } by {

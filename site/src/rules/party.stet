@@ -11,6 +11,13 @@ pub type Choice = calling(Calling) | skill(Skill)
 
 // A character as far as it has been filled in.
 pub data Character { calling: Calling? = none, skills: List<Skill> = [] }
+  where are_different(skills)
+
+fn are_different(skills: [Skill]) -> Bool {
+  every later in 0..skills.size {
+    every earlier in 0..later { skills[earlier] != skills[later] }
+  }
+}
 
 pub type Party = List<Character> where it.size == party_size
 
@@ -21,6 +28,24 @@ pub fn Character.has(self, choice: Choice) -> Bool {
     :calling(calling) => @calling == calling
     :skill(skill) => @skills.has(skill)
   }
+}
+
+// A calling takes the place of any other, and a skill joins those that are there.
+pub fn Character.with_choice(self, choice: Choice) -> Character {
+  if @has(choice) { return self }
+  match choice {
+    :calling(calling) => Character { ..self, calling }
+    :skill(skill) => Character { ..self, skills: @skills + [skill] }
+  }
+}
+
+pub fn with_choice(party: Party, seat: Seat, choice: Choice) -> Party {
+  claim identical(result[seat], party[seat].with_choice(choice))
+  claim every other in 0..party_size { other == seat or identical(result[other], party[other]) }
+
+  var changed = party
+  changed[seat] = party[seat].with_choice(choice)
+  changed
 }
 
 pub fn Character.handles(self, obstacle: Obstacle) -> Bool {

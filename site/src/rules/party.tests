@@ -5,7 +5,6 @@ test "a finished character has a calling and two skills that go with it and with
   expect not finished(:latchwright, :lockpicking, :droving).is_finished()
   expect not finished(:latchwright, :droving, :lockpicking).is_finished()
   expect not finished(:latchwright, :lockpicking, :wallbreaking).is_finished()
-  expect not finished(:latchwright, :lockpicking, :lockpicking).is_finished()
   expect not Character { calling: :latchwright, skills: [:lockpicking] }.is_finished()
   expect not Character { skills: [:lockpicking, :ropework] }.is_finished()
 }
@@ -29,3 +28,4 @@ test "two skills for an obstacle in one pair of hands count once" {
 }
 
 expect not is_ready(blank_party(), [])
+expect not are_different([:lockpicking, :lockpicking])

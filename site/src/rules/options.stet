@@ -1,0 +1,119 @@
+// Which options are open, and why the others are closed.
+import ./completion { can_complete }
+import ./guild { Calling, Clash, Obstacle, Skill, clash_between }
+import ./party { Character, Choice, Party, Seat, is_completable, with_choice }
+
+pub type Status = chosen | open | closed(Reason)
+
+pub type Reason =
+  | has_two_skills
+  | not_taught(Calling, Skill)
+  | clashes_with(Skill, Clash)
+  | never_taught_with(Skill)
+  | leaves_short(List<Obstacle>)
+  | party_is_impossible
+
+pub fn status_of(party: Party, obstacles: [Obstacle], seat: Seat, choice: Choice) -> Status {
+  spec tried = with_choice(party, seat, choice)
+  claim (result is :chosen) == party[seat].has(choice)
+  claim (result is :open) == (not party[seat].has(choice) and is_completable(tried, obstacles))
+  claim if result is :closed(reason) { is_true(reason, party, obstacles, seat, choice) }
+
+  if party[seat].has(choice) { return :chosen }
+  changed = with_choice(party, seat, choice)
+  if broken_rule(party[seat], choice) is some(rule) {
+    proof broken_rules_stay_broken(rule, party, obstacles, seat, choice)
+    return :closed(rule)
+  }
+
+  if can_complete(changed, obstacles) { return :open }
+  if not can_complete(party, obstacles) { return :closed(:party_is_impossible) }
+  :closed(:leaves_short(obstacles_to_blame(changed, obstacles)))
+}
+
+// What each reason asserts.
+spec fn is_true(
+  reason: Reason,
+  party: Party,
+  obstacles: [Obstacle],
+  seat: Seat,
+  choice: Choice,
+) -> Bool {
+  match reason {
+    :leaves_short(blamed) => (every obstacle in blamed { obstacles.has(obstacle) })
+      and not is_completable(with_choice(party, seat, choice), blamed)
+    :party_is_impossible => not is_completable(party, obstacles)
+    else => is_broken(reason, party[seat], choice)
+  }
+}
+
+spec fn is_broken(rule: Reason, character: Character, choice: Choice) -> Bool {
+  match (rule, choice) {
+    (:has_two_skills, :skill(_)) => character.skills.size >= 2
+    (:not_taught(calling, skill), _) => {
+      changed = character.with_choice(choice)
+      changed.calling == calling and changed.skills.has(skill) and not calling.teaches(skill)
+    }
+    (:clashes_with(held, clash), :skill(skill)) =>
+      character.skills.has(held) and clash_between(held, skill) == clash
+    (:never_taught_with(held), :skill(skill)) => character.skills.has(held)
+      and every calling: Calling { not (calling.teaches(held) and calling.teaches(skill)) }
+    else => false
+  }
+}
+
+// The guild's rule that this choice would break, whatever the rest of the party is.
+fn broken_rule(character: Character, choice: Choice) -> Reason? {
+  claim if result is some(rule) { is_broken(rule, character, choice) }
+
+  match choice {
+    :calling(calling) =>
+      :not_taught(calling, try character.skills.first_where(held => not calling.teaches(held)))
+    :skill(skill) => {
+      if character.calling is some(calling) and not calling.teaches(skill) {
+        return :not_taught(calling, skill)
+      }
+
+      if character.skills.size >= 2 { return :has_two_skills }
+      held = try character.skills.first()
+      if clash_between(held, skill) is some(clash) { return :clashes_with(held, clash) }
+      if Calling.all.any(calling => calling.teaches(held) and calling.teaches(skill)) {
+        return none
+      }
+
+      :never_taught_with(held)
+    }
+  }
+}
+
+// Some obstacles that this party can't cover together, pared down until none can be left out.
+pub fn obstacles_to_blame(party: Party, obstacles: [Obstacle]) -> List<Obstacle> {
+  claim every obstacle in result { obstacles.has(obstacle) }
+  claim if not is_completable(party, obstacles) { not is_completable(party, result) }
+
+  // One obstacle makes the clearest reason, and paring alone might pass it over.
+  if obstacles.first_where(obstacle => not can_complete(party, [obstacle])) is some(alone) {
+    return [alone]
+  }
+
+  var blamed = obstacles.list()
+  for obstacle in obstacles {
+    fewer = blamed.filter(other => other != obstacle)
+    if not can_complete(party, fewer) { blamed = fewer }
+  }
+
+  blamed
+}
+
+proof fn broken_rules_stay_broken(
+  rule: Reason,
+  party: Party,
+  obstacles: [Obstacle],
+  seat: Seat,
+  choice: Choice,
+) {
+  require is_broken(rule, party[seat], choice) and not party[seat].has(choice)
+  claim not is_completable(with_choice(party, seat, choice), obstacles)
+
+  prove every way: Character { not way.finishes(party[seat].with_choice(choice)) }
+}
