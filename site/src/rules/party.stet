@@ -32,10 +32,23 @@ pub fn Character.has(self, choice: Choice) -> Bool {
 
 // A calling takes the place of any other, and a skill joins those that are there.
 pub fn Character.with_choice(self, choice: Choice) -> Character {
+  claim every other: Choice {
+    is_replaced = choice is :calling(_) and other is :calling(_)
+    result.has(other) == (other == choice or (@has(other) and not is_replaced))
+  }
+
   if @has(choice) { return self }
   match choice {
     :calling(calling) => Character { ..self, calling }
     :skill(skill) => Character { ..self, skills: @skills + [skill] }
+  }
+}
+
+pub fn Character.without(self, choice: Choice) -> Character {
+  if not @has(choice) { return self }
+  match choice {
+    :calling(_) => Character { ..self, calling: none }
+    :skill(skill) => Character { ..self, skills: @skills.filter(other => other != skill) }
   }
 }
 

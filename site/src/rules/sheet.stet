@@ -1,0 +1,59 @@
+// The registration sheet. Only the methods here can change it, and each says what it leaves alone.
+import json { Json }
+import ./completion { can_complete }
+import ./guild { Obstacle }
+import ./party {
+  Character, Choice, Party, Seat, blank_party, is_completable, party_size, with_choice,
+}
+
+// The obstacles are in the order that they were ticked.
+pub type Sheet { pub readonly obstacles: List<Obstacle>, pub readonly party: Party }
+  // allow(slow-guard): There are ten obstacles, so a longer list fails by its eleventh entry.
+  claim every later in 0..@obstacles.size {
+    every earlier in 0..later { @obstacles[earlier] != @obstacles[later] }
+  }
+
+pub Sheet is Json
+
+pub fn Sheet.new() -> Sheet {
+  Sheet { obstacles: [:door, :river, :language], party: blank_party() }
+}
+
+// An obstacle is always accepted, even one that makes the party impossible.
+pub fn Sheet.set_obstacle(edit self, obstacle: Obstacle, is_ticked: Bool) {
+  claim identical(@party, old @party)
+  claim @obstacles.has(obstacle) == is_ticked
+  claim every other: Obstacle {
+    other == obstacle or @obstacles.has(other) == (old @obstacles).has(other)
+  }
+
+  if not is_ticked {
+    @obstacles.retain(other => other != obstacle)
+  } else if not @obstacles.has(obstacle) {
+    @obstacles.push(obstacle)
+  }
+}
+
+// A choice is made exactly when the party can be completed around it.
+pub fn Sheet.choose(edit self, seat: Seat, choice: Choice) {
+  spec tried = with_choice(old @party, seat, choice)
+  claim identical(@party, if is_completable(tried, @obstacles) { tried } else { old @party })
+  claim identical(@obstacles, old @obstacles)
+
+  changed = with_choice(@party, seat, choice)
+  if can_complete(changed, @obstacles) { @party = changed }
+}
+
+// A choice can always be taken back, and nothing else goes with it.
+pub fn Sheet.erase(edit self, seat: Seat, choice: Choice) {
+  claim identical(@obstacles, old @obstacles)
+  claim every other in 0..party_size {
+    other == seat or identical(@party[other], (old @party)[other])
+  }
+
+  claim every other: Choice {
+    @party[seat].has(other) == ((old @party)[seat].has(other) and other != choice)
+  }
+
+  @party[seat] = @party[seat].without(choice)
+}
