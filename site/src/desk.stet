@@ -1,0 +1,9 @@
+// The sheet that's being filled in, and what follows from it.
+import ./rules/guild { Obstacle }
+import ./rules/sheet { Sheet }
+
+pub var sheet = Sheet()
+
+pub fn set_obstacle(obstacle: Obstacle, is_ticked: Bool) {
+  @sheet.set_obstacle(obstacle, is_ticked)
+}

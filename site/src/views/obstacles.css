@@ -1,0 +1,23 @@
+.rule { margin: 0.5rem 0; color: var(--faded-ink); font-size: 0.95rem; font-style: italic; line-height: 1.3; }
+ul { margin: 0; padding: 0; list-style: none; border-top: 1px solid var(--rule); }
+li { margin: 0; border-bottom: 1px solid var(--rule); }
+
+.obstacle {
+  display: grid;
+  grid-template-columns: auto 1fr auto;
+  align-items: center;
+  gap: 0 0.5rem;
+  width: 100%;
+  padding: 0.4rem;
+  color: var(--faded-ink);
+  line-height: 1.25;
+  text-align: start;
+  cursor: pointer;
+  transition: background-color 0.15s;
+}
+
+.obstacle[aria-checked="true"] { background: var(--paper-light); color: var(--ink); }
+.obstacle[aria-checked="true"] .title { font-weight: 700; }
+.obstacle:hover { background: var(--paper-dark); }
+.title { display: flex; align-items: center; gap: 0.4rem; font-size: 1.03rem; }
+small { grid-column: 2 / -1; color: var(--faded-ink); font-size: 0.82rem; font-style: italic; }
