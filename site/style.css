@@ -23,10 +23,12 @@
   --gold: #e6c77e;
 }
 
-body {
+html {
   background: radial-gradient(ellipse at top, #2f4d41, var(--table) 70%) fixed var(--table);
-  color: var(--ink);
 }
+
+body { background: none; color: var(--ink); }
+h2, h3, p { margin: 0; }
 
 /* Each part of the form has a numbered heading, with a line of instructions. */
 .part-heading {

@@ -36,3 +36,5 @@ hgroup .guild {
   align-items: start;
   gap: 1.5rem;
 }
+
+.main-column { display: grid; grid-template-columns: minmax(0, 1fr); gap: 1.5rem; }

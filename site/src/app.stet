@@ -1,3 +1,4 @@
+import ./views/characters { Characters }
 import ./views/obstacles { Obstacles }
 
 view Page() {
@@ -12,6 +13,9 @@ view Page() {
     </header>
     <div class="parts">
       <Obstacles/>
+      <div class="main-column">
+        <Characters/>
+      </div>
     </div>
   </main>
 }

@@ -1,4 +1,5 @@
 import test_tabs { css, open_tab }
+import ./steps { chosen, note, open_options, pick, pick_three_doctors }
 
 with test_tabs
 
@@ -10,4 +11,54 @@ test "obstacles are ticked and unticked" {
   tab.click("Marsh fever")
   expect tab.texts(ticked) == ["Sealed door", "Dead language", "Marsh fever"]
   expect tab.texts(css("#note-river")) == ["Droving or Ropework"]
+}
+
+test "a character's own choices close options, each with its reason" {
+  tab = open_tab("/")
+  expect open_options(tab, 0).size == 16
+  pick(tab, "Wren", ["Lockpicking"])
+  expect note(tab, "0-fen_pilot") == "Doesn’t teach Lockpicking"
+  expect note(tab, "0-wallbreaking") == "Clashes with Lockpicking"
+  expect note(tab, "0-droving") == "Not taught with Lockpicking"
+
+  pick(tab, "Wren", ["Latchwright"])
+  expect open_options(tab, 0) == ["Roofrunner", "Quillcraft", "Ropework"]
+  expect note(tab, "0-soft_tread") == "Not a Latchwright’s skill"
+  expect tab.texts(css("#character-0 .tally")) == ["1 of 1", "1 of 2"]
+
+  pick(tab, "Wren", ["Ropework"])
+  expect note(tab, "0-quillcraft") == "Already has two skills"
+  expect note(tab, "0-ropework") == "river, cliff"
+  expect tab.texts(css("#note-0-ropework b")) == ["river"]
+}
+
+test "options close elsewhere on the sheet, and open again when a choice is taken back" {
+  tab = open_tab("/")
+  pick_three_doctors(tab)
+  expect open_options(tab, 4) == [
+    "Latchwright", "Roofrunner", "Well Digger", "Grave Manners", "Lockpicking", "Quillcraft",
+    "Ropework", "Soft Tread", "Wallbreaking", "Wayfinding",
+  ]
+  expect note(tab, "4-fen_pilot") == "Leaves the door short"
+
+  pick(tab, "Odo", ["Hedge Doctor"])
+  expect open_options(tab, 4).size == 16
+  expect chosen(tab) == ["Hedge Doctor", "", "Hedge Doctor", "", ""]
+}
+
+test "changing or erasing a calling keeps the skills" {
+  tab = open_tab("/")
+  pick(tab, "Bram", ["Fen Pilot", "Ropework", "Wayfinding", "Roofrunner"])
+  expect chosen(tab)[3] == "Roofrunner, Ropework, Wayfinding"
+  expect tab.attribute(css("#character-3 .arms"), "data-calling") == "roofrunner"
+  pick(tab, "Bram", ["Roofrunner"])
+  expect chosen(tab)[3] == "Ropework, Wayfinding"
+}
+
+test "a character can be renamed, and a blank name goes back to the stock one" {
+  tab = open_tab("/")
+  tab.type("Name of character 2", " Old Meg ")
+  pick(tab, "Old Meg", ["Droving"])
+  tab.type("Name of character 2", " ")
+  expect tab.is_checked("Droving for Odo")
 }

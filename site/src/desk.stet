@@ -1,5 +1,6 @@
 // The sheet that's being filled in, and what follows from it.
 import ./rules/guild { Obstacle }
+import ./rules/party { Choice, Seat }
 import ./rules/sheet { Sheet }
 
 pub var sheet = Sheet()
@@ -7,3 +8,7 @@ pub var sheet = Sheet()
 pub fn set_obstacle(obstacle: Obstacle, is_ticked: Bool) {
   @sheet.set_obstacle(obstacle, is_ticked)
 }
+
+pub fn choose(seat: Seat, choice: Choice) { @sheet.choose(seat, choice) }
+
+pub fn erase(seat: Seat, choice: Choice) { @sheet.erase(seat, choice) }

@@ -1,5 +1,7 @@
 // The sheet's sentences.
-import ./rules/guild { Obstacle, Skill }
+import ./rules/guild { Calling, Obstacle, Skill }
+import ./rules/options { Reason }
+import ./rules/party { Choice }
 
 // Gives "a", "a or b" or "a, b or c".
 pub fn series(items: [Text], conjunction: Str) -> Text {
@@ -10,4 +12,40 @@ pub fn series(items: [Text], conjunction: Str) -> Text {
 
 pub fn skills_for(obstacle: Obstacle) -> Text {
   series(Skill.all.filter(skill => skill.handles(obstacle)).map(skill => "{skill.title}"), "or")
+}
+
+pub fn title_of(choice: Choice) -> Text {
+  match choice {
+    :calling(calling) => calling.title
+    :skill(skill) => skill.title
+  }
+}
+
+// Gives "the sealed door and the dead language".
+pub fn obstacle_series(obstacles: [Obstacle], conjunction: Str) -> Text {
+  series(obstacles.map(obstacle => "the {obstacle.title.lower_ascii()}"), conjunction)
+}
+
+// This has to fit on one line under a closed option.
+pub fn short_reason(reason: Reason, choice: Choice) -> Text {
+  match reason {
+    :has_two_skills => "Already has two skills"
+    :not_taught(_, skill) if choice is :calling(_) => "Doesn’t teach {skill.title}"
+    :not_taught(calling, _) => "Not a {calling.title}’s skill"
+    :clashes_with(held, _) => "Clashes with {held.title}"
+    :never_taught_with(held) => "Not taught with {held.title}"
+    :leaves_short([one]) => "Leaves the {one.name} short"
+    :leaves_short([one, other]) => "Leaves {one.name} or {other.name} short"
+    :leaves_short(several) => "Leaves 1 of {several.size} obstacles short"
+    :party_is_impossible => "The party is impossible"
+  }
+}
+
+pub table motto_of(calling: Calling) -> Str {
+  :barrow_clerk => "Keeps the books of the dead"
+  :fen_pilot    => "Knows where the ground is"
+  :hedge_doctor => "Treats all, living or not"
+  :latchwright  => "Gets in, one way or another"
+  :roofrunner   => "Has never taken the stairs"
+  :well_digger  => "Gets to the bottom of things"
 }

@@ -11,3 +11,18 @@
 }
 
 @keyframes write { from { stroke-dashoffset: 1; } }
+
+.arms {
+  display: inline-grid;
+  flex: none;
+  place-items: center;
+  width: 1.9em;
+  color: var(--faded-ink);
+  font-size: var(--arms-size, 1.15rem);
+  line-height: 1;
+}
+
+.shield { grid-area: 1 / 1; width: 100%; stroke: var(--faded-ink); stroke-width: 2; stroke-dasharray: 5 5; }
+.charge { grid-area: 1 / 1; margin-bottom: 0.25em; }
+.arms[data-calling] { color: #fbeecb; }
+.arms[data-calling] .shield { stroke: var(--ink); stroke-dasharray: none; }

@@ -1,0 +1,24 @@
+// Steps that several page tests take.
+import test_tabs { BrowserTab, css }
+
+pub fn pick(tab: BrowserTab, name: Str, options: [Str]) {
+  for option in options { tab.click("{option} for {name}") }
+}
+
+// These three can't open the sealed door, so the other two have to.
+pub fn pick_three_doctors(tab: BrowserTab) {
+  for name in ["Wren", "Odo", "Isolde"] { pick(tab, name, ["Hedge Doctor"]) }
+}
+
+pub fn chosen(tab: BrowserTab) -> List<Text> {
+  List.filled_by(
+    5,
+    seat => tab.texts(css("#character-{seat} [aria-checked=true] .title")).join(", "),
+  )
+}
+
+pub fn open_options(tab: BrowserTab, seat: Int) -> List<Text> {
+  tab.texts(css("#character-{seat} [aria-checked=false]:not([aria-disabled=true]) .title"))
+}
+
+pub fn note(tab: BrowserTab, id: Str) -> Text { tab.texts(css("#note-{id}")).join("|") }

@@ -1,0 +1,54 @@
+.characters {
+  display: grid;
+  grid-template-columns: repeat(5, minmax(0, 1fr));
+  border-inline-start: 1px solid var(--rule);
+}
+
+.character { border: solid var(--rule); border-width: 0 1px 1px 0; }
+
+/* The names stay in view while their columns scroll by. */
+.character > header {
+  position: sticky;
+  top: 0;
+  z-index: 1;
+  display: flex;
+  align-items: center;
+  gap: 0.5rem;
+  padding: 0.45rem 0.5rem;
+  background: var(--paper-light);
+  box-shadow: 0 1px var(--rule);
+}
+
+input {
+  width: 100%;
+  min-width: 0;
+  padding: 0 0.15rem;
+  border: 0;
+  border-bottom: 1px dotted var(--faded-ink);
+  border-radius: 0;
+  background: none;
+  box-shadow: none;
+  color: var(--pen);
+  font-size: 1.35rem;
+  font-style: italic;
+  text-overflow: ellipsis;
+}
+
+/* The stock name is the character's name until another is typed. */
+input:not(:focus)::placeholder { color: var(--pen); opacity: 1; }
+
+h3 {
+  display: flex;
+  align-items: baseline;
+  justify-content: space-between;
+  padding: 0.2rem 0.5rem;
+  border-block: 1px solid var(--rule);
+  background: var(--paper-dark);
+  font-size: 0.7rem;
+  letter-spacing: 0.14em;
+  text-transform: uppercase;
+}
+
+.tally { color: var(--faded-ink); font-size: 0.8rem; font-weight: 400; letter-spacing: 0; text-transform: none; }
+.tally.full { color: var(--green-ink); font-weight: 700; }
+.options { display: grid; }

@@ -1,0 +1,51 @@
+import ../desk
+import ../roster
+import ../rules/guild { Calling, Skill }
+import ../rules/party { Seat, party_size }
+import ./marks { Arms }
+import ./option { Option }
+
+pub view Characters() {
+  <section>
+    <header class="part-heading">
+      <h2><span>"II. "</span>"The Party"</h2>
+      <p>"An option stays open only while the rest of the party can be completed around it."</p>
+    </header>
+    <div class="characters">
+      for seat in 0..party_size { <Column seat={seat}/> }
+    </div>
+  </section>
+}
+
+view Column(seat: Seat) {
+  live character = desk.sheet.party[seat]
+
+  <div class="character" id="character-{seat}" role="group" aria-label={roster.names[seat]}>
+    <header>
+      <Arms calling={@character.calling}/>
+      <input
+        aria-label="Name of character {seat + 1}"
+        placeholder={roster.stock_names[seat]}
+        maxlength="20"
+        autocomplete="off"
+        spellcheck="false"
+        value={roster.typed_names[seat]}
+        on.input={roster.rename(seat, value)}
+      />
+    </header>
+    <h3>
+      "Calling" <Tally chosen={if @character.calling is none { 0 } else { 1 }} wanted={1}/>
+    </h3>
+    <div class="options">
+      for calling in Calling.all { <Option seat={seat} choice={:calling(calling)}/> }
+    </div>
+    <h3>"Skills" <Tally chosen={@character.skills.size} wanted={2}/></h3>
+    <div class="options">
+      for skill in Skill.all { <Option seat={seat} choice={:skill(skill)}/> }
+    </div>
+  </div>
+}
+
+view Tally(chosen: Int, wanted: Int) {
+  <small class="tally" class.full={chosen == wanted}>"{chosen} of {wanted}"</small>
+}

@@ -1,0 +1,34 @@
+.option {
+  display: grid;
+  grid-template-columns: auto minmax(0, 1fr);
+  align-content: center;
+  align-items: center;
+  gap: 0 0.3rem;
+  padding: 0.16rem 0.2rem 0.16rem 0.4rem;
+  border-radius: 0;
+  color: var(--ink);
+  line-height: 1.15;
+  text-align: start;
+  cursor: pointer;
+  transition: color 0.3s, background-color 0.2s;
+}
+
+/* The line through a closed option is a background, so that it can be drawn from left to right. */
+.title {
+  justify-self: start;
+  background: linear-gradient(currentColor, currentColor) no-repeat 0 58% / 0 1px;
+  transition: background-size 0.35s ease-out;
+}
+
+small { grid-column: 2; color: var(--faded-ink); font-size: 0.77rem; font-style: italic; line-height: 1.15; }
+b { color: var(--green-ink); font-weight: 700; }
+
+.open:hover { background: var(--paper-dark); }
+.chosen, .chosen:hover { background: #dfe5ea; color: var(--pen); }
+.chosen .title { font-weight: 700; }
+.chosen small { color: #4d5a72; }
+
+.closed { --box-opacity: 0.25; color: #8f8163; opacity: 1; cursor: help; }
+.closed .title { background-size: 100% 1px; }
+.for-the-party, .for-the-party:hover { background: #9c2a1c12; }
+.for-the-party, .for-the-party small { color: var(--red-ink); }

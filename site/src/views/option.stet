@@ -1,0 +1,53 @@
+import ../desk
+import ../roster
+import ../rules/guild { Skill }
+import ../rules/options { Status, status_of }
+import ../rules/party { Choice, Seat }
+import ../wording
+import ./marks { TickBox }
+
+// An option that's closed for the sake of the whole party is news, so it stands out from the rest.
+table class_of(status: Status) -> Literal {
+  :chosen                   => "chosen"
+  :open                     => "open"
+  :closed(:leaves_short(_)) => "closed for-the-party"
+  :closed(_)                => "closed"
+}
+
+// One calling or skill of one character.
+pub view Option(seat: Seat, choice: Choice) {
+  live status = status_of(desk.sheet.party, desk.sheet.obstacles, seat, choice)
+  live title = wording.title_of(choice)
+  live note_id: HtmlName = match choice {
+    :calling(calling) => "note-{seat}-{calling.name}"
+    :skill(skill) => "note-{seat}-{skill.name}"
+  }
+
+  <button
+    class="option plain {class_of(@status)}"
+    role="checkbox"
+    aria-checked={@status is :chosen}
+    aria-disabled={@status is :closed(_)}
+    aria-label="{@title} for {roster.names[seat]}"
+    aria-describedby={@note_id}
+    on.click={if @status is :chosen { desk.erase(seat, choice) } else { desk.choose(seat, choice) }}
+  >
+    <TickBox is_ticked={@status is :chosen}/>
+    <span class="title">{@title}</span>
+    <small id={@note_id}>
+      match (@status, choice) {
+        (:closed(reason), _) => "{wording.short_reason(reason, choice)}"
+        (_, :calling(calling)) => "{wording.motto_of(calling)}"
+        (_, :skill(skill)) => <Uses skill={skill}/>
+      }
+    </small>
+  </button>
+}
+
+// The obstacles that a skill handles, with tonight's in bold.
+view Uses(skill: Skill) {
+  for at, obstacle in skill.obstacles key at {
+    if at > 0 { ", " }
+    if desk.sheet.obstacles.has(obstacle) { <b>{obstacle.name}</b> } else { "{obstacle.name}" }
+  }
+}
