@@ -1,3 +1,5 @@
+import widgets/toasts
+import widgets/tooltips
 import ./views/characters { Characters }
 import ./views/obstacles { Obstacles }
 
@@ -17,5 +19,7 @@ view Page() {
         <Characters/>
       </div>
     </div>
+    <tooltips.Tooltips delay={600ms}/>
+    <toasts.ToastList/>
   </main>
 }

@@ -1,4 +1,4 @@
-import test_tabs { css, open_tab }
+import test_tabs { css, open_tab, wait }
 import ./steps { chosen, note, open_options, pick, pick_three_doctors }
 
 with test_tabs
@@ -61,4 +61,21 @@ test "a character can be renamed, and a blank name goes back to the stock one" {
   pick(tab, "Old Meg", ["Droving"])
   tab.type("Name of character 2", " ")
   expect tab.is_checked("Droving for Odo")
+}
+
+test "pressing a closed option explains it, and chooses nothing" {
+  tab = open_tab("/")
+  pick(tab, "Wren", ["Droving"])
+  tab.point_at("Herb Lore for Wren", 20, 10)
+  tab.pointer_down()
+  tab.pointer_up()
+  expect tab.has_text(css(".toast"), "Herb Lore clashes with Droving. The herd eats the herbs.")
+  expect chosen(tab)[0] == "Droving"
+}
+
+test "pointing at a calling shows what it teaches" {
+  tab = open_tab("/")
+  tab.hover("Fen Pilot for Odo")
+  wait(1s)
+  expect tab.is_visible("A Fen Pilot is taught Droving, Herb Lore, Ropework and Wayfinding.")
 }

@@ -10,8 +10,12 @@ pub fn series(items: [Text], conjunction: Str) -> Text {
   "{items[..last].join(", ")} {conjunction} {items[last]}"
 }
 
+pub fn skill_series(skills: [Skill], conjunction: Str) -> Text {
+  series(skills.map(skill => "{skill.title}"), conjunction)
+}
+
 pub fn skills_for(obstacle: Obstacle) -> Text {
-  series(Skill.all.filter(skill => skill.handles(obstacle)).map(skill => "{skill.title}"), "or")
+  skill_series(Skill.all.filter(skill => skill.handles(obstacle)), "or")
 }
 
 pub fn title_of(choice: Choice) -> Text {
@@ -48,4 +52,26 @@ pub table motto_of(calling: Calling) -> Str {
   :latchwright  => "Gets in, one way or another"
   :roofrunner   => "Has never taken the stairs"
   :well_digger  => "Gets to the bottom of things"
+}
+
+// The whole explanation of a closed option, for anyone who points at it or presses it.
+pub fn full_reason(reason: Reason, choice: Choice, name: Str) -> Text {
+  title = title_of(choice)
+  match reason {
+    :has_two_skills => "{name} already has two skills. Untick one first."
+    :not_taught(calling, skill) =>
+      "A {calling.title} isn’t taught {skill.title}, only {skill_series(calling.skills, "and")}."
+    :clashes_with(held, clash) => "{title} clashes with {held.title}. {clash.why}"
+    :never_taught_with(held) => "No calling teaches both {held.title} and {title}."
+    :leaves_short(blamed) => "With {title} for {name}, {obstacle_series(blamed, "or")} would have fewer than two characters, however the rest were filled in."
+    :party_is_impossible => "The party can’t be completed as it stands, and this wouldn’t mend it."
+  }
+}
+
+// What an option brings to a character.
+pub fn describe(choice: Choice) -> Text {
+  match choice {
+    :calling(calling) => "A {calling.title} is taught {skill_series(calling.skills, "and")}."
+    :skill(skill) => "{skill.title} handles {obstacle_series(skill.obstacles, "and")}."
+  }
 }

@@ -1,3 +1,4 @@
+import widgets/toasts
 import ../desk
 import ../roster
 import ../rules/guild { Skill }
@@ -23,6 +24,20 @@ pub view Option(seat: Seat, choice: Choice) {
     :skill(skill) => "note-{seat}-{skill.name}"
   }
 
+  live explanation = if @status is :closed(reason) {
+    wording.full_reason(reason, choice, roster.names[seat])
+  } else {
+    wording.describe(choice)
+  }
+
+  fn press() {
+    match @status {
+      :chosen => desk.erase(seat, choice)
+      :open => desk.choose(seat, choice)
+      :closed(_) => toasts.show(@explanation, duration: 8s)  // A finger gets no tooltip.
+    }
+  }
+
   <button
     class="option plain {class_of(@status)}"
     role="checkbox"
@@ -30,7 +45,8 @@ pub view Option(seat: Seat, choice: Choice) {
     aria-disabled={@status is :closed(_)}
     aria-label="{@title} for {roster.names[seat]}"
     aria-describedby={@note_id}
-    on.click={if @status is :chosen { desk.erase(seat, choice) } else { desk.choose(seat, choice) }}
+    data-tip={@explanation}
+    on.click={press()}
   >
     <TickBox is_ticked={@status is :chosen}/>
     <span class="title">{@title}</span>
