@@ -1,6 +1,7 @@
 import widgets/toasts
 import widgets/tooltips
 import ./views/characters { Characters }
+import ./views/clerk { Clerk }
 import ./views/obstacles { Obstacles }
 
 view Page() {
@@ -19,6 +20,7 @@ view Page() {
         <Characters/>
       </div>
     </div>
+    <Clerk/>
     <tooltips.Tooltips delay={600ms}/>
     <toasts.ToastList/>
   </main>

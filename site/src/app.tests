@@ -1,5 +1,5 @@
 import test_tabs { css, open_tab, wait }
-import ./steps { chosen, note, open_options, pick, pick_three_doctors }
+import ./steps { chosen, note, open_options, pick, pick_all_rounders, pick_three_doctors, verdict }
 
 with test_tabs
 
@@ -78,4 +78,50 @@ test "pointing at a calling shows what it teaches" {
   tab.hover("Fen Pilot for Odo")
   wait(1s)
   expect tab.is_visible("A Fen Pilot is taught Droving, Herb Lore, Ropework and Wayfinding.")
+}
+
+test "each obstacle shows who handles it, and the clerk counts what's left" {
+  tab = open_tab("/")
+  pick(tab, "Odo", ["Fen Pilot", "Droving", "Ropework"])
+  expect note(tab, "river") == "Only Odo"
+  expect tab.count(css("#pips-river .filled")) == 1
+  expect verdict(tab) == [
+    "This party can still be completed.",
+    "12 choices to go, with 0 of 3 obstacles covered twice.",
+  ]
+
+  pick(tab, "Tamsin", ["Ropework"])
+  expect note(tab, "river") == "Odo and Tamsin"
+  expect tab.count(css("#pips-river .filled")) == 2 and tab.count(css("#pips-door .filled")) == 0
+  expect verdict(tab)[1] == "11 choices to go, with 1 of 3 obstacles covered twice."
+
+  for obstacle in ["Sealed door", "Flooded river", "Dead language"] { tab.click(obstacle) }
+  expect verdict(tab)[1] == "11 choices to go, with no obstacles ticked yet."
+}
+
+test "a party is registered only while its last choice is made" {
+  tab = open_tab("/")
+  pick_all_rounders(tab)
+  expect verdict(tab)[0] == "Registered and ready."
+  pick(tab, "Wren", ["Latchwright"])
+  expect verdict(tab)[1] == "1 choice to go, with 3 of 3 obstacles covered twice."
+}
+
+test "an obstacle that makes the party impossible says so, and leaves the sheet alone" {
+  tab = open_tab("/")
+  tab.click("Sealed door")
+  pick_three_doctors(tab)
+  pick(tab, "Bram", ["Droving"])
+  before = chosen(tab)
+  expect note(tab, "door") == "Would make the party impossible"
+
+  tab.click("Sealed door")
+  expect tab.is_checked("Sealed door") and chosen(tab) == before
+  expect verdict(tab)[0] == "This party is impossible: it can’t cover the sealed door twice."
+  expect tab.texts(css(".blamed .title")) == ["Sealed door"]
+  expect open_options(tab, 4).is_empty()
+  expect note(tab, "4-lockpicking") == "The party is impossible"
+
+  tab.click("Sealed door")
+  expect verdict(tab)[0] == "This party can still be completed." and chosen(tab) == before
 }

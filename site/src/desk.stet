@@ -2,8 +2,10 @@
 import ./rules/guild { Obstacle }
 import ./rules/party { Choice, Seat }
 import ./rules/sheet { Sheet }
+import ./rules/standing { standing_of }
 
 pub var sheet = Sheet()
+pub live standing = standing_of(@sheet.party, @sheet.obstacles)
 
 pub fn set_obstacle(obstacle: Obstacle, is_ticked: Bool) {
   @sheet.set_obstacle(obstacle, is_ticked)

@@ -1,5 +1,6 @@
 // Who sits in each seat. This is kept apart from the sheet, since no rule depends on it.
 import ./rules/party { Seat, party_size }
+import ./wording
 
 pub const stock_names: List<Text> = ["Wren", "Odo", "Isolde", "Bram", "Tamsin"]
 
@@ -11,3 +12,5 @@ pub live names = List.filled_by(party_size, seat => {
 })
 
 pub fn rename(seat: Seat, name: Text) { @typed_names[seat] = name }
+
+pub fn name_series(seats: [Seat]) -> Text { wording.series(seats.map(seat => @names[seat]), "and") }

@@ -10,6 +10,17 @@ pub fn pick_three_doctors(tab: BrowserTab) {
   for name in ["Wren", "Odo", "Isolde"] { pick(tab, name, ["Hedge Doctor"]) }
 }
 
+// Wren and Odo have the door, Odo and Bram the river, and Wren and Isolde the language.
+pub fn pick_all_rounders(tab: BrowserTab) {
+  pick(tab, "Wren", ["Latchwright", "Lockpicking", "Quillcraft"])
+  pick(tab, "Odo", ["Latchwright", "Wallbreaking", "Ropework"])
+  pick(tab, "Isolde", ["Barrow Clerk", "Soft Tread", "Grave Manners"])
+  pick(tab, "Bram", ["Hedge Doctor", "Salt Warding", "Droving"])
+  pick(tab, "Tamsin", ["Fen Pilot", "Herb Lore", "Wayfinding"])
+}
+
+pub fn verdict(tab: BrowserTab) -> List<Text> { tab.texts(css(".verdict > *")) }
+
 pub fn chosen(tab: BrowserTab) -> List<Text> {
   List.filled_by(
     5,

@@ -75,3 +75,11 @@ pub fn describe(choice: Choice) -> Text {
     :skill(skill) => "{skill.title} handles {obstacle_series(skill.obstacles, "and")}."
   }
 }
+
+pub fn impossibility(blamed: [Obstacle]) -> Text {
+  match blamed.size {
+    0 => "This party is impossible: it breaks the guild’s rules."
+    1 => "This party is impossible: it can’t cover {obstacle_series(blamed, "and")} twice."
+    else => "This party is impossible: it can’t cover {obstacle_series(blamed, "and")} twice each."
+  }
+}

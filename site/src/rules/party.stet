@@ -30,6 +30,11 @@ pub fn Character.has(self, choice: Choice) -> Bool {
   }
 }
 
+pub fn Character.choices(self) -> List<Choice> {
+  skills = @skills.map(skill => Choice.skill(skill))
+  if @calling is some(calling) { [Choice.calling(calling)] + skills } else { skills }
+}
+
 // A calling takes the place of any other, and a skill joins those that are there.
 pub fn Character.with_choice(self, choice: Choice) -> Character {
   claim every other: Choice {

@@ -21,3 +21,9 @@ li { margin: 0; border-bottom: 1px solid var(--rule); }
 .obstacle:hover { background: var(--paper-dark); }
 .title { display: flex; align-items: center; gap: 0.4rem; font-size: 1.03rem; }
 small { grid-column: 2 / -1; color: var(--faded-ink); font-size: 0.82rem; font-style: italic; }
+.one-too-many small { color: var(--red-ink); }
+.obstacle.blamed { background: #9c2a1c1c; color: var(--red-ink); }
+
+.pips { display: flex; gap: 0.2rem; }
+.pip { width: 0.8rem; height: 0.8rem; border: 1px dashed currentColor; border-radius: 50%; transition: background-color 0.3s; }
+.pip.filled { border: 1px solid var(--green-ink); background: var(--green-ink); }

@@ -1,4 +1,7 @@
 import ../desk
+import ../roster
+import ../rules/attendance { who_handles }
+import ../rules/completion { can_complete }
 import ../rules/guild { Obstacle }
 import ../wording
 import ./marks { ObstacleIcon, TickBox }
@@ -15,9 +18,15 @@ pub view Obstacles() {
 
 view ObstacleBox(obstacle: Obstacle) {
   live is_ticked = desk.sheet.obstacles.has(obstacle)
+  live hands = who_handles(desk.sheet.party, obstacle)
+  live is_blamed = desk.standing is :impossible(blamed) and blamed.has(obstacle)
+  live is_one_too_many = desk.standing is not :impossible(_)
+    and not can_complete(desk.sheet.party, desk.sheet.obstacles + [obstacle])
 
   <button
     class="obstacle plain"
+    class.blamed={@is_blamed}
+    class.one-too-many={@is_one_too_many}
     role="checkbox"
     aria-checked={@is_ticked}
     aria-label={obstacle.title}
@@ -26,6 +35,23 @@ view ObstacleBox(obstacle: Obstacle) {
   >
     <TickBox is_ticked={@is_ticked}/>
     <span class="title"><ObstacleIcon obstacle={obstacle}/>{obstacle.title}</span>
-    <small id="note-{obstacle.name}">{wording.skills_for(obstacle)}</small>
+    if @is_ticked {
+      <span class="pips" id="pips-{obstacle.name}">
+        for hand in 0..2 {
+          <span class="pip" class.filled={hand < @hands.size}></span>
+        }
+      </span>
+    }
+    <small id="note-{obstacle.name}">
+      if @is_one_too_many {
+        "Would make the party impossible"
+      } else if not @is_ticked or @hands.is_empty() {
+        "{wording.skills_for(obstacle)}"
+      } else if @hands.size == 1 {
+        "Only {roster.name_series(@hands)}"
+      } else {
+        "{roster.name_series(@hands)}"
+      }
+    </small>
   </button>
 }

@@ -1,0 +1,19 @@
+// The clerk's verdict on the sheet as a whole.
+import ./completion { can_complete }
+import ./guild { Obstacle }
+import ./options { obstacles_to_blame }
+import ./party { Party, is_completable, is_ready, keeps_all }
+
+pub type Standing = unfinished | ready | impossible(blamed: List<Obstacle>)
+
+pub fn standing_of(party: Party, obstacles: [Obstacle]) -> Standing {
+  claim (result is :ready) == is_ready(party, obstacles)
+  claim (result is :impossible(_)) == not is_completable(party, obstacles)
+  claim if result is :impossible(blamed) {
+    not is_completable(party, blamed) and every obstacle in blamed { obstacles.has(obstacle) }
+  }
+
+  prove keeps_all(party, party)
+  if not can_complete(party, obstacles) { return :impossible(obstacles_to_blame(party, obstacles)) }
+  if is_ready(party, obstacles) { :ready } else { :unfinished }
+}

@@ -1,0 +1,61 @@
+import icons { Icon }
+import ../desk
+import ../rules/guild { Obstacle }
+import ../rules/party { count_hands }
+import ../rules/standing { Standing }
+import ../wording
+
+table icon_of(standing: Standing) -> icons.Drawing {
+  :unfinished    => icons.feather
+  :ready         => icons.check
+  :impossible(_) => icons.x
+}
+
+// The clerk's note stays at the foot of the window, so that its news is never out of sight.
+pub view Clerk() {
+  <aside
+    class="clerk"
+    class.ready={desk.standing is :ready}
+    class.impossible={desk.standing is :impossible(_)}
+    aria-label="The clerk’s note"
+  >
+    <span class="seal"><Icon name={icon_of(desk.standing)}/></span>
+    <div class="verdict" role="status">
+      match desk.standing {
+        :unfinished => <Unfinished/>
+        :ready => <Ready/>
+        :impossible(blamed) => <Impossible blamed={blamed}/>
+      }
+    </div>
+  </aside>
+}
+
+view Unfinished() {
+  live obstacles = desk.sheet.obstacles
+  live choices_left = desk.sheet.party.sum(character => 3 - character.choices().size)
+  live covered = @obstacles.count(obstacle => count_hands(desk.sheet.party, obstacle) >= 2)
+
+  <strong>"This party can still be completed."</strong>
+  <p>
+    "{@choices_left.with_noun("choice", "choices")} to go, with "
+    if @obstacles.is_empty() {
+      "no obstacles ticked yet."
+    } else {
+      "{@covered} of {@obstacles.size.with_noun("obstacle", "obstacles")} covered twice."
+    }
+  </p>
+}
+
+view Ready() {
+  <strong>"Registered and ready."</strong>
+  if desk.sheet.obstacles.is_empty() {
+    <p>"But nothing stands in their way. Tick tonight’s obstacles to put them to the test."</p>
+  } else {
+    <p>"Any one player can stay home, and the other four can still finish the night."</p>
+  }
+}
+
+view Impossible(blamed: List<Obstacle>) {
+  <strong>{wording.impossibility(blamed)}</strong>
+  <p>"Your choices are untouched."</p>
+}
