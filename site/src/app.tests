@@ -125,3 +125,14 @@ test "an obstacle that makes the party impossible says so, and leaves the sheet 
   tab.click("Sealed door")
   expect verdict(tab)[0] == "This party can still be completed." and chosen(tab) == before
 }
+
+test "the clerk's advice mends an impossible party" {
+  tab = open_tab("/")
+  pick_all_rounders(tab)
+  pick(tab, "Tamsin", ["Herb Lore", "Ropework"])
+  tab.click("Marsh fever")
+  expect verdict(tab)[1]
+    == "Your choices are untouched. You could drop the marsh fever, or untick Tamsin’s Ropework."
+  pick(tab, "Tamsin", ["Ropework", "Herb Lore"])
+  expect verdict(tab)[0] == "Registered and ready."
+}

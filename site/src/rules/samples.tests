@@ -1,6 +1,7 @@
 // Parties that several tests use.
-import ./guild { Calling, Skill }
-import ./party { Character, Party }
+import ./completion { can_complete }
+import ./guild { Calling, Obstacle, Skill }
+import ./party { Character, Choice, Party, Seat, blank_party, with_choice }
 
 pub fn finished(calling: Calling, a: Skill, b: Skill) -> Character {
   Character { calling, skills: [a, b] }
@@ -15,4 +16,20 @@ pub fn all_rounders() -> Party {
     finished(:hedge_doctor, :salt_warding, :droving),
     finished(:fen_pilot, :herb_lore, :wayfinding),
   ]
+}
+
+// A party that someone could reach by pressing these options, before ticking any obstacle.
+pub fn party_after(presses: [(Seat, Choice)]) -> Party {
+  var party = blank_party()
+  for (seat, choice) in presses {
+    changed = with_choice(party, seat, choice)
+    if can_complete(changed, []) { party = changed }
+  }
+
+  party
+}
+
+// Short lists are generated most often, so this makes most nights hard ones.
+pub fn all_obstacles_but(left_out: [Obstacle]) -> List<Obstacle> {
+  Obstacle.all.filter(obstacle => not left_out.has(obstacle))
 }

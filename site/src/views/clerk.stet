@@ -1,8 +1,10 @@
 import icons { Icon }
 import ../desk
+import ../roster
 import ../rules/guild { Obstacle }
 import ../rules/party { count_hands }
 import ../rules/standing { Standing }
+import ../rules/ways_out { entries_to_erase, obstacles_to_untick }
 import ../wording
 
 table icon_of(standing: Standing) -> icons.Drawing {
@@ -56,6 +58,13 @@ view Ready() {
 }
 
 view Impossible(blamed: List<Obstacle>) {
+  live to_untick = obstacles_to_untick(desk.sheet.party, desk.sheet.obstacles)
+  live to_erase = entries_to_erase(desk.sheet.party, desk.sheet.obstacles)
+    .map(entry => "{roster.names[entry.seat]}’s {wording.title_of(entry.choice)}")
+
   <strong>{wording.impossibility(blamed)}</strong>
-  <p>"Your choices are untouched."</p>
+  <p>
+    "Your choices are untouched. You could drop {wording.obstacle_series(@to_untick, "and")}, "
+    "or untick {wording.series(@to_erase, "and")}."
+  </p>
 }
