@@ -3,6 +3,7 @@ import widgets/tooltips
 import ./views/characters { Characters }
 import ./views/clerk { Clerk }
 import ./views/obstacles { Obstacles }
+import ./views/roll_call { RollCall }
 
 view Page() {
   <main class="sheet light">
@@ -18,6 +19,7 @@ view Page() {
       <Obstacles/>
       <div class="main-column">
         <Characters/>
+        <RollCall/>
       </div>
     </div>
     <Clerk/>

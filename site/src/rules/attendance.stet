@@ -17,6 +17,22 @@ pub fn who_handles(party: Party, obstacle: Obstacle, absent: [Seat] = []) -> Lis
   seats
 }
 
+// Those who handle an obstacle, split by whether they came.
+pub data Cover { key obstacle: Obstacle, present: List<Seat>, missing: List<Seat> }
+
+pub fn cover_of(party: Party, obstacle: Obstacle, absent: [Seat]) -> Cover {
+  claim every seat: Seat {
+    result.present.has(seat) == (party[seat].handles(obstacle) and not absent.has(seat))
+  }
+
+  claim every seat: Seat {
+    result.missing.has(seat) == (party[seat].handles(obstacle) and absent.has(seat))
+  }
+
+  missing = who_handles(party, obstacle).filter(seat => absent.has(seat))
+  Cover { obstacle, present: who_handles(party, obstacle, absent), missing }
+}
+
 // This is the harm that the page is there to prevent.
 pub proof fn no_one_absence_strands_a_ready_party(
   party: Party,

@@ -2,7 +2,7 @@ import ../desk
 import ../roster
 import ../rules/guild { Calling, Skill }
 import ../rules/party { Seat, party_size }
-import ./marks { Arms }
+import ./marks { AbsentStamp, Arms }
 import ./option { Option }
 
 pub view Characters() {
@@ -32,6 +32,7 @@ view Column(seat: Seat) {
         value={roster.typed_names[seat]}
         on.input={roster.rename(seat, value)}
       />
+      if roster.absent.has(seat) { <AbsentStamp/> }
     </header>
     <h3>
       "Calling" <Tally chosen={if @character.calling is none { 0 } else { 1 }} wanted={1}/>

@@ -21,6 +21,7 @@
 .verdict { flex: 1 1 14rem; line-height: 1.3; overflow-wrap: anywhere; }
 strong { font-size: 1.08rem; }
 p { color: #eadfc5; font-size: 0.95rem; }
+a { color: var(--gold); }
 
 .seal {
   display: grid;

@@ -53,7 +53,10 @@ view Ready() {
   if desk.sheet.obstacles.is_empty() {
     <p>"But nothing stands in their way. Tick tonight’s obstacles to put them to the test."</p>
   } else {
-    <p>"Any one player can stay home, and the other four can still finish the night."</p>
+    <p>
+      "Any one player can stay home, and the other four can still finish the night. "
+      <a href="#roll-call">"Call the roll."</a>
+    </p>
   }
 }
 

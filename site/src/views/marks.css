@@ -26,3 +26,20 @@
 .charge { grid-area: 1 / 1; margin-bottom: 0.25em; }
 .arms[data-calling] { color: #fbeecb; }
 .arms[data-calling] .shield { stroke: var(--ink); stroke-dasharray: none; }
+
+.stamp {
+  flex: none;
+  padding: 0.1em 0.4em;
+  border: 3px double var(--red-ink);
+  border-radius: 4px;
+  color: var(--red-ink);
+  font-size: var(--stamp-size, 0.6rem);
+  font-weight: 700;
+  letter-spacing: 0.1em;
+  line-height: 1.2;
+  text-transform: uppercase;
+  rotate: -8deg;
+  animation: thump 0.18s ease-in;
+}
+
+@keyframes thump { from { scale: 2.2; opacity: 0; } }

@@ -54,6 +54,10 @@ pub view Arms(calling: Calling?) {
   </span>
 }
 
+pub view AbsentStamp() {
+  <span class="stamp">"Absent"</span>
+}
+
 // A printed box, with a tick in pen that overshoots it.
 pub view TickBox(is_ticked: Bool) {
   <svg class="tick-box" viewBox="0 0 20 20" aria-hidden="true">

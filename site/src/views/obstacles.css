@@ -1,3 +1,8 @@
+/* Where there's room, the obstacles stay in view beside the party. */
+@media (min-width: 75rem) and (min-height: 44rem) {
+  .obstacles { position: sticky; top: 0.6rem; }
+}
+
 .rule { margin: 0.5rem 0; color: var(--faded-ink); font-size: 0.95rem; font-style: italic; line-height: 1.3; }
 ul { margin: 0; padding: 0; list-style: none; border-top: 1px solid var(--rule); }
 li { margin: 0; border-bottom: 1px solid var(--rule); }
