@@ -136,3 +136,14 @@ test "the clerk's advice mends an impossible party" {
   pick(tab, "Tamsin", ["Ropework", "Herb Lore"])
   expect verdict(tab)[0] == "Registered and ready."
 }
+
+test "the clerk fills in the blanks around what's been chosen" {
+  tab = open_tab("/")
+  pick_three_doctors(tab)
+  pick(tab, "Tamsin", ["Wayfinding"])
+  tab.click("Fill in the blanks")
+  expect verdict(tab)[0] == "Registered and ready." and tab.is_disabled("Fill in the blanks")
+  expect chosen(tab)[..3].all(line => line.starts_with("Hedge Doctor, "))
+  expect tab.is_checked("Wayfinding for Tamsin")
+  expect note(tab, "door") == "Bram and Tamsin"
+}

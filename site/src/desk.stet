@@ -14,3 +14,5 @@ pub fn set_obstacle(obstacle: Obstacle, is_ticked: Bool) {
 pub fn choose(seat: Seat, choice: Choice) { @sheet.choose(seat, choice) }
 
 pub fn erase(seat: Seat, choice: Choice) { @sheet.erase(seat, choice) }
+
+pub fn fill_blanks() { @sheet.fill_blanks(u32(Random.below(1_000_000))) }

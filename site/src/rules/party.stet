@@ -61,7 +61,7 @@ pub fn with_choice(party: Party, seat: Seat, choice: Choice) -> Party {
   claim identical(result[seat], party[seat].with_choice(choice))
   claim every other in 0..party_size { other == seat or identical(result[other], party[other]) }
 
-  var changed = party
+  var changed = copy party
   changed[seat] = party[seat].with_choice(choice)
   changed
 }

@@ -1,9 +1,11 @@
 // The registration sheet. Only the methods here can change it, and each says what it leaves alone.
 import json { Json }
 import ./completion { can_complete }
+import ./filling { filled_in }
 import ./guild { Obstacle }
 import ./party {
-  Character, Choice, Party, Seat, blank_party, is_completable, party_size, with_choice,
+  Character, Choice, Party, Seat, blank_party, is_completable, is_ready, keeps_all, party_size,
+  with_choice,
 }
 
 // The obstacles are in the order that they were ticked.
@@ -56,4 +58,16 @@ pub fn Sheet.erase(edit self, seat: Seat, choice: Choice) {
   }
 
   @party[seat] = @party[seat].without(choice)
+}
+
+// The clerk only ever writes in the blanks.
+pub fn Sheet.fill_blanks(edit self, seed: u32) {
+  claim identical(@obstacles, old @obstacles) and keeps_all(@party, old @party)
+  claim if is_completable(old @party, @obstacles) {
+    is_ready(@party, @obstacles)
+  } else {
+    identical(@party, old @party)
+  }
+
+  if filled_in(@party, @obstacles, seed) is some(party) { @party = party }
 }

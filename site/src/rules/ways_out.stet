@@ -40,7 +40,7 @@ pub fn entries_to_erase(party: Party, obstacles: [Obstacle]) -> List<Entry> {
 fn misfits(entries: [Entry], obstacles: [Obstacle]) -> List<Entry> {
   var party = blank_party(), left_out = List<Entry>()
   for entry in entries {
-    fuller = with_choice(copy party, entry.seat, entry.choice)
+    fuller = with_choice(party, entry.seat, entry.choice)
     if can_complete(fuller, obstacles) { party = fuller } else { left_out.push(entry) }
   }
 

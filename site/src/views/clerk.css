@@ -44,3 +44,12 @@ a { color: var(--gold); }
 }
 
 @keyframes stamp { from { scale: 2.6; rotate: -25deg; opacity: 0; } }
+
+.tools { display: flex; flex-wrap: wrap; align-items: center; gap: 0.3rem; }
+button { border: 1px solid transparent; background: none; box-shadow: none; color: var(--paper); }
+button:enabled:hover { background: #ffffff24; }
+button:focus-visible, a:focus-visible { outline-color: var(--gold); }
+button:disabled { opacity: 0.4; }
+.fill:enabled { background: var(--gold); color: var(--ink); }
+.fill:enabled:hover { background: #f4dc9f; }
+.fill { border-color: var(--gold); font-weight: 700; }

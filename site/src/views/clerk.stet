@@ -29,7 +29,16 @@ pub view Clerk() {
         :impossible(blamed) => <Impossible blamed={blamed}/>
       }
     </div>
+    <Tools/>
   </aside>
+}
+
+view Tools() {
+  <div class="tools">
+    <button class="fill" disabled={desk.standing is not :unfinished} on.click={desk.fill_blanks()}>
+      "Fill in the blanks"
+    </button>
+  </div>
 }
 
 view Unfinished() {

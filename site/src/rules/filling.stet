@@ -1,0 +1,89 @@
+// Fills in whatever has been left blank.
+import random
+import ./characters { ways_to_finish }
+import ./completion { can_complete }
+import ./guild { Obstacle }
+import ./party {
+  Character, Party, Seat, count_hands, is_completable, is_ready, keeps_all, party_size,
+}
+
+pub fn filled_in(drafts: Party, obstacles: [Obstacle], seed: u32) -> Party? {
+  claim (result is none) == not is_completable(drafts, obstacles)
+  claim if result is some(party) { keeps_all(party, drafts) and is_ready(party, obstacles) }
+
+  if not can_complete(drafts, obstacles) { return none }
+  var party = drafts, dice = random.new(seed)
+  for seat in 0..party_size {
+    invariant is_completable(party, obstacles)
+    invariant every done in 0..seat { party[done].finishes(drafts[done]) }
+    invariant every left in seat..party_size { identical(party[left], drafts[left]) }
+
+    ways = workable_ways(party, obstacles, seat)
+    at = least_dull(ways, party, obstacles, dice.below(ways.size))
+    party = with_character(party, seat, ways[at])
+  }
+
+  proof finished_party_is_ready(party, obstacles)
+  party
+}
+
+fn with_character(party: Party, seat: Seat, character: Character) -> Party {
+  var changed = copy party
+  changed[seat] = character
+  changed
+}
+
+// The ways to finish one character that leave the others a way to finish too.
+fn workable_ways(party: Party, obstacles: [Obstacle], seat: Seat) -> List<Character> {
+  claim every way in result {
+    way.finishes(party[seat]) and is_completable(with_character(party, seat, way), obstacles)
+  }
+
+  claim if is_completable(party, obstacles) { not result.is_empty() }
+
+  ways = ways_to_finish(party[seat])
+  prove every full: List<Character> {
+    if keeps_all(full, party) and is_ready(full, obstacles) {
+      any way in ways { is_completable(with_character(party, seat, way), obstacles) }
+    }
+  } by {
+    prove ways.has(full[seat])
+    prove every way in ways {
+      if way == full[seat] { keeps_all(full, with_character(party, seat, way)) }
+    }
+  }
+
+  ways.filter(way => can_complete(with_character(party, seat, way), obstacles))
+}
+
+// The position of the least dull way. A tie goes to the first one from `start` on, going round.
+fn least_dull(ways: [Character], party: Party, obstacles: [Obstacle], start: Int) -> Int {
+  positions = List.filled_by(ways.size, step => (start + step) % ways.size)
+  positions.min_by(at => dullness(ways[at], party, obstacles)) else panic("there's no way")
+}
+
+// It's worst to have nothing to do tonight, and next worst to repeat a calling. Meeting needs
+// early leaves the last characters free to be different.
+fn dullness(way: Character, party: Party, obstacles: [Obstacle]) -> (Bool, Int, Int, Int) {
+  is_idle = not obstacles.any(obstacle => way.handles(obstacle))
+  same_callings = party.count(other => other.calling == way.calling)
+  needs_met =
+    obstacles.count(obstacle => way.handles(obstacle) and count_hands(party, obstacle) < 2)
+  same_skills = party.sum(other => other.skills.count(skill => way.skills.has(skill)))
+  (is_idle, same_callings, -needs_met, same_skills)
+}
+
+proof fn finished_party_is_ready(party: Party, obstacles: [Obstacle]) {
+  require is_completable(party, obstacles) and every character in party { character.is_finished() }
+  claim is_ready(party, obstacles)
+
+  prove every full: List<Character> {
+    if keeps_all(full, party) and is_ready(full, obstacles) { is_ready(party, obstacles) }
+  } by {
+    prove every seat in 0..party_size {
+      every obstacle: Obstacle {
+        full[seat].handles(obstacle) == party[seat].handles(obstacle)
+      }
+    }
+  }
+}
