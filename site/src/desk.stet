@@ -1,18 +1,50 @@
-// The sheet that's being filled in, and what follows from it.
+// The sheet that's being filled in. It's saved in the browser, and each change can be undone.
+import storage
+import extra/undo
 import ./rules/guild { Obstacle }
 import ./rules/party { Choice, Seat }
-import ./rules/sheet { Sheet }
+import ./rules/sheet { Sheet, read_sheet }
 import ./rules/standing { standing_of }
 
-pub var sheet = Sheet()
+var history = undo.History<Sheet>.new()
+
+// The history goes when another tab changes the sheet, or Undo would erase that tab's work.
+live saved =
+  storage.slot("sheet", Sheet(), from_text: read_sheet, on.outside_change: @history.clear())
+
+pub live sheet = @saved.value
 pub live standing = standing_of(@sheet.party, @sheet.obstacles)
+pub live can_undo = @history.can_undo()
+pub live can_redo = @history.can_redo()
 
 pub fn set_obstacle(obstacle: Obstacle, is_ticked: Bool) {
-  @sheet.set_obstacle(obstacle, is_ticked)
+  change(it => it.set_obstacle(obstacle, is_ticked))
 }
 
-pub fn choose(seat: Seat, choice: Choice) { @sheet.choose(seat, choice) }
+pub fn choose(seat: Seat, choice: Choice) { change(it => it.choose(seat, choice)) }
 
-pub fn erase(seat: Seat, choice: Choice) { @sheet.erase(seat, choice) }
+pub fn erase(seat: Seat, choice: Choice) { change(it => it.erase(seat, choice)) }
 
-pub fn fill_blanks() { @sheet.fill_blanks(u32(Random.below(1_000_000))) }
+pub fn erase_party() { change(it => it.erase_party()) }
+
+pub fn fill_blanks() {
+  seed = u32(Random.below(1_000_000))
+  change(it => it.fill_blanks(seed))
+}
+
+pub fn step_back() {
+  var earlier = copy @sheet
+  if @history.undo(edit earlier) { @saved.set(earlier) }
+}
+
+pub fn step_forward() {
+  var later = copy @sheet
+  if @history.redo(edit later) { @saved.set(later) }
+}
+
+fn change(make_change: pure fn(edit Sheet)) {
+  @saved.read_again()
+  before = copy @sheet
+  @saved.change(make_change)
+  if @sheet != before { @history.record(before) }
+}

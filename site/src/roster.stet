@@ -1,23 +1,33 @@
 // Who sits in each seat, and who is away. This is kept apart from the sheet, since neither opens
 // or closes an option.
+import json { Json }
+import storage
 import ./rules/party { Seat, party_size }
 import ./wording
 
 pub const stock_names: List<Text> = ["Wren", "Odo", "Isolde", "Bram", "Tamsin"]
 
-pub var typed_names: List<Text> = List.filled(party_size, "")
-pub var absent: List<Seat> = []
+data Member { name: Text = "", is_absent: Bool = false }
+data Roster { members: List<Member> } where members.size == party_size
+Roster is Json
+
+live saved = storage.slot("roster", Roster { members: List.filled(party_size, Member {}) })
+
+pub live typed_names: List<Text> = @saved.value.members.map(member => member.name)
 
 pub live names = List.filled_by(party_size, seat => {
   typed = @typed_names[seat].trim()
   if typed.is_empty() { "{stock_names[seat]}" } else { "{typed}" }
 })
 
-pub fn rename(seat: Seat, name: Text) { @typed_names[seat] = name }
+pub live absent = List
+  .filled_by(party_size, seat => Seat(seat))
+  .filter(seat => @saved.value.members[seat].is_absent)
+
+pub fn rename(seat: Seat, name: Text) { @saved.change(it => it.members[seat].name = copy name) }
 
 pub fn set_absent(seat: Seat, is_absent: Bool) {
-  @absent.retain(other => other != seat)
-  if is_absent { @absent.push(seat) }
+  @saved.change(it => it.members[seat].is_absent = is_absent)
 }
 
 pub fn name_series(seats: [Seat]) -> Text { wording.series(seats.map(seat => @names[seat]), "and") }

@@ -77,9 +77,6 @@ pub fn describe(choice: Choice) -> Text {
 }
 
 pub fn impossibility(blamed: [Obstacle]) -> Text {
-  match blamed.size {
-    0 => "This party is impossible: it breaks the guild’s rules."
-    1 => "This party is impossible: it can’t cover {obstacle_series(blamed, "and")} twice."
-    else => "This party is impossible: it can’t cover {obstacle_series(blamed, "and")} twice each."
-  }
+  how_often = if blamed.size == 1 { "twice" } else { "twice each" }
+  "This party is impossible: it can’t cover {obstacle_series(blamed, "and")} {how_often}."
 }

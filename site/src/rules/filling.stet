@@ -12,7 +12,7 @@ pub fn filled_in(drafts: Party, obstacles: [Obstacle], seed: u32) -> Party? {
   claim if result is some(party) { keeps_all(party, drafts) and is_ready(party, obstacles) }
 
   if not can_complete(drafts, obstacles) { return none }
-  var party = drafts, dice = random.new(seed)
+  var party: Party = drafts, dice = random.new(seed)
   for seat in 0..party_size {
     invariant is_completable(party, obstacles)
     invariant every done in 0..seat { party[done].finishes(drafts[done]) }

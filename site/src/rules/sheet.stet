@@ -71,3 +71,16 @@ pub fn Sheet.fill_blanks(edit self, seed: u32) {
 
   if filled_in(@party, @obstacles, seed) is some(party) { @party = party }
 }
+
+pub fn Sheet.erase_party(edit self) {
+  claim identical(@obstacles, old @obstacles)
+
+  @party = blank_party()
+}
+
+// Saved text may have been edited by hand. A sheet whose obstacles are too many is fine, but one
+// with a character that breaks the guild's rules can't have come from this page.
+pub fn read_sheet(text: Str) -> Sheet? {
+  sheet = try json.try_decode<Sheet>(text)
+  if can_complete(sheet.party, []) { sheet } else { none }
+}

@@ -25,12 +25,13 @@ test "erasing a calling leaves the skills" {
   expect sheet.party[1] == Character { skills: [:ropework] }
 }
 
-test "a saved sheet is read only if it has five characters and no repeats" {
-  expect json.try_decode<Sheet>(`{"obstacles":["door"],"party":[{},{},{},{},{}]}`) is not none
+test "a saved sheet is read only if it has five lawful characters and no repeats" {
+  expect read_sheet(`{"obstacles":["door"],"party":[{},{},{},{},{}]}`) is not none
   damaged = each(
     `{"obstacles":["door"],"party":[{},{},{},{}]}`,
     `{"obstacles":["door","door"],"party":[{},{},{},{},{}]}`,
     `{"obstacles":[],"party":[{"skills":["droving","droving"]},{},{},{},{}]}`,
+    `{"obstacles":[],"party":[{"skills":["droving","herb_lore"]},{},{},{},{}]}`,
   )
-  expect json.try_decode<Sheet>(damaged) is none
+  expect read_sheet(damaged) is none
 }

@@ -38,7 +38,7 @@ pub fn entries_to_erase(party: Party, obstacles: [Obstacle]) -> List<Entry> {
 
 // Copies the entries to a blank sheet in order, and returns those that were closed by their turn.
 fn misfits(entries: [Entry], obstacles: [Obstacle]) -> List<Entry> {
-  var party = blank_party(), left_out = List<Entry>()
+  var party: Party = blank_party(), left_out = List<Entry>()
   for entry in entries {
     fuller = with_choice(party, entry.seat, entry.choice)
     if can_complete(fuller, obstacles) { party = fuller } else { left_out.push(entry) }

@@ -2,7 +2,7 @@ import icons { Icon }
 import ../desk
 import ../roster
 import ../rules/guild { Obstacle }
-import ../rules/party { count_hands }
+import ../rules/party { blank_party, count_hands }
 import ../rules/standing { Standing }
 import ../rules/ways_out { entries_to_erase, obstacles_to_untick }
 import ../wording
@@ -35,6 +35,27 @@ pub view Clerk() {
 
 view Tools() {
   <div class="tools">
+    <button
+      class="icon"
+      aria-label="Undo"
+      data-tip="Undo"
+      disabled={not desk.can_undo}
+      on.click={desk.step_back()}
+    >
+      <Icon name={icons.undo_2}/>
+    </button>
+    <button
+      class="icon"
+      aria-label="Redo"
+      data-tip="Redo"
+      disabled={not desk.can_redo}
+      on.click={desk.step_forward()}
+    >
+      <Icon name={icons.redo_2}/>
+    </button>
+    <button disabled={desk.sheet.party == blank_party()} on.click={desk.erase_party()}>
+      "Erase party"
+    </button>
     <button class="fill" disabled={desk.standing is not :unfinished} on.click={desk.fill_blanks()}>
       "Fill in the blanks"
     </button>

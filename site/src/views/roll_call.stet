@@ -55,7 +55,7 @@ view Summary(covers: List<Cover>) {
     match roster.absent.size {
       0 => "Everyone is here."
       1 => "{roster.name_series(roster.absent)} is absent."
-      else => "{roster.name_series(roster.absent.sorted())} are absent."
+      else => "{roster.name_series(roster.absent)} are absent."
     }
   </b>
   if not @on_nobody.is_empty() {

@@ -1,0 +1,65 @@
+import test_tabs { open_tab }
+import ./steps { chosen, pick, pick_three_doctors, verdict }
+
+with test_tabs
+
+test "the sheet, the names and the absences outlast a reload, even when the party is impossible" {
+  tab = open_tab("/")
+  tab.click("Sealed door")
+  pick_three_doctors(tab)
+  pick(tab, "Bram", ["Droving"])
+  tab.click("Sealed door")
+  tab.type("Name of character 4", "Meg")
+  tab.click("Mark Meg absent")
+  tab.reload()
+  expect chosen(tab) == ["Hedge Doctor", "Hedge Doctor", "Hedge Doctor", "Droving", ""]
+  expect verdict(tab)[0].starts_with("This party is impossible")
+  expect tab.is_visible("Meg is absent.") and tab.is_disabled("Fill in the blanks")
+}
+
+test "filling in and erasing the party are each one step to undo" {
+  tab = open_tab("/")
+  expect tab.is_disabled("Undo") and tab.is_disabled("Erase party")
+  tab.click("Marsh fever")
+  pick(tab, "Odo", ["Ropework"])
+  tab.click("Fill in the blanks")
+  filled = chosen(tab)
+  tab.click("Erase party")
+  expect chosen(tab) == ["", "", "", "", ""] and tab.is_checked("Marsh fever")
+
+  tab.click("Undo")
+  expect chosen(tab) == filled
+  tab.click("Undo")
+  expect chosen(tab) == ["", "Ropework", "", "", ""]
+  tab.click("Redo")
+  tab.reload()
+  expect chosen(tab) == filled
+}
+
+test "two tabs share the sheet, and neither can undo the other's work" {
+  first = open_tab("/")
+  second = open_tab("/")
+  pick(first, "Wren", ["Droving"])
+  expect not first.is_disabled("Undo")
+  pick(second, "Odo", ["Ropework"])
+  expect chosen(first) == ["Droving", "Ropework", "", "", ""] and first.is_disabled("Undo")
+  second.click("Undo")
+  expect chosen(first) == ["Droving", "", "", "", ""]
+}
+
+test "the page still works when what's saved is damaged" {
+  tab = open_tab("/")
+  tab.store(:local, "sheet", `{"obstacles":["dragon"],"party":[]}`)
+  tab.store(:local, "roster", `{"members":[]}`)
+  tab.reload()
+  pick(tab, "Tamsin", ["Droving"])
+  expect chosen(tab) == ["", "", "", "", "Droving"]
+}
+
+test "choices are kept on the page when they can't be saved" {
+  tab = open_tab("/")
+  pick(tab, "Wren", ["Fen Pilot"])
+  tab.set_storage_full(true)
+  pick(tab, "Wren", ["Droving", "Ropework"])
+  expect chosen(tab)[0] == "Fen Pilot, Droving, Ropework"
+}
