@@ -1,5 +1,6 @@
 import widgets/toasts
 import widgets/tooltips
+import ./views/bylaws { Bylaws }
 import ./views/characters { Characters }
 import ./views/clerk { Clerk }
 import ./views/obstacles { Obstacles }
@@ -20,6 +21,7 @@ view Page() {
       <div class="main-column">
         <Characters/>
         <RollCall/>
+        <Bylaws/>
       </div>
     </div>
     <Clerk/>
