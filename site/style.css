@@ -25,10 +25,14 @@
 
 html {
   background: radial-gradient(ellipse at top, #2f4d41, var(--table) 70%) fixed var(--table);
+
+  /* This keeps the focus from going under the names or the clerk's note. */
+  scroll-padding-block: 4rem 8rem;
 }
 
 body { background: none; color: var(--ink); }
 h2, h3, p { margin: 0; }
+.toasts { --toasts-inset: 1rem 1rem auto auto; }
 
 /* Each part of the form has a numbered heading, with a line of instructions. */
 .part-heading {

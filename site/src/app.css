@@ -1,13 +1,16 @@
 .sheet {
+  --margin: 1.9rem;
   width: min(100% - 1.5rem, 90rem);
   margin: 0.9rem auto 2rem;
-  padding: 1.5rem 1.9rem 1.9rem;
+  padding: 1.5rem var(--margin) 0;
   background: var(--paper);
   color: var(--ink);
-  outline: 3px double var(--rule);
-  outline-offset: -11px;
+  position: relative;
   box-shadow: inset 0 0 6rem #b8934d38, 0 1rem 3rem #0009;
 }
+
+/* The printed border. */
+.sheet::before { content: ""; position: absolute; inset: 8px; border: 3px double var(--rule); pointer-events: none; }
 
 .masthead {
   display: flex;
@@ -30,6 +33,9 @@ hgroup .guild {
   text-transform: uppercase;
 }
 
+nav { display: flex; align-items: center; gap: 1.2rem; }
+nav a { color: var(--red-ink); }
+
 .parts {
   display: grid;
   grid-template-columns: 15.5rem minmax(0, 1fr);
@@ -38,3 +44,14 @@ hgroup .guild {
 }
 
 .main-column { display: grid; grid-template-columns: minmax(0, 1fr); gap: 1.5rem; }
+
+@media (width < 79rem) {
+  .parts { grid-template-columns: minmax(0, 1fr); }
+}
+
+@media (width < 40rem) {
+  .sheet { --margin: 0.75rem; width: 100%; margin: 0; padding-top: 1rem; }
+  .sheet::before { content: none; }
+  .masthead img { width: 3rem; }
+  hgroup .guild { font-size: 0.62rem; letter-spacing: 0.06em; }
+}

@@ -15,6 +15,10 @@ view Page() {
         <h1>"Party for Missing Players"</h1>
         <p>"Register five adventurers who can finish the night, whoever stays home."</p>
       </hgroup>
+      <nav>
+        <a href="#roll-call">"Roll call"</a>
+        <a href="#bylaws">"Bylaws"</a>
+      </nav>
     </header>
     <div class="parts">
       <Obstacles/>

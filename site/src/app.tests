@@ -147,3 +147,14 @@ test "the clerk fills in the blanks around what's been chosen" {
   expect tab.is_checked("Wayfinding for Tamsin")
   expect note(tab, "door") == "Bram and Tamsin"
 }
+
+test "the sheet fits every width of window, even with a long name" {
+  tab = open_tab("/")
+  tab.type("Name of character 1", "W".repeat(20))
+  tab.click("Fill in the blanks")
+  tab.click("Mark {"W".repeat(20)} absent")
+  for width in [320, 390, 768, 1024, 1280] {
+    tab.resize(width, 800)
+    expect not tab.overflows_horizontally(css("html"))
+  }
+}

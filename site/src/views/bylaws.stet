@@ -4,7 +4,7 @@ import ./marks { Arms }
 
 // The small print, for anyone who wants to plan ahead.
 pub view Bylaws() {
-  <section>
+  <section id="bylaws">
     <header class="part-heading">
       <h2><span>"IV. "</span>"Bylaws"</h2>
       <p>

@@ -52,3 +52,9 @@ h3 {
 .tally { color: var(--faded-ink); font-size: 0.8rem; font-weight: 400; letter-spacing: 0; text-transform: none; }
 .tally.full { color: var(--green-ink); font-weight: 700; }
 .options { display: grid; }
+
+@media screen and (width < 62rem) {
+  .characters { grid-template-columns: minmax(0, 1fr); gap: 1rem; border: 0; }
+  .character { border-width: 1px; }
+  .options { grid-template-columns: repeat(auto-fill, minmax(min(12rem, 45%), 1fr)); grid-auto-rows: minmax(2.75rem, auto); }
+}

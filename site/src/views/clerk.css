@@ -1,18 +1,17 @@
 .clerk {
   position: sticky;
-  bottom: 0.6rem;
+  bottom: 0;
   z-index: 2;
   display: flex;
   flex-wrap: wrap;
   align-items: center;
   gap: 0.4rem 0.8rem;
-  margin-top: 1.5rem;
-  padding: 0.5rem 0.9rem;
-  border: 1px solid #e6c77e66;
-  border-radius: 5px;
+  margin: 1.5rem calc(-1 * var(--margin)) 0;
+  padding: 0.5rem var(--margin);
+  border-top: 3px double var(--gold);
   background: var(--ink);
   color: var(--paper);
-  box-shadow: 0 0.3rem 1.2rem #0007;
+  box-shadow: 0 -0.2rem 0.8rem #0003;
   transition: background-color 0.3s;
 }
 
@@ -53,3 +52,11 @@ button:disabled { opacity: 0.4; }
 .fill:enabled { background: var(--gold); color: var(--ink); }
 .fill:enabled:hover { background: #f4dc9f; }
 .fill { border-color: var(--gold); font-weight: 700; }
+
+@media (width < 40rem) {
+  .seal { display: none; }
+  strong { font-size: 0.98rem; }
+  p { font-size: 0.86rem; }
+  .tools { width: 100%; }
+  .fill { margin-inline-start: auto; }
+}

@@ -1,5 +1,5 @@
 /* Where there's room, the obstacles stay in view beside the party. */
-@media (min-width: 75rem) and (min-height: 44rem) {
+@media (width >= 79rem) and (height >= 43rem) {
   .obstacles { position: sticky; top: 0.6rem; }
 }
 
@@ -25,10 +25,15 @@ li { margin: 0; border-bottom: 1px solid var(--rule); }
 .obstacle[aria-checked="true"] .title { font-weight: 700; }
 .obstacle:hover { background: var(--paper-dark); }
 .title { display: flex; align-items: center; gap: 0.4rem; font-size: 1.03rem; }
-small { grid-column: 2 / -1; color: var(--faded-ink); font-size: 0.82rem; font-style: italic; }
+small { grid-column: 2 / -1; overflow-wrap: anywhere; color: var(--faded-ink); font-size: 0.82rem; font-style: italic; }
 .one-too-many small { color: var(--red-ink); }
 .obstacle.blamed { background: #9c2a1c1c; color: var(--red-ink); }
 
 .pips { display: flex; gap: 0.2rem; }
 .pip { width: 0.8rem; height: 0.8rem; border: 1px dashed currentColor; border-radius: 50%; transition: background-color 0.3s; }
 .pip.filled { border: 1px solid var(--green-ink); background: var(--green-ink); }
+
+@media (width < 79rem) {
+  ul { display: grid; grid-template-columns: repeat(auto-fill, minmax(13.5rem, 1fr)); column-gap: 0.5rem; }
+  .obstacle { height: 100%; align-content: start; }
+}

@@ -20,7 +20,13 @@
   transition: background-size 0.35s ease-out;
 }
 
-small { grid-column: 2; color: var(--faded-ink); font-size: 0.77rem; font-style: italic; line-height: 1.15; }
+/* This face is narrow enough to keep every reason on one line, and so the columns' rows level. */
+small {
+  grid-column: 2;
+  color: var(--faded-ink);
+  font: italic 0.77rem / 1.15 "Times New Roman", "Liberation Serif", serif;
+}
+
 b { color: var(--green-ink); font-weight: 700; }
 
 .open:hover { background: var(--paper-dark); }

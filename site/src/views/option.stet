@@ -46,6 +46,7 @@ pub view Option(seat: Seat, choice: Choice) {
     aria-label="{@title} for {roster.names[seat]}"
     aria-describedby={@note_id}
     data-tip={@explanation}
+    data-tip-side="right"
     on.click={press()}
   >
     <TickBox is_ticked={@status is :chosen}/>

@@ -18,7 +18,7 @@
 .member:hover { border-color: var(--ink); }
 .member[aria-pressed="true"] { border-style: dashed; background: none; }
 .member[aria-pressed="true"] :is(.portrait, .who) { filter: grayscale(1); opacity: 0.55; }
-.who { display: grid; }
+.who { display: grid; align-self: start; }
 .name { color: var(--pen); font-size: 1.25rem; font-style: italic; overflow-wrap: anywhere; }
 small { color: var(--ink); font-size: 0.9rem; }
 .mark { display: grid; place-items: center; height: 1.8rem; color: var(--red-ink); font-size: 0.85rem; }
@@ -52,3 +52,10 @@ h3 { display: flex; align-items: center; gap: 0.4rem; font-size: 1.03rem; }
 .hand { --arms-size: 0.62rem; display: flex; align-items: center; gap: 0.4rem; margin-top: 0.15rem; font-size: 0.92rem; }
 .hand i { color: var(--pen); }
 .hand s { color: var(--faded-ink); font-style: italic; }
+
+@media screen and (width < 40rem) {
+  .members { gap: 0.25rem; }
+  .member { --arms-size: 1.15rem; --stamp-size: 0.55rem; grid-template-rows: auto 1fr auto; padding-inline: 0.1rem; }
+  .name { font-size: 1rem; }
+  small, .mark { font-size: 0.72rem; }
+}
