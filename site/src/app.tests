@@ -133,7 +133,9 @@ test "the clerk's advice mends an impossible party" {
   tab.click("Marsh fever")
   expect verdict(tab)[1]
     == "Your choices are untouched. You could drop the marsh fever, or untick Tamsin’s Ropework."
+  expect tab.attribute(css(".circled"), "aria-label") == "Ropework for Tamsin"
   pick(tab, "Tamsin", ["Ropework", "Herb Lore"])
+  expect tab.count(css(".circled")) == 0
   expect verdict(tab)[0] == "Registered and ready."
 }
 

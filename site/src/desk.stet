@@ -5,6 +5,7 @@ import ./rules/guild { Obstacle }
 import ./rules/party { Choice, Seat }
 import ./rules/sheet { Sheet, read_sheet }
 import ./rules/standing { standing_of }
+import ./rules/ways_out { Entry, entries_to_erase }
 
 var history = undo.History<Sheet>.new()
 
@@ -14,6 +15,13 @@ live saved =
 
 pub live sheet = @saved.value
 pub live standing = standing_of(@sheet.party, @sheet.obstacles)
+
+pub live in_the_way: List<Entry> = if @standing is :impossible(_) {
+  entries_to_erase(@sheet.party, @sheet.obstacles)
+} else {
+  []
+}
+
 pub live can_undo = @history.can_undo()
 pub live can_redo = @history.can_redo()
 

@@ -33,7 +33,8 @@ pub fn entries_to_erase(party: Party, obstacles: [Obstacle]) -> List<Entry> {
 
   tries =
     List.filled_by(entries.size, start => misfits(entries[start..] + entries[..start], obstacles))
-  tries.min_by(erased => erased.size) else []
+  shortest = tries.min_by(erased => erased.size) else return []
+  entries.filter(entry => shortest.has(entry))
 }
 
 // Copies the entries to a blank sheet in order, and returns those that were closed by their turn.

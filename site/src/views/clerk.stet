@@ -4,7 +4,7 @@ import ../roster
 import ../rules/guild { Obstacle }
 import ../rules/party { blank_party, count_hands }
 import ../rules/standing { Standing }
-import ../rules/ways_out { entries_to_erase, obstacles_to_untick }
+import ../rules/ways_out { obstacles_to_untick }
 import ../wording
 
 table icon_of(standing: Standing) -> icons.Drawing {
@@ -92,8 +92,8 @@ view Ready() {
 
 view Impossible(blamed: List<Obstacle>) {
   live to_untick = obstacles_to_untick(desk.sheet.party, desk.sheet.obstacles)
-  live to_erase = entries_to_erase(desk.sheet.party, desk.sheet.obstacles)
-    .map(entry => "{roster.names[entry.seat]}’s {wording.title_of(entry.choice)}")
+  live to_erase =
+    desk.in_the_way.map(entry => "{roster.names[entry.seat]}’s {wording.title_of(entry.choice)}")
 
   <strong>{wording.impossibility(blamed)}</strong>
   <p>

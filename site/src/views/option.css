@@ -33,6 +33,7 @@ b { color: var(--green-ink); font-weight: 700; }
 .chosen, .chosen:hover { background: #dfe5ea; color: var(--pen); }
 .chosen .title { font-weight: 700; }
 .chosen small { color: #4d5a72; }
+.circled { border-radius: 0.9rem 0.5rem 1rem 0.6rem; box-shadow: inset 0 0 0 2px var(--red-ink); }
 
 .closed { --box-opacity: 0.25; color: #8f8163; opacity: 1; cursor: help; }
 .closed .title { background-size: 100% 1px; }

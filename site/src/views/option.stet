@@ -4,6 +4,7 @@ import ../roster
 import ../rules/guild { Skill }
 import ../rules/options { Status, status_of }
 import ../rules/party { Choice, Seat }
+import ../rules/ways_out { Entry }
 import ../wording
 import ./marks { TickBox }
 
@@ -40,6 +41,7 @@ pub view Option(seat: Seat, choice: Choice) {
 
   <button
     class="option plain {class_of(@status)}"
+    class.circled={desk.in_the_way.has(Entry { seat, choice })}
     role="checkbox"
     aria-checked={@status is :chosen}
     aria-disabled={@status is :closed(_)}
