@@ -1,4 +1,5 @@
 import test_tabs { css, open_tab, wait }
+import ./rules/guild { Obstacle }
 import ./steps { chosen, note, open_options, pick, pick_all_rounders, pick_three_doctors, verdict }
 
 with test_tabs
@@ -159,4 +160,11 @@ test "the sheet fits every width of window, even with a long name" {
     tab.resize(width, 800)
     expect not tab.overflows_horizontally(css("html"))
   }
+}
+
+test "a party can be chosen for all ten obstacles at once" {
+  tab = open_tab("/")
+  for obstacle in Obstacle.all[3..] { tab.click(obstacle.title) }
+  pick_all_rounders(tab)
+  expect verdict(tab)[0] == "Registered and ready." and tab.count(css(".pip.filled")) == 20
 }
