@@ -19,6 +19,13 @@ pub view Obstacles() {
 view ObstacleBox(obstacle: Obstacle) {
   live is_ticked = desk.sheet.obstacles.has(obstacle)
   live hands = who_handles(desk.sheet.party, obstacle)
+  live hands_here = who_handles(desk.sheet.party, obstacle, roster.absent).size
+  live names = @hands.map(seat => if roster.absent.has(seat) {
+    "{roster.names[seat]} (absent)"
+  } else {
+    "{roster.names[seat]}"
+  })
+
   live is_blamed = desk.standing is :impossible(blamed) and blamed.has(obstacle)
   live is_one_too_many = desk.standing is not :impossible(_)
     and not can_complete(desk.sheet.party, desk.sheet.obstacles + [obstacle])
@@ -38,7 +45,7 @@ view ObstacleBox(obstacle: Obstacle) {
     if @is_ticked {
       <span class="pips" id="pips-{obstacle.name}">
         for hand in 0..2 {
-          <span class="pip" class.filled={hand < @hands.size}></span>
+          <span class="pip" class.filled={hand < @hands_here}></span>
         }
       </span>
     }
@@ -48,9 +55,9 @@ view ObstacleBox(obstacle: Obstacle) {
       } else if not @is_ticked or @hands.is_empty() {
         "{wording.skills_for(obstacle)}"
       } else if @hands.size == 1 {
-        "Only {roster.name_series(@hands)}"
+        "Only {@names[0]}"
       } else {
-        "{roster.name_series(@hands)}"
+        "{wording.series(@names, "and")}"
       }
     </small>
   </button>

@@ -1,5 +1,5 @@
 import test_tabs { css, open_tab }
-import ../steps { chosen, open_options, pick, pick_all_rounders }
+import ../steps { chosen, note, open_options, pick, pick_all_rounders }
 
 with test_tabs
 
@@ -18,6 +18,7 @@ test "marking someone absent shows who covers for them, and what rests on one pe
   expect tab.texts(css("#cover-door i")) == ["Odo, with Wallbreaking"]
   expect tab.texts(css("#cover-door s")) == ["Wren, with Lockpicking"]
   expect tab.count(css("#character-0 .stamp")) == 1
+  expect note(tab, "door") == "Wren (absent) and Odo" and tab.count(css("#pips-door .filled")) == 1
 
   tab.click("Mark Wren absent")
   expect tab.texts(css(".depth")) == ["Safe", "Safe", "Safe"] and tab.count(css(".stamp")) == 0
