@@ -51,3 +51,7 @@ h2, h3, p { margin: 0; }
 @media (prefers-reduced-motion: reduce) {
   *, ::before, ::after { animation: none !important; transition: none !important; }
 }
+
+@media print {
+  html { background: none; }
+}

@@ -34,6 +34,7 @@ hgroup .guild {
 }
 
 nav { display: flex; align-items: center; gap: 1.2rem; }
+nav button { border: 1px solid var(--rule); background: var(--paper-light); }
 nav a { color: var(--red-ink); }
 
 .parts {
@@ -54,4 +55,9 @@ nav a { color: var(--red-ink); }
   .sheet::before { content: none; }
   .masthead img { width: 3rem; }
   hgroup .guild { font-size: 0.62rem; letter-spacing: 0.06em; }
+}
+
+@media print {
+  .sheet { --margin: 0px; width: 100%; margin: 0; padding: 0; background: none; box-shadow: none; zoom: 0.75; }
+  .sheet::before, nav { display: none; }
 }

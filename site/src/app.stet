@@ -1,3 +1,4 @@
+import icons { Icon }
 import widgets/toasts
 import widgets/tooltips
 import ./views/bylaws { Bylaws }
@@ -18,6 +19,7 @@ view Page() {
       <nav>
         <a href="#roll-call">"Roll call"</a>
         <a href="#bylaws">"Bylaws"</a>
+        <button on.click={Window.print()}><Icon name={icons.printer}/>"Print"</button>
       </nav>
     </header>
     <div class="parts">

@@ -168,3 +168,14 @@ test "a party can be chosen for all ten obstacles at once" {
   pick_all_rounders(tab)
   expect verdict(tab)[0] == "Registered and ready." and tab.count(css(".pip.filled")) == 20
 }
+
+test "the printed sheet has only what was ticked, and the verdict" {
+  tab = open_tab("/")
+  pick(tab, "Wren", ["Fen Pilot"])
+  left_off = ["Latchwright for Wren", "Shifting maze", "Erase party"]
+  expect left_off.all(label => tab.is_visible(label))
+  tab.set_printing(true)
+  expect not left_off.any(label => tab.is_visible(label))
+  expect tab.is_visible("Fen Pilot for Wren")
+    and tab.is_visible("This party can still be completed.")
+}

@@ -60,3 +60,9 @@ button:disabled { opacity: 0.4; }
   .tools { width: 100%; }
   .fill { margin-inline-start: auto; }
 }
+
+@media print {
+  .clerk, .clerk.ready, .clerk.impossible { position: static; background: none; box-shadow: none; }
+  strong, p { color: var(--ink); }
+  .seal, .tools, a { display: none; }
+}

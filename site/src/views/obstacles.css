@@ -37,3 +37,7 @@ small { grid-column: 2 / -1; overflow-wrap: anywhere; color: var(--faded-ink); f
   ul { display: grid; grid-template-columns: repeat(auto-fill, minmax(13.5rem, 1fr)); column-gap: 0.5rem; }
   .obstacle { height: 100%; align-content: start; }
 }
+
+@media print {
+  .rule, .pips, li:has([aria-checked="false"]) { display: none; }
+}

@@ -39,3 +39,8 @@ b { color: var(--green-ink); font-weight: 700; }
 .closed .title { background-size: 100% 1px; }
 .for-the-party, .for-the-party:hover { background: #9c2a1c12; }
 .for-the-party, .for-the-party small { color: var(--red-ink); }
+
+/* The printed sheet is for the table, so it has only what was chosen. */
+@media print {
+  .option:not(.chosen) { display: none; }
+}

@@ -59,3 +59,8 @@ h3 { display: flex; align-items: center; gap: 0.4rem; font-size: 1.03rem; }
   .name { font-size: 1rem; }
   small, .mark { font-size: 0.72rem; }
 }
+
+@media print {
+  .members, .part-heading p { display: none; }
+  .cover { break-inside: avoid; }
+}
