@@ -69,21 +69,26 @@ fn broken_rule(character: Character, choice: Choice) -> Reason? {
   match choice {
     :calling(calling) =>
       :not_taught(calling, try character.skills.first_where(held => not calling.teaches(held)))
-    :skill(skill) => {
-      if character.calling is some(calling) and not calling.teaches(skill) {
-        return :not_taught(calling, skill)
-      }
+    :skill(skill) => rule_against(character, skill)
+  }
+}
 
-      if character.skills.size >= 2 { return :has_two_skills }
-      held = try character.skills.first()
-      if clash_between(held, skill) is some(clash) { return :clashes_with(held, clash) }
-      if Calling.all.any(calling => calling.teaches(held) and calling.teaches(skill)) {
-        return none
-      }
+// Having two skills is given last, since it suggests that unticking either would be enough.
+fn rule_against(character: Character, skill: Skill) -> Reason? {
+  claim if result is some(rule) { is_broken(rule, character, :skill(skill)) }
 
-      :never_taught_with(held)
+  if character.calling is some(calling) and not calling.teaches(skill) {
+    return :not_taught(calling, skill)
+  }
+
+  for held in character.skills {
+    if clash_between(held, skill) is some(clash) { return :clashes_with(held, clash) }
+    if not Calling.all.any(calling => calling.teaches(held) and calling.teaches(skill)) {
+      return :never_taught_with(held)
     }
   }
+
+  if character.skills.size >= 2 { :has_two_skills } else { none }
 }
 
 // Some obstacles that this party can't cover together, pared down until none can be left out.

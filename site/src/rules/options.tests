@@ -27,6 +27,11 @@ test "a skill closes those that it clashes with, and those that no calling teach
   expect status_for(picker, :skill(:quillcraft)) == :open
 }
 
+test "a clash is the reason given even when both skills have been chosen" {
+  doctor = finished(:hedge_doctor, :grave_manners, :droving)
+  expect status_for(doctor, :skill(:herb_lore)) == :closed(:clashes_with(:droving, :grazing))
+}
+
 test "the last two who could open the door are kept for it" {
   var party = blank_party()
   for seat in 0..3 { party[seat] = Character { calling: :hedge_doctor } }
