@@ -2,6 +2,7 @@
 import ./guild { Calling }
 import ./party { Character }
 
+// A proof knows only the type of a constant, so the type says that the list is right.
 type Catalog { characters: List<Character> }
   claim every character in @characters { character.is_finished() }
   claim every character: Character {
@@ -22,7 +23,6 @@ pub fn ways_to_finish(draft: Character) -> List<Character> {
 fn make_catalog() -> Catalog {
   var characters = List<Character>()
   for at, calling in Calling.all {
-    invariant every character in characters { character.is_finished() }
     invariant every character: Character {
       if character.is_finished() and character.calling is some(its) and Int(its) < at {
         characters.has(character)

@@ -22,10 +22,6 @@ fn offers_of(draft: Character, obstacles: [Obstacle]) -> Offers {
   ways = ways_to_finish(draft)
   var offers: Offers = []
   for at, character in ways {
-    invariant every offer in offers {
-      any way in ways { stands_for(offer, way, obstacles) }
-    }
-
     invariant every i in 0..at {
       any offer in offers { stands_for(offer, ways[i], obstacles) }
     }

@@ -4,7 +4,7 @@ import ./guild { Obstacle }
 
 // One bit for each obstacle, since a click may cost a hundred thousand steps of the search.
 pub type ObstacleSet { bits: u16 = 0 }
-  claim @bits < 1024
+  claim @bits < 1024  // There are ten obstacles.
 
 pub fn ObstacleSet.has(self, obstacle: Obstacle) -> Bool { ((@bits >> Int(obstacle)) & 1) == 1 }
 
@@ -101,6 +101,7 @@ fn most_help(offers: Offers, wanted: ObstacleSet) -> Int {
   most
 }
 
+// A need can't be met by seats whose best offers add up to less than it.
 proof fn counting_is_safe(need: Need, seats: [Offers], wanted: ObstacleSet) {
   require (need.first.bits & ~wanted.bits) == 0
   claim if is_meetable(need, seats) {

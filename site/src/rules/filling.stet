@@ -14,9 +14,9 @@ pub fn filled_in(drafts: Party, obstacles: [Obstacle], seed: u32) -> Party? {
   if not can_complete(drafts, obstacles) { return none }
   var party: Party = drafts, dice = random.new(seed)
   for seat in 0..party_size {
+    // Each character leaves the party completable, so this never has to go back.
     invariant is_completable(party, obstacles)
     invariant every done in 0..seat { party[done].finishes(drafts[done]) }
-    invariant every left in seat..party_size { identical(party[left], drafts[left]) }
 
     ways = workable_ways(party, obstacles, seat)
     at = least_dull(ways, party, obstacles, dice.below(ways.size))
@@ -45,11 +45,6 @@ fn workable_ways(party: Party, obstacles: [Obstacle], seat: Seat) -> List<Charac
   prove every full: List<Character> {
     if keeps_all(full, party) and is_ready(full, obstacles) {
       any way in ways { is_completable(with_character(party, seat, way), obstacles) }
-    }
-  } by {
-    prove ways.has(full[seat])
-    prove every way in ways {
-      if way == full[seat] { keeps_all(full, with_character(party, seat, way)) }
     }
   }
 

@@ -13,7 +13,6 @@ pub fn standing_of(party: Party, obstacles: [Obstacle]) -> Standing {
     not is_completable(party, blamed) and every obstacle in blamed { obstacles.has(obstacle) }
   }
 
-  prove keeps_all(party, party)
   if not can_complete(party, obstacles) { return :impossible(obstacles_to_blame(party, obstacles)) }
   if is_ready(party, obstacles) { :ready } else { :unfinished }
 }

@@ -50,7 +50,6 @@ proof fn misses_nothing(
   claim is_meetable(need, seats)
 
   if seats.is_empty() { return }
-  prove party[0].finishes(drafts[0]) and are_offers_of(seats[0], drafts[0], obstacles)
   if seats[0].first_where(offer => stands_for(offer, party[0], obstacles)) is some(offer) {
     misses_nothing(party[1..], drafts[1..], obstacles, seats[1..], need.after(offer))
   }
@@ -62,14 +61,10 @@ proof fn invents_nothing(drafts: [Character], obstacles: [Obstacle], seats: [Off
   require is_meetable(need, seats) and drafts.size <= party_size
   claim any party: List<Character> { is_answer(party, drafts, need) }
 
-  if seats.is_empty() {
-    has_answer([], drafts, need)
-    return
-  }
+  if seats.is_empty() { return }
 
   offer = seats[0].first_where(offer => is_meetable(need.after(offer), seats[1..])) else return
   invents_nothing(drafts[1..], obstacles, seats[1..], need.after(offer))
-  prove are_offers_of(seats[0], drafts[0], obstacles)
   prove every first: Character {
     every rest: List<Character> {
       if first.finishes(drafts[0])
@@ -83,6 +78,7 @@ proof fn invents_nothing(drafts: [Character], obstacles: [Obstacle], seats: [Off
   }
 }
 
+// This points the prover at the party that satisfies an `any`.
 proof fn has_answer(found: [Character], drafts: [Character], need: Need) {
   require is_answer(found, drafts, need) and drafts.size <= party_size
   claim any party: List<Character> { is_answer(party, drafts, need) }
