@@ -100,6 +100,13 @@ test "each obstacle shows who handles it, and the clerk counts what's left" {
   expect verdict(tab)[1] == "11 choices to go, with no obstacles ticked yet."
 }
 
+test "an obstacle with three characters counts as covered" {
+  tab = open_tab("/")
+  for name in ["Wren", "Odo", "Bram"] { pick(tab, name, ["Droving"]) }
+  expect note(tab, "river") == "Wren, Odo and Bram"
+  expect verdict(tab)[1] == "12 choices to go, with 1 of 3 obstacles covered twice."
+}
+
 test "a party is registered only while its last choice is made" {
   tab = open_tab("/")
   pick_all_rounders(tab)
@@ -125,6 +132,19 @@ test "an obstacle that makes the party impossible says so, and leaves the sheet 
 
   tab.click("Sealed door")
   expect verdict(tab)[0] == "This party can still be completed." and chosen(tab) == before
+}
+
+test "an obstacle that would fit alone may not fit beside another" {
+  tab = open_tab("/")
+  for name in ["Wren", "Odo", "Isolde"] { pick(tab, name, ["Ropework", "Wayfinding"]) }
+  expect note(tab, "fever") == "Would make the party impossible"
+  expect note(tab, "traps") == "Lockpicking or Soft Tread"
+
+  tab.click("Dead language")
+  tab.click("Marsh fever")
+  expect verdict(tab)[0]
+    == "This party is impossible: it can’t cover the sealed door and the marsh fever twice each."
+  expect tab.texts(css(".blamed .title")) == ["Sealed door", "Marsh fever"]
 }
 
 test "the clerk's advice mends an impossible party" {

@@ -34,6 +34,10 @@ test "two absences can leave an obstacle to nobody" {
     "Nobody here can handle the sealed door.",
     "Resting on one person: the flooded river and the dead language.",
   ]
+  expect tab.texts(css(".bare h3")) == ["Sealed door"]
+  expect tab.texts(css(".thin h3")) == ["Flooded river", "Dead language"]
+  expect tab.texts(css(".member small"))
+    == ["Latchwright", "Latchwright", "Barrow Clerk", "Hedge Doctor", "Fen Pilot"]
   expect tab.texts(css("#cover-door p")) == ["Nobody covers for Wren and Odo."]
 }
 
@@ -48,6 +52,8 @@ test "the roll can be called on a half-filled sheet, and changes nothing on it" 
     "Wren and Bram cover for Odo.",
     "Nobody has Grave Manners or Quillcraft yet.",
   ]
+  expect tab.texts(css(".depth")) == ["Rests on one", "Safe", "Nobody"]
+  expect tab.texts(css(".thin h3")) == ["Sealed door"]
   expect (chosen(tab), open_options(tab, 2)) == before
 }
 
