@@ -50,6 +50,10 @@ pub fn Skill.handles(self, obstacle: Obstacle) -> Bool { @obstacles.has(obstacle
 pub fn Calling.teaches(self, skill: Skill) -> Bool { @skills.has(skill) }
 
 pub fn clash_between(a: Skill, b: Skill) -> Clash? {
+  claim every clash: Clash {
+    (result == clash) == ([a, b].has(clash.one) and [a, b].has(clash.other))
+  }
+
   Clash.all.first_where(
     clash => (clash.one, clash.other) == (a, b) or (clash.one, clash.other) == (b, a)
   )

@@ -1,6 +1,6 @@
 // Characters and parties, and what it means for a party to be ready. Every claim about the sheet
-// rests on the definitions here.
-import ./guild { Calling, Obstacle, Skill, clash_between }
+// rests on the definitions here, so their own claims say each again in terms of ticked boxes.
+import ./guild { Calling, Clash, Obstacle, Skill, clash_between }
 
 pub const party_size = 5
 
@@ -21,7 +21,13 @@ fn are_different(skills: [Skill]) -> Bool {
 
 pub type Party = List<Character> where it.size == party_size
 
-pub fn blank_party() -> Party { List.filled(party_size, Character {}) }
+pub fn blank_party() -> Party {
+  claim every seat: Seat {
+    every choice: Choice { not result[seat].has(choice) }
+  }
+
+  List.filled(party_size, Character {})
+}
 
 pub fn Character.has(self, choice: Choice) -> Bool {
   match choice {
@@ -31,6 +37,8 @@ pub fn Character.has(self, choice: Choice) -> Bool {
 }
 
 pub fn Character.choices(self) -> List<Choice> {
+  claim every choice: Choice { result.has(choice) == @has(choice) }
+
   skills = @skills.map(skill => Choice.skill(skill))
   if @calling is some(calling) { [Choice.calling(calling)] + skills } else { skills }
 }
@@ -50,6 +58,8 @@ pub fn Character.with_choice(self, choice: Choice) -> Character {
 }
 
 pub fn Character.without(self, choice: Choice) -> Character {
+  claim every other: Choice { result.has(other) == (@has(other) and other != choice) }
+
   if not @has(choice) { return self }
   match choice {
     :calling(_) => Character { ..self, calling: none }
@@ -67,12 +77,18 @@ pub fn with_choice(party: Party, seat: Seat, choice: Choice) -> Party {
 }
 
 pub fn Character.handles(self, obstacle: Obstacle) -> Bool {
+  claim result == any skill: Skill { @has(:skill(skill)) and skill.obstacles.has(obstacle) }
+
   @skills.any(skill => skill.handles(obstacle))
 }
 
 // A finished character has a calling, and two different skills that it teaches and that don't
 // clash.
 pub fn Character.is_finished(self) -> Bool {
+  spec is_taught = @calling is some(its) and every skill in @skills { its.skills.has(skill) }
+  spec has_clash = any clash: Clash { @has(:skill(clash.one)) and @has(:skill(clash.other)) }
+  claim result == (@skills.size == 2 and is_taught and not has_clash)
+
   calling = @calling else return false
   [a, b] = @skills else return false
   a != b and calling.teaches(a) and calling.teaches(b) and clash_between(a, b) is none
@@ -80,6 +96,11 @@ pub fn Character.is_finished(self) -> Bool {
 
 // Whether this character has every choice that the draft has.
 pub fn Character.keeps(self, draft: Character) -> Bool {
+  claim result == every choice: Choice { @has(choice) or not draft.has(choice) }
+
+  // These name the boxes that could have been lost.
+  prove if draft.calling is some(calling) { draft.has(:calling(calling)) }
+  prove every skill in draft.skills { draft.has(:skill(skill)) }
   (draft.calling is none or @calling == draft.calling)
     and draft.skills.all(skill => @skills.has(skill))
 }
@@ -87,11 +108,20 @@ pub fn Character.keeps(self, draft: Character) -> Bool {
 pub spec fn Character.finishes(self, draft: Character) -> Bool { @is_finished() and @keeps(draft) }
 
 pub fn count_hands(party: [Character], obstacle: Obstacle) -> Int {
+  // Two hands are two different characters.
+  claim (result >= 2) == any later in 0..party.size {
+    party[later].handles(obstacle) and any earlier in 0..later { party[earlier].handles(obstacle) }
+  }
+
   party.count(character => character.handles(obstacle))
 }
 
 // A party is ready when everyone is finished, and two different characters handle each obstacle.
 pub fn is_ready(party: [Character], obstacles: [Obstacle]) -> Bool {
+  spec is_anyone_unfinished = any character in party { not character.is_finished() }
+  spec is_anything_short = any obstacle in obstacles { count_hands(party, obstacle) < 2 }
+  claim result == not (is_anyone_unfinished or is_anything_short)
+
   party.all(character => character.is_finished())
     and obstacles.all(obstacle => count_hands(party, obstacle) >= 2)
 }
