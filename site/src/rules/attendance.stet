@@ -2,12 +2,19 @@
 import ./guild { Obstacle }
 import ./party { Party, Seat, count_hands, is_ready, party_size }
 
+// Nobody is listed twice, so the size of such a list is a number of people.
+spec fn are_in_order(seats: [Seat]) -> Bool {
+  every later in 0..seats.size {
+    every earlier in 0..later { seats[earlier] < seats[later] }
+  }
+}
+
 pub fn who_handles(party: Party, obstacle: Obstacle, absent: [Seat] = []) -> List<Seat> {
   claim every seat: Seat {
     result.has(seat) == (party[seat].handles(obstacle) and not absent.has(seat))
   }
 
-  claim every at in 1..result.size { result[at - 1] < result[at] }
+  claim are_in_order(result)
 
   var seats = List<Seat>()
   for seat in 0..party_size {
@@ -20,14 +27,27 @@ pub fn who_handles(party: Party, obstacle: Obstacle, absent: [Seat] = []) -> Lis
 // Those who handle an obstacle, split by whether they came.
 pub data Cover { key obstacle: Obstacle, present: List<Seat>, missing: List<Seat> }
 
-pub fn cover_of(party: Party, obstacle: Obstacle, absent: [Seat]) -> Cover {
-  claim every seat: Seat {
-    result.present.has(seat) == (party[seat].handles(obstacle) and not absent.has(seat))
+spec fn Cover.is_true_of(self, party: Party, absent: [Seat]) -> Bool {
+  are_in_order(@present) and are_in_order(@missing) and every seat: Seat {
+    can_do_it = party[seat].handles(@obstacle)
+    @present.has(seat) == (can_do_it and not absent.has(seat))
+      and @missing.has(seat) == (can_do_it and absent.has(seat))
+  }
+}
+
+// The roll call has each of tonight's obstacles once, in the guild's order.
+pub fn covers_of(party: Party, obstacles: [Obstacle], absent: [Seat]) -> List<Cover> {
+  claim result.map(cover => cover.obstacle) == Obstacle.all.filter(it => obstacles.has(it))
+  claim every cover in result { cover.is_true_of(party, absent) }
+  claim if is_ready(party, obstacles) and absent.size <= 1 {
+    every cover in result { not cover.present.is_empty() }
   }
 
-  claim every seat: Seat {
-    result.missing.has(seat) == (party[seat].handles(obstacle) and absent.has(seat))
-  }
+  Obstacle.all.filter(it => obstacles.has(it)).map(obstacle => cover_of(party, obstacle, absent))
+}
+
+fn cover_of(party: Party, obstacle: Obstacle, absent: [Seat]) -> Cover {
+  claim result.obstacle == obstacle and result.is_true_of(party, absent)
 
   missing = who_handles(party, obstacle).filter(seat => absent.has(seat))
   Cover { obstacle, present: who_handles(party, obstacle, absent), missing }

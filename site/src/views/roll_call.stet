@@ -1,15 +1,13 @@
 import ../desk
 import ../roster
-import ../rules/attendance { Cover, cover_of }
+import ../rules/attendance { Cover, covers_of }
 import ../rules/guild { Obstacle }
 import ../rules/party { Seat, party_size }
 import ../wording
 import ./marks { AbsentStamp, Arms, ObstacleIcon }
 
 pub view RollCall() {
-  live covers = Obstacle.all
-    .filter(obstacle => desk.sheet.obstacles.has(obstacle))
-    .map(obstacle => cover_of(desk.sheet.party, obstacle, roster.absent))
+  live covers = covers_of(desk.sheet.party, desk.sheet.obstacles, roster.absent)
 
   <section id="roll-call">
     <header class="part-heading">
