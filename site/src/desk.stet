@@ -3,15 +3,20 @@ import storage
 import extra/undo
 import ./rules/guild { Obstacle }
 import ./rules/party { Choice, Seat }
-import ./rules/sheet { Sheet, read_sheet }
+import ./rules/sheet { Sheet, read_sheet, write_sheet }
 import ./rules/standing { standing_of }
 import ./rules/ways_out { Entry, entries_to_erase }
 
 var history = undo.History<Sheet>.new()
 
 // The history goes when another tab changes the sheet, or Undo would erase that tab's work.
-live saved =
-  storage.slot("sheet", Sheet(), from_text: read_sheet, on.outside_change: @history.clear())
+live saved = storage.slot(
+  "sheet",
+  Sheet(),
+  from_text: read_sheet,
+  to_text: write_sheet,
+  on.outside_change: @history.clear(),
+)
 
 pub live sheet = @saved.value
 pub live standing = standing_of(@sheet.party, @sheet.obstacles)

@@ -107,6 +107,17 @@ pub fn Character.keeps(self, draft: Character) -> Bool {
 
 pub spec fn Character.finishes(self, draft: Character) -> Bool { @is_finished() and @keeps(draft) }
 
+// Whether this character, finished or not, breaks none of the guild's rules.
+pub fn Character.is_lawful(self) -> Bool {
+  has_teacher = Calling.all.any(
+    calling => (@calling is none or @calling == calling) and @skills.all(it => calling.teaches(it))
+  )
+  has_clash = Clash.all.any(clash => @skills.has(clash.one) and @skills.has(clash.other))
+  @skills.size <= 2 and has_teacher and not has_clash
+}
+
+pub fn are_lawful(party: [Character]) -> Bool { party.all(character => character.is_lawful()) }
+
 pub fn count_hands(party: [Character], obstacle: Obstacle) -> Int {
   // Two hands are two different characters.
   claim (result >= 2) == any later in 0..party.size {

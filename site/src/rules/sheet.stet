@@ -4,9 +4,10 @@ import ./completion { can_complete }
 import ./filling { filled_in }
 import ./guild { Obstacle }
 import ./party {
-  Character, Choice, Party, Seat, blank_party, is_completable, is_ready, keeps_all, party_size,
-  with_choice,
+  Character, Choice, Party, Seat, are_lawful, blank_party, is_completable, is_ready, keeps_all,
+  party_size, with_choice,
 }
+import ./proofs/lawful { completable_is_lawful }
 
 // The obstacles are in the order that they were ticked.
 pub type Sheet { pub readonly obstacles: List<Obstacle>, pub readonly party: Party }
@@ -14,6 +15,8 @@ pub type Sheet { pub readonly obstacles: List<Obstacle>, pub readonly party: Par
   claim every later in 0..@obstacles.size {
     every earlier in 0..later { @obstacles[earlier] != @obstacles[later] }
   }
+  // An obstacle may have made the party impossible, but no character breaks the guild's rules.
+  claim are_lawful(@party)
 
 pub Sheet is Json
 
@@ -43,6 +46,7 @@ pub fn Sheet.choose(edit self, seat: Seat, choice: Choice) {
   claim identical(@obstacles, old @obstacles)
 
   changed = with_choice(@party, seat, choice)
+  proof completable_is_lawful(changed, @obstacles)
   if can_complete(changed, @obstacles) { @party = changed }
 }
 
@@ -73,14 +77,17 @@ pub fn Sheet.fill_blanks(edit self, seed: u32) {
 }
 
 pub fn Sheet.erase_party(edit self) {
-  claim identical(@obstacles, old @obstacles)
+  claim identical(@obstacles, old @obstacles) and identical(@party, blank_party())
 
   @party = blank_party()
 }
 
-// Saved text may have been edited by hand. A sheet whose obstacles are too many is fine, but one
-// with a character that breaks the guild's rules can't have come from this page.
-pub fn read_sheet(text: Str) -> Sheet? {
-  sheet = try json.try_decode<Sheet>(text)
-  if can_complete(sheet.party, []) { sheet } else { none }
+// Saved text may have been edited by hand, so decoding tests the type's claims.
+pub fn read_sheet(text: Str) -> Sheet? { json.try_decode<Sheet>(text) }
+
+// Every sheet is read back as it was saved, even one whose party is impossible.
+pub fn write_sheet(sheet: Sheet) -> Text {
+  claim read_sheet(result) == sheet
+
+  json.encode(sheet)
 }

@@ -32,6 +32,9 @@ test "a saved sheet is read only if it has five lawful characters and no repeats
     `{"obstacles":["door","door"],"party":[{},{},{},{},{}]}`,
     `{"obstacles":[],"party":[{"skills":["droving","droving"]},{},{},{},{}]}`,
     `{"obstacles":[],"party":[{"skills":["droving","herb_lore"]},{},{},{},{}]}`,
+    `{"obstacles":[],"party":[{},{"skills":["droving","lockpicking"]},{},{},{}]}`,
+    `{"obstacles":[],"party":[{},{},{"skills":["droving","ropework","wayfinding"]},{},{}]}`,
+    `{"obstacles":[],"party":[{},{},{},{},{"calling":"latchwright","skills":["droving"]}]}`,
   )
   expect read_sheet(damaged) is none
 }
