@@ -1,7 +1,9 @@
 // Which options are open, and why the others are closed.
 import ./completion { can_complete }
 import ./guild { Calling, Clash, Obstacle, Skill, clash_between }
-import ./party { Character, Choice, Party, Seat, is_completable, with_choice }
+import ./party { Character, Choice, Party, Seat, are_lawful, is_completable, with_choice }
+import ./proofs/easing { fewer_obstacles_are_easier }
+import ./proofs/lawful { completable_is_lawful, lawful_is_completable }
 
 pub type Status = chosen | open | closed(Reason)
 
@@ -28,6 +30,10 @@ pub fn status_of(party: Party, obstacles: [Obstacle], seat: Seat, choice: Choice
 
   if can_complete(changed, obstacles) { return :open }
   if not can_complete(party, obstacles) { return :closed(:party_is_impossible) }
+
+  // No rule is broken, so some obstacle is at fault.
+  proof completable_is_lawful(party, obstacles)
+  proof lawful_is_completable(changed)
   :closed(:leaves_short(obstacles_to_blame(changed, obstacles)))
 }
 
@@ -40,8 +46,9 @@ spec fn is_true(
   choice: Choice,
 ) -> Bool {
   match reason {
-    :leaves_short(blamed) => (every obstacle in blamed { obstacles.has(obstacle) })
-      and not is_completable(with_choice(party, seat, choice), blamed)
+    :leaves_short(blamed) => is_completable(party, obstacles)
+      and not blamed.is_empty()
+      and are_to_blame(blamed, with_choice(party, seat, choice), obstacles)
     :party_is_impossible => not is_completable(party, obstacles)
     else => is_broken(reason, party[seat], choice)
   }
@@ -50,10 +57,10 @@ spec fn is_true(
 spec fn is_broken(rule: Reason, character: Character, choice: Choice) -> Bool {
   match (rule, choice) {
     (:has_two_skills, :skill(_)) => character.skills.size >= 2
-    (:not_taught(calling, skill), _) => {
-      changed = character.with_choice(choice)
-      changed.calling == calling and changed.skills.has(skill) and not calling.teaches(skill)
-    }
+    (:not_taught(calling, held), :calling(tried)) =>
+      calling == tried and character.skills.has(held) and not calling.teaches(held)
+    (:not_taught(calling, skill), :skill(tried)) =>
+      skill == tried and character.calling == calling and not calling.teaches(skill)
     (:clashes_with(held, clash), :skill(skill)) =>
       character.skills.has(held) and clash_between(held, skill) == clash
     (:never_taught_with(held), :skill(skill)) => character.skills.has(held)
@@ -65,6 +72,7 @@ spec fn is_broken(rule: Reason, character: Character, choice: Choice) -> Bool {
 // The guild's rule that this choice would break, whatever the rest of the party is.
 fn broken_rule(character: Character, choice: Choice) -> Reason? {
   claim if result is some(rule) { is_broken(rule, character, choice) }
+  claim if result is none and character.is_lawful() { character.with_choice(choice).is_lawful() }
 
   match choice {
     :calling(calling) =>
@@ -91,10 +99,20 @@ fn rule_against(character: Character, skill: Skill) -> Reason? {
   if character.skills.size >= 2 { :has_two_skills } else { none }
 }
 
+// These obstacles are ticked and can't be covered together, though without any one the rest can.
+pub spec fn are_to_blame(blamed: [Obstacle], party: Party, obstacles: [Obstacle]) -> Bool {
+  not is_completable(party, blamed) and every obstacle in blamed {
+    obstacles.has(obstacle) and is_completable(party, blamed.filter(other => other != obstacle))
+  }
+}
+
 // Some obstacles that this party can't cover together, pared down until none can be left out.
 pub fn obstacles_to_blame(party: Party, obstacles: [Obstacle]) -> List<Obstacle> {
   claim every obstacle in result { obstacles.has(obstacle) }
   claim if not is_completable(party, obstacles) { not is_completable(party, result) }
+  claim if is_completable(party, []) and not is_completable(party, obstacles) {
+    not result.is_empty() and are_to_blame(result, party, obstacles)
+  }
 
   // One obstacle makes the clearest reason, and paring alone might pass it over.
   if obstacles.first_where(obstacle => not can_complete(party, [obstacle])) is some(alone) {
@@ -102,8 +120,26 @@ pub fn obstacles_to_blame(party: Party, obstacles: [Obstacle]) -> List<Obstacle>
   }
 
   var blamed = obstacles.list()
-  for obstacle in obstacles {
+  for at, obstacle in obstacles {
+    invariant every tried in obstacles[..at] {
+      if blamed.has(tried) {
+        is_completable(party, blamed.filter(other => other != tried))
+      }
+    }
+
     fewer = blamed.filter(other => other != obstacle)
+    prove every tried: Obstacle {
+      if is_completable(party, blamed.filter(other => other != tried)) {
+        is_completable(party, fewer.filter(other => other != tried))
+      }
+    } by {
+      fewer_obstacles_are_easier(
+        party,
+        fewer.filter(other => other != tried),
+        blamed.filter(other => other != tried),
+      )
+    }
+
     if not can_complete(party, fewer) { blamed = fewer }
   }
 

@@ -1,8 +1,9 @@
 // The clerk's verdict on the sheet as a whole.
 import ./completion { can_complete }
 import ./guild { Obstacle }
-import ./options { obstacles_to_blame }
-import ./party { Party, is_completable, is_ready, keeps_all }
+import ./options { are_to_blame, obstacles_to_blame }
+import ./party { Party, are_lawful, is_completable, is_ready }
+import ./proofs/lawful { lawful_is_completable }
 
 pub type Standing = unfinished | ready | impossible(blamed: List<Obstacle>)
 
@@ -13,6 +14,12 @@ pub fn standing_of(party: Party, obstacles: [Obstacle]) -> Standing {
     not is_completable(party, blamed) and every obstacle in blamed { obstacles.has(obstacle) }
   }
 
+  // A sheet's party is always lawful.
+  claim if result is :impossible(blamed) and are_lawful(party) {
+    not blamed.is_empty() and are_to_blame(blamed, party, obstacles)
+  }
+
+  proof lawful_is_completable(party)
   if not can_complete(party, obstacles) { return :impossible(obstacles_to_blame(party, obstacles)) }
   if is_ready(party, obstacles) { :ready } else { :unfinished }
 }

@@ -7,9 +7,10 @@ pub proof fn completable_is_lawful(drafts: [Character], obstacles: [Obstacle]) {
 }
 
 pub proof fn lawful_is_completable(drafts: [Character]) {
-  require are_lawful(drafts) and drafts.size <= party_size
-  claim is_completable(drafts, [])
+  require drafts.size <= party_size
+  claim if are_lawful(drafts) { is_completable(drafts, []) }
 
+  if not are_lawful(drafts) { return }
   if drafts.is_empty() {
     is_completed_by([], drafts)
     return
