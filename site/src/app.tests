@@ -160,6 +160,45 @@ test "the clerk's advice mends an impossible party" {
   expect verdict(tab)[0] == "Registered and ready."
 }
 
+test "advice with several parts names them all, and works once the last is followed" {
+  tab = open_tab("/")
+  pick(tab, "Wren", ["Latchwright", "Lockpicking", "Quillcraft"])
+  pick(tab, "Odo", ["Well Digger", "Wallbreaking", "Grave Manners"])
+  pick(tab, "Isolde", ["Roofrunner", "Lockpicking", "Soft Tread"])
+  for name in ["Bram", "Tamsin"] { pick(tab, name, ["Fen Pilot", "Ropework", "Wayfinding"]) }
+  for obstacle in ["Marsh fever", "Sheer cliff", "Hungry beast"] { tab.click(obstacle) }
+  expect verdict(tab)[1]
+    == "Your choices are untouched. "
+      + "You could drop the marsh fever and the hungry beast, "
+      + "or untick Bram’s Wayfinding and Tamsin’s Wayfinding."
+  expect List.filled_by(5, seat => tab.texts(css("#character-{seat} .circled .title")).join(", "))
+    == ["", "", "", "Wayfinding", "Wayfinding"]
+
+  advice: [Str; 2] =
+    each(["Marsh fever", "Hungry beast"], ["Wayfinding for Bram", "Wayfinding for Tamsin"])
+  for part in advice {
+    expect verdict(tab)[0].starts_with("This party is impossible")
+    tab.click(part)
+  }
+
+  expect not verdict(tab)[0].starts_with("This party is impossible")
+  expect tab.count(css(".circled")) == 0
+}
+
+test "a change of calling that mends an impossible party is open, and can be chosen" {
+  tab = open_tab("/")
+  tab.click("Sealed door")
+  pick_three_doctors(tab)
+  pick(tab, "Bram", ["Droving"])
+  tab.click("Sealed door")
+  expect verdict(tab)[0].starts_with("This party is impossible")
+  expect open_options(tab, 1) == ["Latchwright", "Roofrunner", "Well Digger"]
+
+  pick(tab, "Odo", ["Well Digger"])
+  expect chosen(tab) == ["Hedge Doctor", "Well Digger", "Hedge Doctor", "Droving", ""]
+  expect verdict(tab)[0] == "This party can still be completed."
+}
+
 test "the clerk fills in the blanks around what's been chosen" {
   tab = open_tab("/")
   pick_three_doctors(tab)

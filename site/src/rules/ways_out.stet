@@ -1,16 +1,39 @@
 // Advice for an impossible party. It's only advice: nothing here changes the sheet.
 import ./completion { can_complete }
 import ./guild { Obstacle }
-import ./party { Choice, Party, Seat, blank_party, is_completable, party_size, with_choice }
+import ./party {
+  Character, Choice, Party, Seat, are_lawful, blank_party, count_hands, is_completable, is_ready,
+  keeps_all, party_size, with_choice,
+}
+import ./proofs/easing { blank_party_is_completable, fewer_obstacles_are_easier }
+import ./proofs/lawful { lawful_is_completable }
+
+part proofs/ways_out
 
 pub data Entry { seat: Seat, choice: Choice }
+
+pub spec fn Entry.is_on(self, party: Party) -> Bool { party[@seat].has(@choice) }
 
 // Obstacles that the party could manage together. Those that were ticked first are kept first.
 fn obstacles_to_keep(party: Party, obstacles: [Obstacle]) -> List<Obstacle> {
   claim result.is_empty() or is_completable(party, result)
+  claim every obstacle in result { obstacles.has(obstacle) }
+
+  // No party that covers these covers any of the others too.
+  claim every full: List<Character> {
+    if keeps_all(full, party) and is_ready(full, result) {
+      every obstacle in obstacles { result.has(obstacle) or count_hands(full, obstacle) < 2 }
+    }
+  }
 
   var kept = List<Obstacle>()
-  for obstacle in obstacles {
+  for at, obstacle in obstacles {
+    invariant every full: List<Character> {
+      if keeps_all(full, party) and is_ready(full, kept) {
+        every tried in obstacles[..at] { kept.has(tried) or count_hands(full, tried) < 2 }
+      }
+    }
+
     more = kept + [obstacle]
     if can_complete(party, more) { kept = more }
   }
@@ -18,31 +41,102 @@ fn obstacles_to_keep(party: Party, obstacles: [Obstacle]) -> List<Obstacle> {
   kept
 }
 
+// Unticking all of these is enough, and unticking only some of them isn't.
 pub fn obstacles_to_untick(party: Party, obstacles: [Obstacle]) -> List<Obstacle> {
+  claim every obstacle in result { obstacles.has(obstacle) }
+  claim every left: List<Obstacle> {
+    if are_lawful(party)
+        and every it: Obstacle { result.has(it) or left.has(it) == obstacles.has(it) } {
+      is_completable(party, left) == every it in result { not left.has(it) }
+    }
+  }
+
+  proof lawful_is_completable(party)
   kept = obstacles_to_keep(party, obstacles)
+  prove every left: List<Obstacle> {
+    if are_lawful(party) and every it in left { kept.has(it) } { is_completable(party, left) }
+  } by {
+    fewer_obstacles_are_easier(party, left, kept)
+  }
+
   obstacles.filter(obstacle => not kept.has(obstacle))
 }
 
 // Erasing all of these is enough, and erasing only some of them isn't. Which entries don't fit
 // depends on where the copying starts, so this tries every start and takes the shortest list.
 pub fn entries_to_erase(party: Party, obstacles: [Obstacle]) -> List<Entry> {
-  var entries = List<Entry>()
-  for seat in 0..party_size {
-    for choice in party[seat].choices() { entries.push(Entry { seat, choice }) }
+  claim every entry in result { entry.is_on(party) }
+  claim every left: Party {
+    if every entry: Entry { result.has(entry) or entry.is_on(left) == entry.is_on(party) } {
+      is_completable(left, obstacles) == every entry in result { not entry.is_on(left) }
+    }
   }
 
+  entries = entries_of(party)
+  proof blank_party_is_completable(obstacles)
+  proof keeping_is_having(blank_party(), party)
   tries =
     List.filled_by(entries.size, start => misfits(entries[start..] + entries[..start], obstacles))
   shortest = tries.min_by(erased => erased.size) else return []
+  prove every start in 0..entries.size {
+    every entry: Entry {
+      (entries[start..] + entries[..start]).has(entry) == entries.has(entry)
+    }
+  }
+
   entries.filter(entry => shortest.has(entry))
+}
+
+fn entries_of(party: Party) -> List<Entry> {
+  claim every entry: Entry { result.has(entry) == entry.is_on(party) }
+
+  var entries = List<Entry>()
+  for seat in 0..party_size {
+    invariant every entry: Entry {
+      entries.has(entry) == (entry.seat < seat and entry.is_on(party))
+    }
+
+    entries.append(party[seat].choices().map(choice => Entry { seat, choice }))
+  }
+
+  entries
 }
 
 // Copies the entries to a blank sheet in order, and returns those that were closed by their turn.
 fn misfits(entries: [Entry], obstacles: [Obstacle]) -> List<Entry> {
+  proved require any whole: Party {
+    every entry in entries { entry.is_on(whole) }
+  }
+
+  claim every entry in result { entries.has(entry) }
+  claim every left: Party {
+    if every entry: Entry { result.has(entry) or entry.is_on(left) == entries.has(entry) } {
+      is_completable(left, obstacles) == every entry in result { not entry.is_on(left) }
+    }
+  }
+
+  proof blank_party_is_completable(obstacles)
   var party: Party = blank_party(), left_out = List<Entry>()
-  for entry in entries {
+  for at, entry in entries {
+    invariant is_completable(party, obstacles) and shuts_out(party, left_out, obstacles)
+    invariant every it: Entry {
+      entries[..at].has(it) == (it.is_on(party) or left_out.has(it))
+    }
+
     fuller = with_choice(party, entry.seat, entry.choice)
+
+    // The entries are from one party, so no calling is replaced.
+    prove every it: Entry { it.is_on(fuller) == (it == entry or it.is_on(party)) }
+    proof one_more_entry(party, fuller, entry)
     if can_complete(fuller, obstacles) { party = fuller } else { left_out.push(entry) }
+  }
+
+  prove every left: Party {
+    if every it: Entry { left_out.has(it) or it.is_on(left) == entries.has(it) } {
+      is_completable(left, obstacles) == every it in left_out { not it.is_on(left) }
+    }
+  } by {
+    all_have_to_go(party, left_out, left, obstacles)
   }
 
   left_out

@@ -1,8 +1,23 @@
 // Unticking never makes a party impossible.
 import ../guild { Obstacle }
-import ../party { Character, is_completable }
+import ../party { Character, blank_party, count_hands, keeps_all, is_ready, is_completable }
 
 pub proof fn fewer_obstacles_are_easier(drafts: [Character], fewer: [Obstacle], more: [Obstacle]) {
   require every obstacle in fewer { more.has(obstacle) }
   claim if is_completable(drafts, more) { is_completable(drafts, fewer) }
+}
+
+// This is a fact about the guild's tables: five characters can cover all ten obstacles twice.
+pub proof fn blank_party_is_completable(obstacles: [Obstacle]) {
+  claim is_completable(blank_party(), obstacles)
+
+  all_rounders: List<Character> = [
+    Character { calling: :latchwright, skills: [:lockpicking, :quillcraft] },
+    Character { calling: :latchwright, skills: [:wallbreaking, :ropework] },
+    Character { calling: :barrow_clerk, skills: [:soft_tread, :grave_manners] },
+    Character { calling: :hedge_doctor, skills: [:salt_warding, :droving] },
+    Character { calling: :fen_pilot, skills: [:herb_lore, :wayfinding] },
+  ]
+  prove every obstacle: Obstacle { count_hands(all_rounders, obstacle) >= 2 }
+  prove keeps_all(all_rounders, blank_party()) and is_ready(all_rounders, obstacles)
 }
