@@ -9,7 +9,8 @@ import ./rules/ways_out { Entry, entries_to_erase }
 
 var history = undo.History<Sheet>.new()
 
-// The history goes when another tab changes the sheet, or Undo would erase that tab's work.
+// The history goes when another tab changes the sheet, or Undo would erase that tab's work. The
+// news may come late, so whatever uses the history reads the sheet again first.
 live saved = storage.slot(
   "sheet",
   Sheet(),
@@ -46,11 +47,13 @@ pub fn fill_blanks() {
 }
 
 pub fn step_back() {
+  @saved.read_again()
   var earlier = copy @sheet
   if @history.undo(edit earlier) { @saved.set(earlier) }
 }
 
 pub fn step_forward() {
+  @saved.read_again()
   var later = copy @sheet
   if @history.redo(edit later) { @saved.set(later) }
 }

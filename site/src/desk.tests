@@ -3,6 +3,8 @@ import ./steps { chosen, pick, pick_three_doctors, verdict }
 
 with test_tabs
 
+const only_odo = `{"obstacles":["door"],"party":[{},{"skills":["ropework"]},{},{},{}]}`
+
 test "the sheet, the names and the absences outlast a reload, even when the party is impossible" {
   tab = open_tab("/")
   tab.click("Sealed door")
@@ -62,4 +64,31 @@ test "choices are kept on the page when they can't be saved" {
   tab.set_storage_full(true)
   pick(tab, "Wren", ["Droving", "Ropework"])
   expect chosen(tab)[0] == "Fen Pilot, Droving, Ropework"
+  tab.click("Undo")
+  expect chosen(tab)[0] == "Fen Pilot, Droving"
+  tab.click("Redo")
+  expect chosen(tab)[0] == "Fen Pilot, Droving, Ropework"
+}
+
+// A tab that's asleep, or kept for the Back button, hears of another tab's change late or never.
+test "Undo and Redo don't erase a change that this tab hasn't heard of yet" {
+  tab = open_tab("/")
+  pick(tab, "Wren", ["Fen Pilot", "Droving"])
+  tab.click("Undo")
+  tab.store(:local, "sheet", only_odo, is_heard: false)
+  tab.click(each("Undo", "Redo"))
+  expect chosen(tab) == ["", "Ropework", "", "", ""]
+  expect tab.is_disabled("Undo") and tab.is_disabled("Redo")
+  tab.reload()
+  expect chosen(tab) == ["", "Ropework", "", "", ""]
+}
+
+test "a choice joins a change that this tab hasn't heard of yet, and only it can be undone" {
+  tab = open_tab("/")
+  pick(tab, "Wren", ["Fen Pilot"])
+  tab.store(:local, "sheet", only_odo, is_heard: false)
+  pick(tab, "Bram", ["Droving"])
+  expect chosen(tab) == ["", "Ropework", "", "Droving", ""]
+  tab.click("Undo")
+  expect chosen(tab) == ["", "Ropework", "", "", ""] and tab.is_disabled("Undo")
 }
