@@ -1,11 +1,38 @@
 import icons { Icon }
 import widgets/toasts
 import widgets/tooltips
+import ./desk
+import ./rules/sheet { Sheet }
 import ./views/bylaws { Bylaws }
 import ./views/characters { Characters }
 import ./views/clerk { Clerk }
 import ./views/obstacles { Obstacles }
+import ./views/option
 import ./views/roll_call { RollCall }
+import ./roster
+
+// The page never changes a choice by itself. Each kind of change comes only from the view that has
+// its control, though it's only tested that the view waits to be pressed.
+claim never uses Sheet.set_obstacle except [obstacles.ObstacleBox]
+claim never uses Sheet.choose except [option.press]
+claim never uses Sheet.erase except [option.press]
+claim never uses Sheet.fill_blanks except [clerk.Tools]
+claim never uses Sheet.erase_party except [clerk.Tools]
+claim never uses desk.step_back except [clerk.Tools]
+claim never uses desk.step_forward except [clerk.Tools]
+
+// Nothing goes round those by saving in some other way.
+claim never uses Storage.set except [
+  desk.set_obstacle,
+  desk.choose,
+  desk.erase,
+  desk.fill_blanks,
+  desk.erase_party,
+  desk.step_back,
+  desk.step_forward,
+  roster.rename,
+  roster.set_absent,
+]
 
 view Page() {
   <main class="sheet light">

@@ -31,17 +31,36 @@ pub live in_the_way: List<Entry> = if @standing is :impossible(_) {
 pub live can_undo = @history.can_undo()
 pub live can_redo = @history.can_redo()
 
+// The desk refuses nothing itself. Each of these passes its request to the sheet, which decides.
 pub fn set_obstacle(obstacle: Obstacle, is_ticked: Bool) {
+  claim Sheet.set_obstacle(_, obstacle, is_ticked) called
+
   change(it => it.set_obstacle(obstacle, is_ticked))
 }
 
-pub fn choose(seat: Seat, choice: Choice) { change(it => it.choose(seat, choice)) }
+pub fn choose(seat: Seat, choice: Choice) {
+  claim Sheet.choose(_, seat, choice) called
+  claim never uses Sheet.erase
 
-pub fn erase(seat: Seat, choice: Choice) { change(it => it.erase(seat, choice)) }
+  change(it => it.choose(seat, choice))
+}
 
-pub fn erase_party() { change(it => it.erase_party()) }
+pub fn erase(seat: Seat, choice: Choice) {
+  claim Sheet.erase(_, seat, choice) called
+  claim never uses Sheet.choose
+
+  change(it => it.erase(seat, choice))
+}
+
+pub fn erase_party() {
+  claim Sheet.erase_party called
+
+  change(it => it.erase_party())
+}
 
 pub fn fill_blanks() {
+  claim Sheet.fill_blanks called
+
   seed = u32(Random.below(1_000_000))
   change(it => it.fill_blanks(seed))
 }

@@ -17,6 +17,8 @@ pub type Sheet { pub readonly obstacles: List<Obstacle>, pub readonly party: Par
   }
   // An obstacle may have made the party impossible, but no character breaks the guild's rules.
   claim are_lawful(@party)
+  // No other method loses a choice, not even one that's added later.
+  claim every method except [choose, erase, erase_party] { keeps_all(@party, old @party) }
 
 pub Sheet is Json
 

@@ -4,6 +4,7 @@ import ../roster
 import ../rules/guild { Skill }
 import ../rules/options { Status, status_of }
 import ../rules/party { Choice, Seat }
+import ../rules/sheet { Sheet }
 import ../rules/ways_out { Entry }
 import ../wording
 import ./marks { TickBox }
@@ -31,14 +32,6 @@ pub view Option(seat: Seat, choice: Choice) {
     wording.describe(choice)
   }
 
-  fn press() {
-    match @status {
-      :chosen => desk.erase(seat, choice)
-      :open => desk.choose(seat, choice)
-      :closed(_) => toasts.show(@explanation, duration: 8s)  // A finger gets no tooltip.
-    }
-  }
-
   <button
     class="option plain {class_of(@status)}"
     class.circled={desk.in_the_way.has(Entry { seat, choice })}
@@ -49,7 +42,7 @@ pub view Option(seat: Seat, choice: Choice) {
     aria-describedby={@note_id}
     data-tip={@explanation}
     data-tip-side="right"
-    on.click={press()}
+    on.click={press(seat, choice, @status, @explanation)}
   >
     <TickBox is_ticked={@status is :chosen}/>
     <span class="title">{@title}</span>
@@ -61,6 +54,17 @@ pub view Option(seat: Seat, choice: Choice) {
       }
     </small>
   </button>
+}
+
+fn press(seat: Seat, choice: Choice, status: Status, explanation: Str) {
+  claim if status is :open { Sheet.choose(_, seat, choice) called }
+  claim if status is :chosen { Sheet.erase(_, seat, choice) called }
+
+  match status {
+    :chosen => desk.erase(seat, choice)
+    :open => desk.choose(seat, choice)
+    :closed(_) => toasts.show(explanation, duration: 8s)  // A finger gets no tooltip.
+  }
 }
 
 // The obstacles that a skill handles, with tonight's in bold.
