@@ -19,11 +19,11 @@ test "the page opens just the options that the model does, and keeps every choic
 
     // The last skills are of least use tonight, so choosing those makes the party tight.
     title = session.paper.open_options(seat).last() else continue
-    check_page(session)
+    check_page(session, seat)
     session.press_option(seat, title)
   }
 
-  check_page(session)
+  check_page(session, 0)
   expect was_ever_tight
 }
 
@@ -34,10 +34,10 @@ fn play_a_night(edit session: Session, seed: Int) {
     if dice.below(2) == 0 { session.press_obstacle(obstacle) }
   }
 
-  check_page(session)
-  for _ in 0..30 {
+  check_page(session, 0)
+  for turn in 1..=30 {
     session.take_a_step(edit dice)
-    check_page(session)
+    check_page(session, turn % 5)
   }
 }
 

@@ -63,7 +63,7 @@ fn can_supply(seats: [List<List<Obstacle>>], wanted: [Int; 10], edit tried: Set<
 
 pub fn Paper.blanks(self) -> Int { 15 - @party.sum(ticks => ticks.size) }
 
-pub fn is_calling(title: Str) -> Bool { Calling.all.any(calling => calling.title == title) }
+fn is_calling(title: Str) -> Bool { Calling.all.any(calling => calling.title == title) }
 
 pub fn Paper.with_tick(self, seat: Int, title: Str) -> Paper {
   kept = @party[seat].filter(tick => not (is_calling(tick) and is_calling(title)))
@@ -88,4 +88,31 @@ pub fn Paper.without_obstacle(self, obstacle: Obstacle) -> Paper {
 
 pub fn Paper.open_options(self, seat: Int) -> List<Text> {
   titles.filter(title => not @party[seat].has(title) and @with_tick(seat, title).is_possible())
+}
+
+// The skills that one character could use on an obstacle.
+pub fn Paper.skills_for(self, seat: Int, obstacle: Obstacle) -> List<Text> {
+  remedies(obstacle).filter(title => @party[seat].has(title))
+}
+
+pub fn remedies(obstacle: Obstacle) -> List<Text> {
+  Skill.all.filter(skill => skill.obstacles.has(obstacle)).map(skill => "{skill.title}")
+}
+
+pub fn Paper.hands_for(self, obstacle: Obstacle) -> List<Int> {
+  [0, 1, 2, 3, 4].filter(seat => not @skills_for(seat, obstacle).is_empty())
+}
+
+pub fn joined(items: [Text], conjunction: Str) -> Text {
+  var text = ""
+  for at, item in items {
+    if at > 0 { text += if at == items.size - 1 { " {conjunction} " } else { ", " } }
+    text += item
+  }
+
+  text
+}
+
+pub fn obstacle_words(obstacles: [Obstacle], conjunction: Str) -> Text {
+  joined(obstacles.map(it => "the {it.title.lower_ascii()}"), conjunction)
 }

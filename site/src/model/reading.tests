@@ -1,11 +1,15 @@
 // Reads the page back, and compares it with the model.
-import ../steps { chosen, open_options }
 import test_tabs { css }
+import ../steps { chosen, open_options }
+import ./reasons { check_reasons, check_verdict }
 import ./session { Session }
 
-pub fn check_page(session: Session) {
+// Reasons are slow to read, so this reads only one character's.
+pub fn check_page(session: Session, seat: Int) {
   check_ticks(session)
   check_tools(session)
+  check_verdict(session)
+  check_reasons(session, seat)
 }
 
 fn check_ticks(session: Session) {

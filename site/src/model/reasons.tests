@@ -1,0 +1,136 @@
+// Checks that each reason and each piece of advice is true. Several may be, so this reads which
+// one the page gave, and has the model judge that.
+import test_tabs { css }
+import ../rules/guild { Calling, Clash, Obstacle, Skill }
+import ../steps { verdict }
+import ./plain { Paper, joined, names, obstacle_words, titles }
+import ./session { Session }
+
+pub fn check_reasons(session: Session, seat: Int) {
+  (tab, paper) = (session.tab, session.paper)
+  lines = tab.texts(css("#character-{seat} .option small"))
+  var in_red = List<Text>()
+  for at, title in titles {
+    if paper.party[seat].has(title) or paper.with_tick(seat, title).is_possible() { continue }
+    in_full = tab.attribute("{title} for {names[seat]}", "data-tip") else ""
+    expect true_reasons(paper, seat, title, obstacles_in(in_full)).has((lines[at], in_full))
+    if lines[at].starts_with("Leaves") { in_red.push(title) }
+  }
+
+  expect tab.texts(css("#character-{seat} .for-the-party .title")) == in_red
+}
+
+// Each true reason why an option is closed, in short and in full.
+fn true_reasons(paper: Paper, seat: Int, title: Str, blamed: [Obstacle]) -> List<(Text, Text)> {
+  broken = broken_rules(paper, seat, title)
+  if not broken.is_empty() { return broken }
+  if not paper.is_possible() {
+    return [("The party is impossible", "The party can’t be completed as it stands, and this wouldn’t mend it.")]
+  }
+
+  check_blame(paper.with_tick(seat, title), blamed)
+  which = match blamed.size {
+    1 => "the {blamed[0].name}"
+    2 => "{blamed[0].name} or {blamed[1].name}"
+    else => "1 of {blamed.size} obstacles"
+  }
+
+  in_full = "With {title} for {names[seat]}, {obstacle_words(blamed, "or")} "
+    + "would have fewer than two characters, however the rest were filled in."
+  [("Leaves {which} short", in_full)]
+}
+
+fn broken_rules(paper: Paper, seat: Int, title: Str) -> List<(Text, Text)> {
+  ticks = paper.with_tick(seat, title).party[seat]
+  skills = Skill.all.filter(it => ticks.has(it.title))
+  var found = List<(Text, Text)>()
+  for calling in Calling.all.filter(it => ticks.has(it.title)) {
+    taught = joined(calling.skills.map(it => "{it.title}"), "and")
+    for skill in skills.filter(it => not calling.skills.has(it)) {
+      in_full = "A {calling.title} isn’t taught {skill.title}, only {taught}."
+      if calling.title == title { found.push(("Doesn’t teach {skill.title}", in_full)) }
+      if skill.title == title { found.push(("Not a {calling.title}’s skill", in_full)) }
+    }
+  }
+
+  added = skills.first_where(it => it.title == title) else return found
+  for held in skills.filter(it => it != added) {
+    for clash in Clash.all.filter(it => [held, added].has(it.one) and [held, added].has(it.other)) {
+      found.push(("Clashes with {held.title}", "{title} clashes with {held.title}. {clash.why}"))
+    }
+
+    if not Calling.all.any(it => it.skills.has(held) and it.skills.has(added)) {
+      found.push(("Not taught with {held.title}", "No calling teaches both {held.title} and {title}."))
+    }
+  }
+
+  // This one suggests that either skill could go, so it's only fair if there's no other.
+  if skills.size == 3 and found.is_empty() {
+    found.push(("Already has two skills", "{names[seat]} already has two skills. Untick one first."))
+  }
+
+  found
+}
+
+pub fn check_verdict(session: Session) {
+  (tab, paper) = (session.tab, session.paper)
+  lines = verdict(tab)
+  if not paper.is_possible() {
+    blamed = obstacles_in(lines[0])
+    check_blame(paper, blamed)
+    twice = if blamed.size == 1 { "twice" } else { "twice each" }
+    expect lines[0] == "This party is impossible: it can’t cover {obstacle_words(blamed, "and")} {twice}."
+    expect tab.texts(css(".blamed .title")).sorted() == blamed.map(it => "{it.title}").sorted()
+    check_advice(session, lines[1])
+    return
+  }
+
+  expect tab.count(css(".blamed, .circled")) == 0
+  if paper.blanks() == 0 {
+    expect lines[0] == "Registered and ready."
+    expect lines[1].starts_with("Any one player can stay home") == not paper.tonight.is_empty()
+  } else {
+    covered = paper.tonight.count(it => paper.hands_for(it).size >= 2)
+    expect lines[0] == "This party can still be completed."
+    expect lines[1].starts_with("{paper.blanks()} choice")
+    expect paper.tonight.is_empty() or lines[1].contains("with {covered} of {paper.tonight.size} obstacle")
+  }
+}
+
+// Each way out is taken in the model: whole, which has to work, and less any part, which mustn't.
+fn check_advice(session: Session, advice: Str) {
+  (tab, paper) = (session.tab, session.paper)
+  to_drop = obstacles_in(advice)
+  easier = Paper { ..paper, tonight: paper.tonight.filter(it => not to_drop.has(it)) }
+  expect easier.is_possible()
+  for spared in to_drop { expect paper.tonight.has(spared) and not easier.with_obstacle(spared).is_possible() }
+
+  var circled = List<(Int, Text)>(), emptier = copy paper
+  for seat in 0..5 {
+    for title in tab.texts(css("#character-{seat} .circled .title")) {
+      expect paper.party[seat].has(title)
+      circled.push((seat, title))
+      emptier = emptier.without_tick(seat, title)
+    }
+  }
+
+  expect emptier.is_possible()
+  for (seat, spared) in circled { expect not emptier.with_tick(seat, spared).is_possible() }
+
+  to_untick = joined(circled.map(((seat, title)) => "{names[seat]}’s {title}"), "and")
+  expect advice == "Your choices are untouched. "
+    + "You could drop {obstacle_words(to_drop, "and")}, or untick {to_untick}."
+}
+
+fn check_blame(paper: Paper, blamed: [Obstacle]) {
+  expect not blamed.is_empty() and blamed.all(it => paper.tonight.has(it))
+  only_those = Paper { ..paper, tonight: blamed }
+  expect not only_those.is_possible()
+  for spared in blamed { expect only_those.without_obstacle(spared).is_possible() }
+}
+
+// The obstacles that a sentence names, in its order.
+fn obstacles_in(sentence: Str) -> List<Obstacle> {
+  places = Obstacle.all.filter_map(it => (try sentence.bytes.find_bytes(it.title.lower_ascii()), it))
+  places.sorted_by(place => place.0).map(place => place.1)
+}
