@@ -47,7 +47,11 @@ pub fn Paper.is_possible(self) -> Bool {
 }
 
 // Whether these seats can supply the hands that each obstacle still wants.
-fn can_supply(seats: [List<List<Obstacle>>], wanted: [Int; 10], edit tried: Set<(Int, [Int; 10])>) -> Bool {
+fn can_supply(
+  seats: [List<List<Obstacle>>],
+  wanted: [Int; 10],
+  edit tried: Set<(Int, [Int; 10])>,
+) -> Bool {
   // A character is one hand for each of at most four obstacles.
   if wanted.any(hands => hands > seats.size) or wanted.sum() > 4 * seats.size { return false }
   if seats.is_empty() { return true }
@@ -106,7 +110,10 @@ pub fn Paper.hands_for(self, obstacle: Obstacle) -> List<Int> {
 pub fn joined(items: [Text], conjunction: Str) -> Text {
   var text = ""
   for at, item in items {
-    if at > 0 { text += if at == items.size - 1 { " {conjunction} " } else { ", " } }
+    if at > 0 {
+      text += if at == items.size - 1 { " {conjunction} " } else { ", " }
+    }
+
     text += item
   }
 

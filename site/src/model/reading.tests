@@ -1,6 +1,7 @@
 // Reads the page back, and compares it with the model.
 import test_tabs { css }
 import ../steps { chosen, open_options }
+import ./attendance { check_obstacle_notes, check_roll_call }
 import ./reasons { check_reasons, check_verdict }
 import ./session { Session }
 
@@ -10,11 +11,14 @@ pub fn check_page(session: Session, seat: Int) {
   check_tools(session)
   check_verdict(session)
   check_reasons(session, seat)
+  check_obstacle_notes(session)
+  check_roll_call(session)
 }
 
 fn check_ticks(session: Session) {
   (tab, paper) = (session.tab, session.paper)
-  expect tab.texts(css(".obstacle[aria-checked=true] .title")) == paper.tonight.map(it => "{it.title}")
+  expect tab.texts(css(".obstacle[aria-checked=true] .title"))
+    == paper.tonight.map(it => "{it.title}")
   expect chosen(tab) == paper.party.map(ticks => ticks.join(", "))
   for seat in 0..5 { expect open_options(tab, seat) == paper.open_options(seat) }
 }

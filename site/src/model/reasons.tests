@@ -25,7 +25,12 @@ fn true_reasons(paper: Paper, seat: Int, title: Str, blamed: [Obstacle]) -> List
   broken = broken_rules(paper, seat, title)
   if not broken.is_empty() { return broken }
   if not paper.is_possible() {
-    return [("The party is impossible", "The party can’t be completed as it stands, and this wouldn’t mend it.")]
+    return [
+      (
+        "The party is impossible",
+        "The party can’t be completed as it stands, and this wouldn’t mend it.",
+      ),
+    ]
   }
 
   check_blame(paper.with_tick(seat, title), blamed)
@@ -60,13 +65,17 @@ fn broken_rules(paper: Paper, seat: Int, title: Str) -> List<(Text, Text)> {
     }
 
     if not Calling.all.any(it => it.skills.has(held) and it.skills.has(added)) {
-      found.push(("Not taught with {held.title}", "No calling teaches both {held.title} and {title}."))
+      found.push(
+        ("Not taught with {held.title}", "No calling teaches both {held.title} and {title}.")
+      )
     }
   }
 
   // This one suggests that either skill could go, so it's only fair if there's no other.
   if skills.size == 3 and found.is_empty() {
-    found.push(("Already has two skills", "{names[seat]} already has two skills. Untick one first."))
+    found.push(
+      ("Already has two skills", "{names[seat]} already has two skills. Untick one first.")
+    )
   }
 
   found
@@ -79,7 +88,8 @@ pub fn check_verdict(session: Session) {
     blamed = obstacles_in(lines[0])
     check_blame(paper, blamed)
     twice = if blamed.size == 1 { "twice" } else { "twice each" }
-    expect lines[0] == "This party is impossible: it can’t cover {obstacle_words(blamed, "and")} {twice}."
+    expect lines[0]
+      == "This party is impossible: it can’t cover {obstacle_words(blamed, "and")} {twice}."
     expect tab.texts(css(".blamed .title")).sorted() == blamed.map(it => "{it.title}").sorted()
     check_advice(session, lines[1])
     return
@@ -93,7 +103,8 @@ pub fn check_verdict(session: Session) {
     covered = paper.tonight.count(it => paper.hands_for(it).size >= 2)
     expect lines[0] == "This party can still be completed."
     expect lines[1].starts_with("{paper.blanks()} choice")
-    expect paper.tonight.is_empty() or lines[1].contains("with {covered} of {paper.tonight.size} obstacle")
+    expect paper.tonight.is_empty()
+      or lines[1].contains("with {covered} of {paper.tonight.size} obstacle")
   }
 }
 
@@ -103,7 +114,9 @@ fn check_advice(session: Session, advice: Str) {
   to_drop = obstacles_in(advice)
   easier = Paper { ..paper, tonight: paper.tonight.filter(it => not to_drop.has(it)) }
   expect easier.is_possible()
-  for spared in to_drop { expect paper.tonight.has(spared) and not easier.with_obstacle(spared).is_possible() }
+  for spared in to_drop {
+    expect paper.tonight.has(spared) and not easier.with_obstacle(spared).is_possible()
+  }
 
   var circled = List<(Int, Text)>(), emptier = copy paper
   for seat in 0..5 {
@@ -118,8 +131,9 @@ fn check_advice(session: Session, advice: Str) {
   for (seat, spared) in circled { expect not emptier.with_tick(seat, spared).is_possible() }
 
   to_untick = joined(circled.map(((seat, title)) => "{names[seat]}’s {title}"), "and")
-  expect advice == "Your choices are untouched. "
-    + "You could drop {obstacle_words(to_drop, "and")}, or untick {to_untick}."
+  expect advice
+    == "Your choices are untouched. "
+      + "You could drop {obstacle_words(to_drop, "and")}, or untick {to_untick}."
 }
 
 fn check_blame(paper: Paper, blamed: [Obstacle]) {
@@ -131,6 +145,7 @@ fn check_blame(paper: Paper, blamed: [Obstacle]) {
 
 // The obstacles that a sentence names, in its order.
 fn obstacles_in(sentence: Str) -> List<Obstacle> {
-  places = Obstacle.all.filter_map(it => (try sentence.bytes.find_bytes(it.title.lower_ascii()), it))
+  places =
+    Obstacle.all.filter_map(it => (try sentence.bytes.find_bytes(it.title.lower_ascii()), it))
   places.sorted_by(place => place.0).map(place => place.1)
 }

@@ -1,7 +1,7 @@
 import ../desk
 import ../roster
 import ../rules/attendance { Cover, covers_of }
-import ../rules/guild { Obstacle }
+import ../rules/guild { Obstacle, Skill }
 import ../rules/party { Seat, party_size }
 import ../wording
 import ./marks { AbsentStamp, Arms, ObstacleIcon }
@@ -109,7 +109,7 @@ fn sentence_for(cover: Cover) -> Text {
 // Someone who handles an obstacle, and the skill that they'd use.
 view Hand(seat: Seat, obstacle: Obstacle) {
   live character = desk.sheet.party[seat]
-  live skills = @character.skills.filter(skill => skill.handles(obstacle))
+  live skills = Skill.all.filter(skill => @character.skills.has(skill) and skill.handles(obstacle))
   live line = "{roster.names[seat]}, with {wording.skill_series(@skills, "or")}"
 
   <div class="hand">
