@@ -37,6 +37,8 @@ spec fn Cover.is_true_of(self, party: Party, absent: [Seat]) -> Bool {
 
 // The roll call has each of tonight's obstacles once, in the guild's order.
 pub fn covers_of(party: Party, obstacles: [Obstacle], absent: [Seat]) -> List<Cover> {
+  claim terminates
+  claim never panics
   claim result.map(cover => cover.obstacle) == Obstacle.all.filter(it => obstacles.has(it))
   claim every cover in result { cover.is_true_of(party, absent) }
   claim if is_ready(party, obstacles) and absent.size <= 1 {

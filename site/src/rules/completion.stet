@@ -7,6 +7,8 @@ import ./party { Character, Party, party_size, is_completable, is_ready, keeps_a
 part proofs/completion
 
 pub fn can_complete(drafts: Party, obstacles: [Obstacle]) -> Bool {
+  claim terminates
+  claim never panics except ["deep recursion"]
   claim result == is_completable(drafts, obstacles)
 
   need = Need.two_for_each(obstacles)

@@ -16,6 +16,8 @@ pub type Reason =
   | party_is_impossible
 
 pub fn status_of(party: Party, obstacles: [Obstacle], seat: Seat, choice: Choice) -> Status {
+  claim terminates
+  claim never panics except ["deep recursion"]
   spec tried = with_choice(party, seat, choice)
   claim (result is :chosen) == party[seat].has(choice)
   claim (result is :open) == (not party[seat].has(choice) and is_completable(tried, obstacles))

@@ -28,6 +28,8 @@ pub fn Sheet.new() -> Sheet {
 
 // An obstacle is always accepted, even one that makes the party impossible.
 pub fn Sheet.set_obstacle(edit self, obstacle: Obstacle, is_ticked: Bool) {
+  claim terminates
+  claim never panics
   claim identical(@party, old @party)
   claim @obstacles.has(obstacle) == is_ticked
   claim every other: Obstacle {
@@ -43,6 +45,8 @@ pub fn Sheet.set_obstacle(edit self, obstacle: Obstacle, is_ticked: Bool) {
 
 // A choice is made exactly when the party can be completed around it.
 pub fn Sheet.choose(edit self, seat: Seat, choice: Choice) {
+  claim terminates
+  claim never panics except ["deep recursion"]
   spec tried = with_choice(old @party, seat, choice)
   claim identical(@party, if is_completable(tried, @obstacles) { tried } else { old @party })
   claim identical(@obstacles, old @obstacles)
@@ -54,6 +58,8 @@ pub fn Sheet.choose(edit self, seat: Seat, choice: Choice) {
 
 // A choice can always be taken back, and nothing else goes with it.
 pub fn Sheet.erase(edit self, seat: Seat, choice: Choice) {
+  claim terminates
+  claim never panics
   claim identical(@obstacles, old @obstacles)
   claim every other in 0..party_size {
     other == seat or identical(@party[other], (old @party)[other])
@@ -68,6 +74,8 @@ pub fn Sheet.erase(edit self, seat: Seat, choice: Choice) {
 
 // The clerk only ever writes in the blanks.
 pub fn Sheet.fill_blanks(edit self, seed: u32) {
+  claim terminates
+  claim never panics except ["deep recursion"]
   claim identical(@obstacles, old @obstacles) and keeps_all(@party, old @party)
   claim if is_completable(old @party, @obstacles) {
     is_ready(@party, @obstacles)

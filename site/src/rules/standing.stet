@@ -8,6 +8,8 @@ import ./proofs/lawful { lawful_is_completable }
 pub type Standing = unfinished | ready | impossible(blamed: List<Obstacle>)
 
 pub fn standing_of(party: Party, obstacles: [Obstacle]) -> Standing {
+  claim terminates
+  claim never panics except ["deep recursion"]
   claim (result is :ready) == is_ready(party, obstacles)
   claim (result is :impossible(_)) == not is_completable(party, obstacles)
   claim if result is :impossible(blamed) {

@@ -43,6 +43,8 @@ fn obstacles_to_keep(party: Party, obstacles: [Obstacle]) -> List<Obstacle> {
 
 // Unticking all of these is enough, and unticking only some of them isn't.
 pub fn obstacles_to_untick(party: Party, obstacles: [Obstacle]) -> List<Obstacle> {
+  claim terminates
+  claim never panics except ["deep recursion"]
   claim every obstacle in result { obstacles.has(obstacle) }
   claim every left: List<Obstacle> {
     if are_lawful(party)
@@ -65,6 +67,8 @@ pub fn obstacles_to_untick(party: Party, obstacles: [Obstacle]) -> List<Obstacle
 // Erasing all of these is enough, and erasing only some of them isn't. Which entries don't fit
 // depends on where the copying starts, so this tries every start and takes the shortest list.
 pub fn entries_to_erase(party: Party, obstacles: [Obstacle]) -> List<Entry> {
+  claim terminates
+  claim never panics except ["deep recursion"]
   claim every entry in result { entry.is_on(party) }
   claim every left: Party {
     if every entry: Entry { result.has(entry) or entry.is_on(left) == entry.is_on(party) } {
