@@ -2,7 +2,7 @@
 import random
 import ./characters { ways_to_finish }
 import ./completion { can_complete }
-import ./guild { Obstacle }
+import ./guild { Obstacle, Skill }
 import ./party {
   Character, Party, Seat, count_hands, is_completable, is_ready, keeps_all, party_size,
 }
@@ -79,6 +79,16 @@ proof fn finished_party_is_ready(party: Party, obstacles: [Obstacle]) {
       every obstacle: Obstacle {
         full[seat].handles(obstacle) == party[seat].handles(obstacle)
       }
+    } by {
+      finished_stays_the_same(full[seat], party[seat])
     }
   }
+}
+
+proof fn finished_stays_the_same(way: Character, draft: Character) {
+  require draft.is_finished() and way.finishes(draft)
+  claim every obstacle: Obstacle { way.handles(obstacle) == draft.handles(obstacle) }
+
+  // Both have two skills, so there's no room for another.
+  prove every skill: Skill { way.skills.has(skill) == draft.skills.has(skill) }
 }
