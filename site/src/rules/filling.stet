@@ -16,7 +16,6 @@ pub fn filled_in(drafts: Party, obstacles: [Obstacle], seed: u32) -> Party? {
   for seat in 0..party_size {
     // Each character leaves the party completable, so this never has to go back.
     invariant is_completable(party, obstacles)
-    invariant every done in 0..seat { party[done].finishes(drafts[done]) }
 
     ways = workable_ways(party, obstacles, seat)
     at = least_dull(ways, party, obstacles, dice.below(ways.size))

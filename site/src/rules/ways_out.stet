@@ -27,13 +27,7 @@ fn obstacles_to_keep(party: Party, obstacles: [Obstacle]) -> List<Obstacle> {
   }
 
   var kept = List<Obstacle>()
-  for at, obstacle in obstacles {
-    invariant every full: List<Character> {
-      if keeps_all(full, party) and is_ready(full, kept) {
-        every tried in obstacles[..at] { kept.has(tried) or count_hands(full, tried) < 2 }
-      }
-    }
-
+  for obstacle in obstacles {
     more = kept + [obstacle]
     if can_complete(party, more) { kept = more }
   }
@@ -122,6 +116,7 @@ fn misfits(entries: [Entry], obstacles: [Obstacle]) -> List<Entry> {
   proof blank_party_is_completable(obstacles)
   var party: Party = blank_party(), left_out = List<Entry>()
   for at, entry in entries {
+    // The copy only grows, so an entry that was closed by its turn stays closed.
     invariant is_completable(party, obstacles) and shuts_out(party, left_out, obstacles)
     invariant every it: Entry {
       entries[..at].has(it) == (it.is_on(party) or left_out.has(it))

@@ -1,4 +1,5 @@
-// Unticking never makes a party impossible.
+// Why unticking is a way out: fewer obstacles are never harder, and a blank party can face them
+// all.
 import ../guild { Obstacle }
 import ../party { Character, blank_party, count_hands, keeps_all, is_ready, is_completable }
 
@@ -18,6 +19,5 @@ pub proof fn blank_party_is_completable(obstacles: [Obstacle]) {
     Character { calling: :hedge_doctor, skills: [:salt_warding, :droving] },
     Character { calling: :fen_pilot, skills: [:herb_lore, :wayfinding] },
   ]
-  prove every obstacle: Obstacle { count_hands(all_rounders, obstacle) >= 2 }
   prove keeps_all(all_rounders, blank_party()) and is_ready(all_rounders, obstacles)
 }

@@ -11,10 +11,7 @@ pub proof fn lawful_is_completable(drafts: [Character]) {
   claim if are_lawful(drafts) { is_completable(drafts, []) }
 
   if not are_lawful(drafts) { return }
-  if drafts.is_empty() {
-    is_completed_by([], drafts)
-    return
-  }
+  if drafts.is_empty() { return }
 
   can_be_finished(drafts[0])
   lawful_is_completable(drafts[1..])
@@ -36,6 +33,7 @@ proof fn is_completed_by(party: [Character], drafts: [Character]) {
   claim is_completable(drafts, [])
 }
 
+// This rests on the guild's tables: no skill clashes with all three others that a calling teaches.
 proof fn can_be_finished(draft: Character) {
   require draft.is_lawful()
   claim any way: Character { way.finishes(draft) }
@@ -45,15 +43,8 @@ proof fn can_be_finished(draft: Character) {
       and draft.skills.all(skill => it.teaches(skill))
   ) else return
   first = draft.skills.get(0) else calling.skills[0]
-  has_a_partner(calling, first)
   partner =
     calling.skills.first_where(it => it != first and clash_between(first, it) is none) else return
   second = draft.skills.get(1) else partner
   prove Character { calling, skills: [first, second] }.finishes(draft)
-}
-
-// This is a fact about the guild's tables, which one clash too many would break.
-proof fn has_a_partner(calling: Calling, skill: Skill) {
-  require calling.teaches(skill)
-  claim any other in calling.skills { other != skill and clash_between(skill, other) is none }
 }

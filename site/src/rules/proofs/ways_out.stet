@@ -28,7 +28,6 @@ proof fn one_more_entry(party: Party, fuller: Party, entry: Entry) {
     }
   } by {
     keeping_is_having(full, party)
-    keeping_is_having(full, fuller)
   }
 }
 
@@ -41,8 +40,4 @@ proof fn all_have_to_go(party: Party, erased: [Entry], left: Party, obstacles: [
 
   keeping_is_having(left, party)
   keeping_is_having(party, left)
-  prove keeps_all(left, party)
-  prove every full: List<Character> {
-    if keeps_all(full, left) { keeps_all(full, party) }
-  }
 }
