@@ -36,23 +36,38 @@ The six callings, ten skills and ten obstacles were invented for this page.
 
 ## What's proved
 
-These hold for every sheet, for calls that return. That none panics or runs for too long is only tested.
+These hold for every sheet. They're about the answers that the rules give, and stop before those are worded or drawn.
 
-- The search says that a sheet can be completed exactly when it can, and an unticked option is open exactly when the sheet could be completed with it.
-- The reason that's found for a closed option is true. If it blames obstacles, they're ticked, and can't all be covered twice with that option.
-- Ticking or unticking an obstacle changes nothing else. A choice is made if it's open and refused if it's closed, and replaces nothing but that character's calling. Unticking a choice removes only that one.
-- The verdict is "ready" exactly when the party is, and "impossible" exactly when the sheet can't be completed.
-- Filling in the blanks keeps every choice, and gives a ready party whenever there is one.
+- An unticked option is open exactly when the sheet could be completed with it.
+- The reason that's found for a closed option is true of that option. If it blames obstacles, there's at least one, they're ticked, they can't all be covered twice with that option, and without any one of them the rest could be.
+- The verdict is "ready" exactly when the party is, and "impossible" exactly when the sheet can't be completed. The obstacles that it blames meet the same conditions.
+- Each way out of an impossible party works. Dropping all the obstacles in the advice mends it, and so does unticking all the choices. Doing only some of either list doesn't. There may be a shorter way out.
+- Ticking or unticking an obstacle changes nothing else. A choice is made if it's open and refused if it's closed, and replaces nothing but that character's calling. Unticking a choice removes only that one. Erasing blanks the party and keeps the obstacles. No other method of the sheet can lose a choice, even one that's added later.
+- Filling in the blanks keeps every choice, and gives a ready party whenever there is one. For a blank party there always is, whatever is ticked.
 - In a ready party, whichever one character is missing, someone else handles each ticked obstacle.
-- For each obstacle, the roll call finds exactly those who handle it, split into present and absent.
+- The roll call has each ticked obstacle once, with exactly those who handle it, split into present and absent, and nobody counted twice.
+- No character on a sheet breaks the guild's rules, and the text that's written for any sheet reads back as that sheet, even if its party is impossible. That the browser stores and returns the text is only tested.
+- Working out the options, the verdict, the advice and the roll call always ends, and so do ticking, unticking and filling in. None can panic, unless memory or the stack runs out. How long they take isn't proved.
+
+The proofs rest on the guild's tables, and on the definitions of "ready" and of keeping a choice, in [guild.stet](site/src/rules/guild.stet) and [party.stet](site/src/rules/party.stet). Those two definitions are proved to agree with a second wording, so a slip in one shows. Whether they say what the brief means is for a reader to judge.
+
+**The controls** are partly covered, by claims that assume Stet's experimental model of a page.
+
+- It's proved that an option's handler, given an open option, always asks the sheet to make that choice, and given a ticked one, to take it back. The desk passes on each request to tick an obstacle, fill in or erase too.
+- The compiler checks that only an option's handler ticks or unticks a single choice, only an obstacle's box changes an obstacle, and only the clerk's tools fill in, erase, undo or redo. Nothing else writes to storage, apart from names and absences. See [app.stet](site/src/app.stet).
+
+## What's checked at run time
+
+A saved sheet is checked whenever it's read. It has to have five characters who keep the guild's rules, and no obstacle twice. The saved names and absences have to be for five people.
 
 ## What's only tested
 
-- The guild's tables, and the definitions of "ready" and of keeping a choice. The proofs rest on these, which are in [guild.stet](site/src/rules/guild.stet) and [party.stet](site/src/rules/party.stet).
-- That a reason blames no obstacle needlessly.
-- That the advice for an impossible party works, and that every part of it is needed. It may not be the shortest way out.
-- All that's drawn and worded, and that each control calls the right rule. One test compares the page's open options with a separate, plain model.
-- Saving, Undo, several tabs, printing and fitting a phone.
+- All that's drawn and worded, including that the page shows the whole of each reason and of the advice.
+- That each control waits to be pressed, passes the right option or obstacle, and makes no second change, and that the changed sheet is the one that's saved and shown.
+- Undo and Redo, reloading, names, full or damaged storage, printing and fitting a phone.
+- Several tabs, including one that hasn't yet heard of another's change. The browser has no lock, so if two save within a few milliseconds, one change may be lost.
+
+[model.tests](site/src/model.tests) compares the page with a plain model that shares only the guild's tables with it. Six seeded sessions of 30 steps tick and untick options and obstacles, mark absences, undo, redo, fill in, erase, reload and wait. After each step the model checks all 80 options, the verdict, the advice, the obstacles' notes, the roll call and one character's reasons.
 
 ## The code
 
@@ -62,5 +77,6 @@ These hold for every sheet, for calls that return. That none panics or runs for 
 | desk.stet, roster.stet | The state: the sheet and its history, and the names and absences |
 | wording.stet | The reasons and other shared sentences |
 | views/ | Each part of the sheet, with its styles |
+| model/ | For tests only: the plain model, the steps of a session, and the checks that follow each |
 
 The page uses Stet's look, icons, tooltips, toasts and extra/undo. It leaves out extra/data_table, since the five columns are a form and there are no rows to sort or filter, and widgets/dialog, since erasing can be undone and so needs no question.
