@@ -38,6 +38,17 @@ test "filling in and erasing the party are each one step to undo" {
   expect chosen(tab) == filled
 }
 
+test "Undo takes back an obstacle but not an absence, and a new choice leaves nothing to redo" {
+  tab = open_tab("/")
+  tab.click("Marsh fever")
+  tab.click("Mark Odo absent")
+  tab.click("Undo")
+  expect not tab.is_checked("Marsh fever") and tab.is_visible("Odo is absent.")
+  expect tab.is_disabled("Undo") and tab.is_enabled("Redo")
+  pick(tab, "Wren", ["Droving"])
+  expect tab.is_disabled("Redo")
+}
+
 test "two tabs share the sheet, and neither can undo the other's work" {
   first = open_tab("/")
   second = open_tab("/")
