@@ -4,6 +4,7 @@ import test_tabs { css, open_tab }
 import ./model/reading { check_page }
 import ./model/session { Session }
 import ./rules/guild { Obstacle }
+import ./steps { keys_lost_in_a_crash }
 
 with test_tabs
 
@@ -54,7 +55,9 @@ test "the page agrees with the model as a party is made from nothing" {
   play_a_night(edit session, each(4..6))
 }
 
-test "random use never breaks the page" {
+test "random use never breaks the page, or saves anything where a crash would lose it" {
   set_time_limit(180s)
-  open_tab("/").run_random_steps(80)
+  tab = open_tab("/")
+  tab.run_random_steps(80)
+  expect keys_lost_in_a_crash(tab) == []
 }

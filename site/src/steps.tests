@@ -1,5 +1,5 @@
 // Steps that several page tests take.
-import test_tabs { BrowserTab, css }
+import test_tabs { BrowserTab, TabStorageArea, css }
 
 pub fn pick(tab: BrowserTab, name: Str, options: [Str]) {
   for option in options { tab.click("{option} for {name}") }
@@ -33,3 +33,8 @@ pub fn open_options(tab: BrowserTab, seat: Int) -> List<Text> {
 }
 
 pub fn note(tab: BrowserTab, id: Str) -> Text { tab.texts(css("#note-{id}")).join("|") }
+
+// Of the browser's areas, only :unsent outlasts a crash.
+pub fn keys_lost_in_a_crash(tab: BrowserTab) -> List<Text> {
+  TabStorageArea.all.filter(area => area != :unsent).flat_map(area => tab.stored_keys(area))
+}

@@ -1,6 +1,6 @@
 // Reads the page back, and compares it with the model.
 import test_tabs { css }
-import ../steps { chosen, open_options }
+import ../steps { chosen, keys_lost_in_a_crash, open_options }
 import ./attendance { check_obstacle_notes, check_roll_call }
 import ./reasons { check_reasons, check_verdict }
 import ./session { Session }
@@ -13,6 +13,7 @@ pub fn check_page(session: Session, seat: Int) {
   check_reasons(session, seat)
   check_obstacle_notes(session)
   check_roll_call(session)
+  expect keys_lost_in_a_crash(session.tab) == []
 }
 
 fn check_ticks(session: Session) {
