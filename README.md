@@ -7,12 +7,12 @@ A guild's registration sheet, for a game master who needs five characters who ca
 3. Or stop at any point, and press **Fill in the blanks**.
 4. In the roll call, mark someone absent to see who covers for them and what rests on one person.
 
-You can rename the characters, undo a change to the obstacles or the party, and print a handout. The sheet is saved in your browser. There's no server.
+You can rename the characters, undo a change to the obstacles or the party, and print a handout. The sheet is saved in your browser, and outlasts a crash. There's no server.
 
-The page is written in Stet, whose pages are experimental. It has been tried only in Chromium. These need Node 22.15 or later, and some tests need Chromium.
+The page is written in Stet, whose pages are experimental. It has been tried only in Chromium. These need Node 22.15 or later, and some tests need Chromium. The script in test/ needs Python too.
 
     stet run --watch    # serves it at http://127.0.0.1:8080
-    stet test
+    stet test --scripts
     stet prove
     stet release        # writes the site to site/dist
 
@@ -64,7 +64,7 @@ A saved sheet is checked whenever it's read. It has to have five characters who 
 
 - All that's drawn and worded, including that the page shows the whole of each reason and of the advice.
 - That each control waits to be pressed, passes the right option or obstacle, and makes no second change, and that the changed sheet is the one that's saved and shown.
-- Undo and Redo, reloading, names, full or damaged storage, printing and fitting a phone.
+- Undo and Redo, reloading, a killed browser, sheets that an earlier version saved, names, full or damaged storage, printing and fitting a phone.
 - Several tabs, including one that hasn't yet heard of another's change. The browser has no lock, so if two save within a few milliseconds, one change may be lost.
 
 [model.tests](site/src/model.tests) compares the page with a plain model that shares only the guild's tables with it. Six seeded sessions of 30 steps tick and untick options and obstacles, mark absences, undo, redo, fill in, erase, reload and wait. After each step the model checks all 80 options, the verdict, the advice, the obstacles' notes, the roll call and one character's reasons.

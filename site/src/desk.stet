@@ -9,13 +9,18 @@ import ./rules/ways_out { Entry, entries_to_erase }
 
 var history = undo.History<Sheet>.new()
 
+// Earlier versions of the page saved in :local, where a crash can lose a minute's work. A sheet
+// that's there is used until it's first changed.
+live saved_before = storage.slot("sheet", Sheet(), from_text: read_sheet)
+
 // The history goes when another tab changes the sheet, or Undo would erase that tab's work. The
 // news may come late, so whatever uses the history reads the sheet again first.
 live saved = storage.slot(
   "sheet",
-  Sheet(),
+  @saved_before.value,
   from_text: read_sheet,
   to_text: write_sheet,
+  area: :unsent,
   on.outside_change: @history.clear(),
 )
 

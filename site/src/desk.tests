@@ -1,4 +1,4 @@
-import test_tabs { open_tab }
+import test_tabs { TabStorageArea, open_blank_tab, open_tab }
 import ./steps { chosen, pick, pick_three_doctors, verdict }
 
 with test_tabs
@@ -17,6 +17,25 @@ test "the sheet, the names and the absences outlast a reload, even when the part
   expect chosen(tab) == ["Hedge Doctor", "Hedge Doctor", "Hedge Doctor", "Droving", ""]
   expect verdict(tab)[0].starts_with("This party is impossible")
   expect tab.is_visible("Meg is absent.") and tab.is_disabled("Fill in the blanks")
+}
+
+test "what an earlier version saved is still there, and later changes build on it" {
+  tab = open_blank_tab()
+  tab.store(:local, "sheet", only_odo)
+  tab.store(:local, "roster", `{"members":[{},{"name":"Meg","is_absent":true},{},{},{}]}`)
+  tab.visit("/")
+  expect chosen(tab) == ["", "Ropework", "", "", ""] and tab.is_visible("Meg is absent.")
+
+  pick(tab, "Bram", ["Droving"])
+  tab.click("Mark Bram absent")
+  tab.reload()
+  expect chosen(tab) == ["", "Ropework", "", "Droving", ""] and not tab.is_checked("Flooded river")
+  expect tab.is_visible("Meg and Bram are absent.")
+
+  // The old sheet stays gone, even if the one that took its place is just like a new one.
+  for label in ["Erase party", "Flooded river", "Dead language"] { tab.click(label) }
+  tab.reload()
+  expect chosen(tab) == ["", "", "", "", ""]
 }
 
 test "filling in and erasing the party are each one step to undo" {
@@ -62,8 +81,9 @@ test "two tabs share the sheet, and neither can undo the other's work" {
 
 test "the page still works when what's saved is damaged" {
   tab = open_tab("/")
-  tab.store(:local, "sheet", `{"obstacles":["dragon"],"party":[]}`)
-  tab.store(:local, "roster", `{"members":[]}`)
+  area: TabStorageArea = each(:unsent, :local)
+  tab.store(area, "sheet", `{"obstacles":["dragon"],"party":[]}`)
+  tab.store(area, "roster", `{"members":[]}`)
   tab.reload()
   pick(tab, "Tamsin", ["Droving"])
   expect chosen(tab) == ["", "", "", "", "Droving"]
@@ -86,7 +106,7 @@ test "Undo and Redo don't erase a change that this tab hasn't heard of yet" {
   tab = open_tab("/")
   pick(tab, "Wren", ["Fen Pilot", "Droving"])
   tab.click("Undo")
-  tab.store(:local, "sheet", only_odo, is_heard: false)
+  tab.store(:unsent, "sheet", only_odo, is_heard: false)
   tab.click(each("Undo", "Redo"))
   expect chosen(tab) == ["", "Ropework", "", "", ""]
   expect tab.is_disabled("Undo") and tab.is_disabled("Redo")
@@ -97,7 +117,7 @@ test "Undo and Redo don't erase a change that this tab hasn't heard of yet" {
 test "a choice joins a change that this tab hasn't heard of yet, and only it can be undone" {
   tab = open_tab("/")
   pick(tab, "Wren", ["Fen Pilot"])
-  tab.store(:local, "sheet", only_odo, is_heard: false)
+  tab.store(:unsent, "sheet", only_odo, is_heard: false)
   pick(tab, "Bram", ["Droving"])
   expect chosen(tab) == ["", "Ropework", "", "Droving", ""]
   tab.click("Undo")

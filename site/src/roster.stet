@@ -11,7 +11,9 @@ data Member { name: Text = "", is_absent: Bool = false }
 data Roster { members: List<Member> } where members.size == party_size
 Roster is Json
 
-live saved = storage.slot("roster", Roster { members: List.filled(party_size, Member {}) })
+// As with the sheet, what earlier versions saved in :local is used until it's first changed.
+live saved_before = storage.slot("roster", Roster { members: List.filled(party_size, Member {}) })
+live saved = storage.slot("roster", @saved_before.value, area: :unsent)
 
 pub live typed_names: List<Text> = @saved.value.members.map(member => member.name)
 
