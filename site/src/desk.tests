@@ -1,4 +1,4 @@
-import test_tabs { TabStorageArea, open_blank_tab, open_tab }
+import test_tabs { TabStorageArea, css, open_blank_tab, open_tab }
 import ./steps { chosen, pick, pick_three_doctors, verdict }
 
 with test_tabs
@@ -87,6 +87,13 @@ test "the page still works when what's saved is damaged" {
   tab.reload()
   pick(tab, "Tamsin", ["Droving"])
   expect chosen(tab) == ["", "", "", "", "Droving"]
+}
+
+test "the page says so when the saved sheet can't be read" {
+  tab = open_tab("/")
+  tab.store(:unsent, "sheet", only_odo.replace("door", "dragon"))
+  tab.reload()
+  expect tab.count(css(".toast"), showing: "The saved sheet couldn’t be read") == 1
 }
 
 test "choices are kept on the page when they can't be saved" {
