@@ -1,4 +1,4 @@
-import test_tabs { TabStorageArea, css, open_blank_tab, open_tab }
+import test_tabs { TabStorageArea, css, open_blank_tab, open_tab, wait }
 import ./steps { chosen, pick, pick_three_doctors, verdict }
 
 with test_tabs
@@ -94,6 +94,31 @@ test "the page says so when the saved sheet can't be read" {
   tab.store(:unsent, "sheet", only_odo.replace("door", "dragon"))
   tab.reload()
   expect tab.count(css(".toast"), showing: "The saved sheet couldn’t be read") == 1
+}
+
+type Stored = nothing | sound | damaged
+
+test "there's a lasting warning exactly when what was saved last can't be read" {
+  set_time_limit(120s)
+  (key, text, warning) = each(
+    ("sheet", only_odo, "The saved sheet couldn’t be read"),
+    ("roster", `{"members":[{},{},{},{},{}]}`, "The saved names and absences couldn’t be read"),
+  )
+  earlier = each(Stored.all)
+  later = each(Stored.all)
+  tab = open_tab("/")
+  for (area, stored) in [(TabStorageArea.unsent, later), (TabStorageArea.local, earlier)] {
+    if stored is :sound { tab.store(area, key, text) }
+    if stored is :damaged { tab.store(area, key, text.first_bytes(20)) }
+  }
+
+  // It may come from another tab, or be there when the page opens.
+  if each(false, true) { tab.reload() }
+  wait(1h)
+  latest = if later is :nothing { earlier } else { later }
+  warnings = if latest is :damaged { 1 } else { 0 }
+  expect tab.count(css(".toast"), showing: warning) == warnings
+  expect tab.count(css(".toast")) == warnings
 }
 
 test "choices are kept on the page when they can't be saved" {
