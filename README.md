@@ -30,7 +30,7 @@ Where the brief is silent, the page decides like this:
 - Another calling is judged with the character's skills kept. A third skill is closed until you untick one, since the page won't pick which to drop.
 - While the party is impossible, the only open options are changes of calling that mend it. Unticking always works.
 - Several people can be absent at once. An absence never opens or closes an option.
-- Tabs share one sheet, and a change in one clears the others' Undo. If what's saved can't be read, the page starts a new sheet.
+- Tabs share one sheet, and a change in one clears the others' Undo. If what's saved can't be read, the page says so and starts a new sheet, or goes back to one that an earlier version of the page saved.
 
 The six callings, ten skills and ten obstacles were invented for this page.
 

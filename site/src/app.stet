@@ -34,6 +34,21 @@ claim never uses Storage.set except [
   roster.set_absent,
 ]
 
+task warn_of_lost_sheet {
+  run while desk.is_unreadable
+
+  warn("The saved sheet couldn’t be read, so this isn’t the one that you left.")
+}
+
+task warn_of_lost_roster {
+  run while roster.is_unreadable
+
+  warn("The saved names and absences couldn’t be read, so these aren’t the ones that you left.")
+}
+
+// A warning stays until it's dismissed.
+fn warn(text: Str) { toasts.show(text, kind: :warning, duration: 0s) }
+
 view Page() {
   <main class="sheet light">
     <header class="masthead">

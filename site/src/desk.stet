@@ -24,6 +24,9 @@ live saved = storage.slot(
   on.outside_change: @history.clear(),
 )
 
+pub live is_unreadable =
+  @saved.is_unreadable or (@saved.found is none and @saved_before.is_unreadable)
+
 pub live sheet = @saved.value
 pub live standing = standing_of(@sheet.party, @sheet.obstacles)
 
