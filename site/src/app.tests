@@ -60,7 +60,7 @@ test "a character can be renamed, and a blank name goes back to the stock one" {
   tab = open_tab("/")
   tab.type("Name of character 2", " Old Meg ")
   pick(tab, "Old Meg", ["Droving"])
-  tab.type("Name of character 2", " ")
+  tab.type("Name of character 2", each(" ", "\u{a0}", "\u{3000}"))
   expect tab.is_checked("Droving for Odo")
 }
 
