@@ -2,6 +2,7 @@
 // or closes an option.
 import json { Json }
 import storage
+import unicode
 import ./rules/party { Seat, party_size }
 import ./wording
 
@@ -20,7 +21,7 @@ pub live is_unreadable = @saved.is_unreadable or (@saved.found is none and @save
 pub live typed_names: List<Text> = @saved.value.members.map(member => member.name)
 
 pub live names = List.filled_by(party_size, seat => {
-  typed = @typed_names[seat].trim()
+  typed = unicode.trim(@typed_names[seat])
   if typed.is_empty() { "{stock_names[seat]}" } else { "{typed}" }
 })
 
