@@ -30,6 +30,9 @@ html {
   scroll-padding-block: 4rem 8rem;
 }
 
+/* Their own controls can't be scrolled out of that padding, and the browser would keep trying. */
+html:has(.character > header :focus, .clerk :focus) { scroll-padding-block: 0; }
+
 body { background: none; color: var(--ink); }
 h2, h3, p { margin: 0; }
 .toasts { --toasts-inset: 1rem 1rem auto auto; }
