@@ -1,7 +1,8 @@
 // The names, the obstacles and the clerk's note stay put while the sheet scrolls. These tests check
 // that they never get in the way.
-import test_tabs { css, open_tab, wait }
+import test_tabs { BrowserTab, css, open_tab, wait }
 import ./rules/guild { Obstacle }
+import ./steps { pick }
 
 with test_tabs
 
@@ -30,4 +31,32 @@ test "the keyboard can use whatever stays put without scrolling the sheet" {
     tab.press_in(control, "x")
     expect tab.bounding_box(css("h1")) == before
   }
+}
+
+const long_names: List<Text> = [
+  "Bartholomew the Bold",
+  "Gwendolyn Ashgrove",
+  "Sir Percival Thorne",
+  "Old Mother Hemlock",
+  "Cornelius Underbough",
+]
+
+// Five of a kind, facing every obstacle, get about the longest advice that there is.
+fn open_hopeless_sheet() -> BrowserTab {
+  tab = open_tab("/")
+  for obstacle in Obstacle.all[..3] { tab.click(obstacle.title) }
+  for seat, name in long_names {
+    tab.type("Name of character {seat + 1}", name)
+    pick(tab, name, ["Fen Pilot", "Ropework", "Wayfinding"])
+  }
+
+  for obstacle in Obstacle.all { tab.press_in(obstacle.title, "enter") }
+  tab
+}
+
+test "long advice leaves most of a phone's screen for the choices that it says to untick" {
+  set_time_limit(120s)
+  tab = open_hopeless_sheet()
+  tab.resize(844, 390)
+  expect tab.bounding_box(css(".clerk")).height < 195.0
 }
