@@ -1,6 +1,6 @@
 // The names, the obstacles and the clerk's note stay put while the sheet scrolls. These tests check
 // that they never get in the way.
-import test_tabs { BrowserTab, css, open_tab, wait }
+import test_tabs { BoundingBox, BrowserTab, css, open_tab, wait }
 import ./rules/guild { Obstacle }
 import ./steps { pick }
 
@@ -59,4 +59,29 @@ test "long advice leaves most of a phone's screen for the choices that it says t
   tab = open_hopeless_sheet()
   tab.resize(844, 390)
   expect tab.bounding_box(css(".clerk")).height < 195.0
+}
+
+// Whether the middle of the focused control is above the clerk's note, and under no name.
+fn is_focus_in_sight(tab: BrowserTab) -> Bool {
+  box = tab.bounding_box(css(":focus"))
+  middle = BoundingBox { ..box, y: box.y + box.height / 2.0, height: 1.0 }
+  covers = tab.bounding_boxes(css(".character > header:not(:focus-within), .clerk"))
+  clerk = covers[covers.size - 1]
+  0.0 <= middle.y < clerk.y and not covers.any(cover => cover.overlaps(middle))
+}
+
+test "Tab keeps the focus in sight, both ways, in every shape of window" {
+  set_time_limit(600s)
+  tab = open_hopeless_sheet()
+  (width, height) = each((1280, 690), (768, 1024), (390, 664), (320, 256))
+  tab.resize(width, height)
+  tab.focus("Print")
+  for key in ["tab", "shift+tab"] {
+    for _ in 0..tab.count(css(".parts :is(button, input)")) {
+      tab.press(key)
+      expect is_focus_in_sight(tab)
+    }
+  }
+
+  expect tab.is_focused("Print")
 }
