@@ -21,17 +21,25 @@
   --green-ink: #2c6140;
   --amber-ink: #86540a;
   --gold: #e6c77e;
+
+  /* The most of the window that the clerk's note may cover. A longer note scrolls. */
+  --clerk-room: 40dvh;
+}
+
+@media (width >= 79rem) {
+  :root { --clerk-room: min(8rem, 40dvh); }
 }
 
 html {
   background: radial-gradient(ellipse at top, #2f4d41, var(--table) 70%) fixed var(--table);
 
   /* This keeps the focus from going under the names or the clerk's note. */
-  scroll-padding-block: 4rem 8rem;
+  scroll-padding-block: 4rem var(--clerk-room);
 }
 
 /* Their own controls can't be scrolled out of that padding, and the browser would keep trying. */
-html:has(.character > header :focus, .clerk :focus) { scroll-padding-block: 0; }
+html:has(.character > header :focus) { scroll-padding-block-start: 0; }
+html:has(.clerk:focus-within) { scroll-padding-block-end: 0; }
 
 body { background: none; color: var(--ink); }
 h2, h3, p { margin: 0; }

@@ -6,6 +6,8 @@
   flex-wrap: wrap;
   align-items: center;
   gap: 0.4rem 0.8rem;
+  max-height: var(--clerk-room);
+  overflow-y: auto;
   margin: 1.5rem calc(-1 * var(--margin)) 0;
   padding: 0.5rem var(--margin);
   border-top: 3px double var(--gold);
@@ -44,6 +46,11 @@ a { color: var(--gold); }
 
 @keyframes stamp { from { scale: 2.6; rotate: -25deg; opacity: 0; } }
 
+/* The seal comes down from outside the note, which is then too short to need scrolling. */
+@media (width >= 40rem) and (height >= 20rem) {
+  .clerk.ready { overflow-y: visible; }
+}
+
 .tools { display: flex; flex-wrap: wrap; align-items: center; gap: 0.3rem; }
 button { border: 1px solid transparent; background: none; box-shadow: none; color: var(--paper); }
 button:enabled:hover { background: #ffffff24; }
@@ -62,7 +69,7 @@ button:disabled { opacity: 0.4; }
 }
 
 @media print {
-  .clerk, .clerk.ready, .clerk.impossible { position: static; background: none; box-shadow: none; }
+  .clerk, .clerk.ready, .clerk.impossible { position: static; max-height: none; background: none; box-shadow: none; }
   strong, p { color: var(--ink); }
   .seal, .tools, a { display: none; }
 }

@@ -1,6 +1,15 @@
 /* Where there's room, the obstacles stay in view beside the party. */
-@media (width >= 79rem) and (height >= 43rem) {
-  .obstacles { position: sticky; top: 0.6rem; }
+@media screen and (width >= 79rem) and (height >= 43rem) {
+  .obstacles {
+    position: sticky;
+    top: 0.2rem;
+    max-height: calc(100dvh - 0.2rem - var(--clerk-room));
+    overflow-y: auto;
+
+    /* This leaves room for the focus ring, which would be cut off. */
+    margin: -0.4rem;
+    padding: 0.4rem;
+  }
 }
 
 .rule { margin: 0.5rem 0; color: var(--faded-ink); font-size: 0.95rem; font-style: italic; line-height: 1.3; }
