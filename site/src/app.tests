@@ -238,3 +238,11 @@ test "the printed sheet has only what was ticked, and the verdict" {
   expect tab.is_visible("Fen Pilot for Wren")
     and tab.is_visible("This party can still be completed.")
 }
+
+test "the printed sheet has the whole of a long name above its character" {
+  tab = open_tab("/")
+  tab.type("Name of character 1", "Gwendolyn Ashgrove")
+  tab.resize(718, 1000)  // This is A4, less its margins.
+  tab.set_printing(true)
+  expect not tab.overflows_horizontally(css("#character-0 > header > *"))
+}
