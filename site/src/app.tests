@@ -246,3 +246,18 @@ test "the printed sheet has the whole of a long name above its character" {
   tab.set_printing(true)
   expect not tab.overflows_horizontally(css("#character-0 > header > *"))
 }
+
+test "no words on the printed sheet are cut off, whatever the names, and whoever is absent" {
+  set_time_limit(120s)
+  tab = open_tab("/")
+  names: List<Text> = ["W".repeat(20), "Bartholomew the Bold", "Isolde", "Al", "Tamsin"]
+  for seat in [0, 1, 3] { tab.type("Name of character {seat + 1}", names[seat]) }
+  tab.click("Fill in the blanks")
+  for name in names[..each(0, 5)] { tab.click("Mark {name} absent") }
+  tab.set_printing(true)
+  for width in [718, 1047] {
+    tab.resize(width, 1000)
+    expect not tab.overflows_horizontally(css("html, header, input, p, .option, .obstacle, .cover"))
+    for seat, name in names { expect tab.has_text(css("#character-{seat} > header"), name) }
+  }
+}
