@@ -58,3 +58,17 @@ h3 {
   .character { border-width: 1px; }
   .options { grid-template-columns: repeat(auto-fill, minmax(min(12rem, 45%), 1fr)); grid-auto-rows: minmax(2.75rem, auto); }
 }
+
+/* A field cuts a long name short, and on paper there's no way to see the rest. */
+.printed-name { flex: 1 1 5rem; color: var(--pen); font-size: 1.2rem; font-style: italic; line-height: 1.15; overflow-wrap: anywhere; }
+
+@media screen {
+  .printed-name { display: none; }
+}
+
+@media print {
+  .character { display: grid; grid-row: span 5; grid-template: subgrid / minmax(0, 1fr); }
+  .character > header { flex-wrap: wrap; align-content: start; }
+  .options { align-content: start; }
+  input { display: none; }
+}

@@ -32,6 +32,7 @@ view Column(seat: Seat) {
         value={roster.typed_names[seat]}
         on.input={roster.rename(seat, value)}
       />
+      <p class="printed-name">{roster.names[seat]}</p>
       if roster.absent.has(seat) { <AbsentStamp/> }
     </header>
     <h3>
