@@ -20,6 +20,8 @@ claim never uses Sheet.fill_blanks except [clerk.Tools]
 claim never uses Sheet.erase_party except [clerk.Tools]
 claim never uses desk.step_back except [clerk.Tools]
 claim never uses desk.step_forward except [clerk.Tools]
+claim never uses roster.rename except [characters.Column]
+claim never uses roster.set_absent except [roll_call.Member]
 
 // Nothing goes round those by saving in some other way.
 claim never uses Storage.set except [

@@ -16,7 +16,8 @@ Roster is Json
 live saved_before = storage.slot("roster", Roster { members: List.filled(party_size, Member {}) })
 live saved = storage.slot("roster", @saved_before.value, area: :unsent)
 
-pub live is_unreadable = @saved.is_unreadable or (@saved.found is none and @saved_before.is_unreadable)
+pub live is_unreadable =
+  @saved.is_unreadable or (@saved.found is none and @saved_before.is_unreadable)
 
 pub live typed_names: List<Text> = @saved.value.members.map(member => member.name)
 

@@ -19,6 +19,11 @@ pub type Sheet { pub readonly obstacles: List<Obstacle>, pub readonly party: Par
   claim are_lawful(@party)
   // No other method loses a choice, not even one that's added later.
   claim every method except [choose, erase, erase_party] { keeps_all(@party, old @party) }
+  // Nor does any other make a choice, or change an obstacle.
+  claim every method except [choose, erase, erase_party, fill_blanks] {
+    identical(@party, old @party)
+  }
+  claim every method except [set_obstacle] { identical(@obstacles, old @obstacles) }
 
 pub Sheet is Json
 
