@@ -34,6 +34,14 @@ Where the brief is silent, the page decides like this:
 
 The six callings, ten skills and ten obstacles were invented for this page.
 
+## Questions for the owner
+
+- **Should Erase party ask first?** It can be undone, but only until a reload or a change in another tab. Then the party is gone. Saving the history would also do.
+- **Should the clerk's note heed absences?** It stays at "Registered and ready" while several absences leave an obstacle to nobody. Only the roll call says so.
+- **Should a third skill say whether a swap would work?** It says "Untick one first" even where an obstacle would keep it closed, whichever skill went.
+- **May two characters share a name?** They can, and the roll call then reads "Odo and Odo can each do it." The page could number them.
+- **Is it enough that the later save wins between tabs?** A change can be lost if two tabs save within a few milliseconds, or if one couldn't save, which it says, and another then does. The alternative is to let only one tab edit.
+
 ## What's proved
 
 These hold for every sheet. They're about the answers that the rules give, and stop before those are worded or drawn.
@@ -42,7 +50,7 @@ These hold for every sheet. They're about the answers that the rules give, and s
 - The reason that's found for a closed option is true of that option. If it blames obstacles, there's at least one, they're ticked, they can't all be covered twice with that option, and without any one of them the rest could be.
 - The verdict is "ready" exactly when the party is, and "impossible" exactly when the sheet can't be completed. The obstacles that it blames meet the same conditions.
 - Each way out of an impossible party works. Dropping all the obstacles in the advice mends it, and so does unticking all the choices. Doing only some of either list doesn't. There may be a shorter way out.
-- Ticking or unticking an obstacle changes nothing else. A choice is made if it's open and refused if it's closed, and replaces nothing but that character's calling. Unticking a choice removes only that one. Erasing blanks the party and keeps the obstacles. No other method of the sheet can lose a choice, even one that's added later.
+- Ticking or unticking an obstacle changes nothing else. A choice is made if it's open and refused if it's closed, and replaces nothing but that character's calling. Unticking a choice removes only that one. Erasing blanks the party and keeps the obstacles. No other method of the sheet, apart from filling in, can make or lose a choice or change an obstacle, even one that's added later.
 - Filling in the blanks keeps every choice, and gives a ready party whenever there is one. For a blank party there always is, whatever is ticked.
 - In a ready party, whichever one character is missing, someone else handles each ticked obstacle.
 - The roll call has each ticked obstacle once, with exactly those who handle it, split into present and absent, and nobody counted twice.
@@ -54,7 +62,7 @@ The proofs rest on the guild's tables, and on the definitions of "ready" and of 
 **The controls** are partly covered, by claims that assume Stet's experimental model of a page.
 
 - It's proved that an option's handler, given an open option, always asks the sheet to make that choice, and given a ticked one, to take it back. The desk passes on each request to tick an obstacle, fill in or erase too.
-- The compiler checks that only an option's handler ticks or unticks a single choice, only an obstacle's box changes an obstacle, and only the clerk's tools fill in, erase, undo or redo. Nothing else writes to storage, apart from names and absences. See [app.stet](site/src/app.stet).
+- The compiler checks who may ask for each change: an option's handler to tick or untick a choice, an obstacle's box to change an obstacle, the clerk's tools to fill in, erase, undo or redo, a character's column to rename it, and the roll call to mark an absence. Nothing else writes to storage. No claim stops the desk from saving some other sheet while it handles such a request. See [app.stet](site/src/app.stet).
 
 ## What's checked at run time
 
@@ -64,8 +72,8 @@ A saved sheet is checked whenever it's read. It has to have five characters who 
 
 - All that's drawn and worded, including that the page shows the whole of each reason and of the advice.
 - That each control waits to be pressed, passes the right option or obstacle, and makes no second change, and that the changed sheet is the one that's saved and shown.
-- Undo and Redo, reloading, a killed browser, sheets that an earlier version saved, names, full or damaged storage, printing and fitting a phone.
-- Several tabs, including one that hasn't yet heard of another's change. The browser has no lock, so if two save within a few milliseconds, one change may be lost.
+- Undo and Redo, reloading, a killed browser, sheets that an earlier version saved, names, full or damaged storage, printing, fitting a phone and keeping the focus in sight.
+- Several tabs, including one that hasn't yet heard of another's change.
 
 [model.tests](site/src/model.tests) compares the page with a plain model that shares only the guild's tables with it. Six seeded sessions of 30 steps tick and untick options and obstacles, mark absences, undo, redo, fill in, erase, reload and wait. After each step the model checks all 80 options, the verdict, the advice, the obstacles' notes, the roll call and one character's reasons.
 
@@ -79,4 +87,4 @@ A saved sheet is checked whenever it's read. It has to have five characters who 
 | views/ | Each part of the sheet, with its styles |
 | model/ | For tests only: the plain model, the steps of a session, and the checks that follow each |
 
-The page uses Stet's look, icons, tooltips, toasts and extra/undo. It leaves out extra/data_table, since the five columns are a form and there are no rows to sort or filter, and widgets/dialog, since erasing can be undone and so needs no question.
+The page uses Stet's look, icons, tooltips, toasts and extra/undo. It leaves out extra/data_table, since the five columns are a form and there are no rows to sort or filter, and widgets/dialog, since erasing can be undone.
