@@ -19,6 +19,15 @@ pub fn pick_all_rounders(tab: BrowserTab) {
   pick(tab, "Tamsin", ["Fen Pilot", "Herb Lore", "Wayfinding"])
 }
 
+// The same people have those three obstacles, but only Tamsin could treat the marsh fever.
+pub fn pick_two_lockpickers(tab: BrowserTab) {
+  pick(tab, "Wren", ["Latchwright", "Lockpicking", "Quillcraft"])
+  pick(tab, "Odo", ["Roofrunner", "Lockpicking", "Ropework"])
+  pick(tab, "Isolde", ["Barrow Clerk", "Grave Manners", "Soft Tread"])
+  pick(tab, "Bram", ["Fen Pilot", "Ropework", "Wayfinding"])
+  pick(tab, "Tamsin", ["Hedge Doctor", "Herb Lore", "Salt Warding"])
+}
+
 pub fn verdict(tab: BrowserTab) -> List<Text> { tab.texts(css(".verdict > *")) }
 
 pub fn chosen(tab: BrowserTab) -> List<Text> {
