@@ -1,6 +1,7 @@
 // The sheet that's being filled in. It's saved in the browser, and each change can be undone.
 import storage
 import extra/undo
+import ./roster
 import ./rules/guild { Obstacle }
 import ./rules/party { Choice, Seat }
 import ./rules/sheet { Sheet, read_sheet, write_sheet }
@@ -28,7 +29,7 @@ pub live is_unreadable =
   @saved.is_unreadable or (@saved.found is none and @saved_before.is_unreadable)
 
 pub live sheet = @saved.value
-pub live standing = standing_of(@sheet.party, @sheet.obstacles)
+pub live standing = standing_of(@sheet.party, @sheet.obstacles, roster.absent)
 
 pub live in_the_way: List<Entry> = if @standing is :impossible(_) {
   entries_to_erase(@sheet.party, @sheet.obstacles)

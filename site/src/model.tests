@@ -2,6 +2,7 @@
 import random
 import test_tabs { css, open_tab }
 import ./model/reading { check_page }
+import ./model/reasons { check_verdict }
 import ./model/session { Session }
 import ./rules/guild { Obstacle }
 import ./steps { keys_lost_in_a_crash }
@@ -53,6 +54,23 @@ test "the page agrees with the model as a party is made from nothing" {
   set_time_limit(300s)
   var session = Session { tab: open_tab("/") }
   play_a_night(edit session, each(4..6))
+}
+
+test "the clerk agrees with the model about a ready party, whoever is absent" {
+  set_time_limit(120s)
+  var session = Session { tab: open_tab("/") }
+  for obstacle in Obstacle.all[..3] { session.press_obstacle(obstacle) }
+
+  // The note has to follow the sheet's order, and not the order of ticking.
+  for obstacle in reverse Obstacle.all[..each(0, 3, 10)] { session.press_obstacle(obstacle) }
+  session.fill_blanks()
+  for seats_away in 0..32 {
+    for seat in 0..5 {
+      if session.is_absent[seat] != (((seats_away >> seat) & 1) == 1) { session.press_absent(seat) }
+    }
+
+    check_verdict(session)
+  }
 }
 
 test "random use never breaks the page, or saves anything where a crash would lose it" {

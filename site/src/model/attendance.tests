@@ -1,4 +1,5 @@
-// Checks who the page says can handle each obstacle, in the roll call and in the list of obstacles.
+// Checks who the page says can handle each obstacle: in the roll call, in the list of obstacles and
+// in the clerk's note.
 import test_tabs { css }
 import ../rules/guild { Obstacle }
 import ./plain { joined, names, obstacle_words, remedies }
@@ -71,6 +72,30 @@ fn summary(session: Session, away: [Int]) -> List<Text> {
   }
 
   lines
+}
+
+// What the clerk says of a ready party.
+pub fn registered_verdict(session: Session) -> List<Text> {
+  tonight = session.paper.tonight
+  if tonight.is_empty() {
+    return [
+      "Registered and ready.",
+      "But nothing stands in their way. Tick tonight’s obstacles to put them to the test.",
+    ]
+  }
+
+  away = [0, 1, 2, 3, 4].filter(seat => session.is_absent[seat])
+  on_nobody = tonight.filter(it => here_for(session, it).is_empty())
+  why = if away.is_empty() {
+    "Any one player can stay home, and the other four can still finish the night."
+  } else if on_nobody.is_empty() {
+    "With {name_words(away)} absent, someone can still handle every obstacle."
+  } else {
+    "With {name_words(away)} absent, nobody can handle {obstacle_words(on_nobody, "or")}."
+  }
+
+  how = if on_nobody.is_empty() { " and ready" } else { ", but short-handed tonight" }
+  ["Registered{how}.", "{why} Call the roll."]
 }
 
 pub fn check_obstacle_notes(session: Session) {

@@ -3,6 +3,7 @@
 import test_tabs { css }
 import ../rules/guild { Calling, Clash, Obstacle, Skill }
 import ../steps { verdict }
+import ./attendance { registered_verdict }
 import ./plain { Paper, joined, names, obstacle_words, titles }
 import ./session { Session }
 
@@ -84,6 +85,9 @@ fn broken_rules(paper: Paper, seat: Int, title: Str) -> List<(Text, Text)> {
 pub fn check_verdict(session: Session) {
   (tab, paper) = (session.tab, session.paper)
   lines = verdict(tab)
+  expect tab.is_visible(css(".clerk.ready")) == (lines[0] == "Registered and ready.")
+  expect tab.is_visible(css(".clerk.short-handed")) == lines[0].contains("short-handed")
+  expect tab.is_visible(css(".clerk.impossible")) == not paper.is_possible()
   if not paper.is_possible() {
     blamed = obstacles_in(lines[0])
     check_blame(paper, blamed)
@@ -97,8 +101,7 @@ pub fn check_verdict(session: Session) {
 
   expect tab.count(css(".blamed, .circled")) == 0
   if paper.blanks() == 0 {
-    expect lines[0] == "Registered and ready."
-    expect lines[1].starts_with("Any one player can stay home") == not paper.tonight.is_empty()
+    expect lines == registered_verdict(session)
   } else {
     covered = paper.tonight.count(it => paper.hands_for(it).size >= 2)
     expect lines[0] == "This party can still be completed."

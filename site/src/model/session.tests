@@ -52,7 +52,7 @@ pub fn Session.press_obstacle(edit self, obstacle: Obstacle) {
   }
 }
 
-fn Session.press_absent(edit self, seat: Int) {
+pub fn Session.press_absent(edit self, seat: Int) {
   @tab.click("Mark {names[seat]} absent")
   @is_absent[seat] = not @is_absent[seat]
 }
