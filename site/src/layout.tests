@@ -2,7 +2,7 @@
 // that they never get in the way.
 import test_tabs { BoundingBox, BrowserTab, css, open_tab, wait }
 import ./rules/guild { Obstacle }
-import ./steps { pick }
+import ./steps { pick, pick_two_lockpickers }
 
 with test_tabs
 
@@ -59,6 +59,27 @@ test "long advice leaves most of a phone's screen for the choices that it says t
   tab = open_hopeless_sheet()
   tab.resize(844, 390)
   expect tab.bounding_box(css(".clerk")).height < 195.0
+}
+
+test "the end of a green note can be reached, even when it has three of the widest names" {
+  set_time_limit(120s)
+  tab = open_tab("/")
+  pick_two_lockpickers(tab)
+  for at, name in ["Isolde", "Bram", "Tamsin"] {
+    tab.click("Mark {name} absent")
+    tab.type("Name of character {at + 3}", "W".repeat(20))
+  }
+
+  for width in [320, 640, 710, 844, 1280] {
+    for height in [320, 390, 576] {
+      tab.resize(width, height)
+      for control in ["Call the roll.", "Erase party"] {
+        tab.focus(control)
+        box = tab.bounding_box(control)
+        expect box.y + box.height / 2.0 < F64(height)
+      }
+    }
+  }
 }
 
 // Whether the middle of the focused control is above the clerk's note, and under no name.

@@ -24,6 +24,22 @@ pub fn who_handles(party: Party, obstacle: Obstacle, absent: [Seat] = []) -> Lis
   seats
 }
 
+pub spec fn is_anyone_here_for(party: Party, obstacle: Obstacle, absent: [Seat]) -> Bool {
+  any seat: Seat { party[seat].handles(obstacle) and not absent.has(seat) }
+}
+
+// Tonight's obstacles that nobody present handles, in the guild's order.
+pub fn left_to_nobody(party: Party, obstacles: [Obstacle], absent: [Seat]) -> List<Obstacle> {
+  claim result
+    == Obstacle.all.filter(it => obstacles.has(it) and not is_anyone_here_for(party, it, absent))
+
+  prove every it: Obstacle {
+    who_handles(party, it, absent).is_empty() == not is_anyone_here_for(party, it, absent)
+  }
+
+  Obstacle.all.filter(it => obstacles.has(it) and who_handles(party, it, absent).is_empty())
+}
+
 // Those who handle an obstacle, split by whether they came.
 pub data Cover { key obstacle: Obstacle, present: List<Seat>, missing: List<Seat> }
 

@@ -18,6 +18,7 @@
 }
 
 .clerk.ready { background: #1f4630; }
+.clerk.short-handed { background: #754a00; }
 .clerk.impossible { background: #741c12; }
 .verdict { flex: 1 1 14rem; line-height: 1.3; overflow-wrap: anywhere; }
 strong { font-size: 1.08rem; }
@@ -35,6 +36,8 @@ a { color: var(--gold); }
   font-size: 1.15rem;
 }
 
+.short-handed .seal { border: 0; background: var(--gold); color: var(--ink); }
+
 .ready .seal {
   border: 0;
   border-radius: 48% 52% 45% 55% / 54% 46% 53% 47%;
@@ -47,7 +50,7 @@ a { color: var(--gold); }
 @keyframes stamp { from { scale: 2.6; rotate: -25deg; opacity: 0; } }
 
 /* The seal comes down from outside the note, which is then too short to need scrolling. */
-@media (width >= 40rem) and (height >= 20rem) {
+@media (width >= 40rem) and (height >= 36rem) {
   .clerk.ready { overflow-y: visible; }
 }
 
@@ -69,7 +72,7 @@ button:disabled { opacity: 0.4; }
 }
 
 @media print {
-  .clerk, .clerk.ready, .clerk.impossible { position: static; max-height: none; background: none; box-shadow: none; }
+  .clerk, .clerk.ready, .clerk.short-handed, .clerk.impossible { position: static; max-height: none; background: none; box-shadow: none; }
   strong, p { color: var(--ink); }
   .seal, .tools, a { display: none; }
 }

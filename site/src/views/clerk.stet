@@ -8,9 +8,10 @@ import ../rules/ways_out { obstacles_to_untick }
 import ../wording
 
 table icon_of(standing: Standing) -> icons.Drawing {
-  :unfinished    => icons.feather
-  :ready         => icons.check
-  :impossible(_) => icons.x
+  :unfinished      => icons.feather
+  :ready           => icons.check
+  :short_handed(_) => icons.triangle_alert
+  :impossible(_)   => icons.x
 }
 
 // The clerk's note stays at the foot of the window, so that its news is never out of sight.
@@ -18,6 +19,7 @@ pub view Clerk() {
   <aside
     class="clerk"
     class.ready={desk.standing is :ready}
+    class.short-handed={desk.standing is :short_handed(_)}
     class.impossible={desk.standing is :impossible(_)}
     aria-label="The clerk’s note"
   >
@@ -26,6 +28,7 @@ pub view Clerk() {
       match desk.standing {
         :unfinished => <Unfinished/>
         :ready => <Ready/>
+        :short_handed(on_nobody) => <ShortHanded on_nobody={on_nobody}/>
         :impossible(blamed) => <Impossible blamed={blamed}/>
       }
     </div>
@@ -82,12 +85,30 @@ view Ready() {
   <strong>"Registered and ready."</strong>
   if desk.sheet.obstacles.is_empty() {
     <p>"But nothing stands in their way. Tick tonight’s obstacles to put them to the test."</p>
-  } else {
+  } else if roster.absent.is_empty() {
     <p>
       "Any one player can stay home, and the other four can still finish the night. "
-      <a href="#roll-call">"Call the roll."</a>
+      <RollCallLink/>
+    </p>
+  } else {
+    <p>
+      "With {roster.name_series(roster.absent)} absent, someone can still handle every obstacle. "
+      <RollCallLink/>
     </p>
   }
+}
+
+view ShortHanded(on_nobody: List<Obstacle>) {
+  <strong>"Registered, but short-handed tonight."</strong>
+  <p>
+    "With {roster.name_series(roster.absent)} absent, "
+    "nobody can handle {wording.obstacle_series(on_nobody, "or")}. "
+    <RollCallLink/>
+  </p>
+}
+
+view RollCallLink() {
+  <a href="#roll-call">"Call the roll."</a>
 }
 
 view Impossible(blamed: List<Obstacle>) {
