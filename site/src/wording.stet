@@ -33,7 +33,7 @@ pub fn obstacle_series(obstacles: [Obstacle], conjunction: Str) -> Text {
 // This has to fit on one line under a closed option.
 pub fn short_reason(reason: Reason, choice: Choice) -> Text {
   match reason {
-    :has_two_skills => "Already has two skills"
+    :has_two_skills(_) => "Already has two skills"
     :not_taught(_, skill) if choice is :calling(_) => "Doesn’t teach {skill.title}"
     :not_taught(calling, _) => "Not a {calling.title}’s skill"
     :clashes_with(held, _) => "Clashes with {held.title}"
@@ -58,7 +58,7 @@ pub table motto_of(calling: Calling) -> Str {
 pub fn full_reason(reason: Reason, choice: Choice, name: Str) -> Text {
   title = title_of(choice)
   match reason {
-    :has_two_skills => "{name} already has two skills. Untick one first."
+    :has_two_skills(_) => "{name} already has two skills. Untick one first."
     :not_taught(calling, skill) =>
       "A {calling.title} isn’t taught {skill.title}, only {skill_series(calling.skills, "and")}."
     :clashes_with(held, clash) => "{title} clashes with {held.title}. {clash.why}"

@@ -72,14 +72,25 @@ fn broken_rules(paper: Paper, seat: Int, title: Str) -> List<(Text, Text)> {
     }
   }
 
-  // This one suggests that either skill could go, so it's only fair if there's no other.
+  // This one is given only if there's no other.
   if skills.size == 3 and found.is_empty() {
-    found.push(
-      ("Already has two skills", "{names[seat]} already has two skills. Untick one first.")
-    )
+    ending = swap_advice(paper, seat, title)
+    found.push(("Already has two skills", "{names[seat]} already has two skills{ending}"))
   }
 
   found
+}
+
+// Unticks each skill in the model, and sees whether the option opens.
+fn swap_advice(paper: Paper, seat: Int, title: Str) -> Text {
+  held = Skill.all.filter(it => paper.party[seat].has(it.title))
+  opens = held.map(it => paper.without_tick(seat, it.title).open_options(seat).has(title))
+  match (opens[0], opens[1]) {
+    (true, true) => ". Untick either one first."
+    (true, false) => ". Untick {held[0].title} first."
+    (false, true) => ". Untick {held[1].title} first."
+    (false, false) => ", and {title} would stay closed whichever one you unticked."
+  }
 }
 
 pub fn check_verdict(session: Session) {

@@ -1,14 +1,16 @@
 // Which options are open, and why the others are closed.
 import ./completion { can_complete }
 import ./guild { Calling, Clash, Obstacle, Skill, clash_between }
-import ./party { Character, Choice, Party, Seat, are_lawful, is_completable, with_choice }
+import ./party {
+  Character, Choice, Party, Seat, are_lawful, is_completable, with_choice, without_choice,
+}
 import ./proofs/easing { fewer_obstacles_are_easier }
 import ./proofs/lawful { completable_is_lawful, lawful_is_completable }
 
 pub type Status = chosen | open | closed(Reason)
 
 pub type Reason =
-  | has_two_skills
+  | has_two_skills(to_untick: List<Skill>)
   | not_taught(Calling, Skill)
   | clashes_with(Skill, Clash)
   | never_taught_with(Skill)
@@ -52,13 +54,30 @@ spec fn is_true(
       and not blamed.is_empty()
       and are_to_blame(blamed, with_choice(party, seat, choice), obstacles)
     :party_is_impossible => not is_completable(party, obstacles)
+    :has_two_skills(to_untick) => is_broken(reason, party[seat], choice)
+      and to_untick
+        == party[seat].skills.filter(held => would_open(party, obstacles, seat, choice, held))
     else => is_broken(reason, party[seat], choice)
   }
 }
 
+// The option would be open if this one skill were unticked.
+spec fn would_open(
+  party: Party,
+  obstacles: [Obstacle],
+  seat: Seat,
+  choice: Choice,
+  unticked: Skill,
+) -> Bool {
+  is_completable(
+    with_choice(without_choice(party, seat, :skill(unticked)), seat, choice),
+    obstacles,
+  )
+}
+
 spec fn is_broken(rule: Reason, character: Character, choice: Choice) -> Bool {
   match (rule, choice) {
-    (:has_two_skills, :skill(_)) => character.skills.size >= 2
+    (:has_two_skills(_), :skill(_)) => character.skills.size >= 2
     (:not_taught(calling, held), :calling(tried)) =>
       calling == tried and character.skills.has(held) and not calling.teaches(held)
     (:not_taught(calling, skill), :skill(tried)) =>
@@ -98,7 +117,7 @@ fn rule_against(character: Character, skill: Skill) -> Reason? {
     }
   }
 
-  if character.skills.size >= 2 { :has_two_skills } else { none }
+  if character.skills.size >= 2 { :has_two_skills(character.skills) } else { none }
 }
 
 // These obstacles are ticked and can't be covered together, though without any one the rest can.

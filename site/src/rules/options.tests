@@ -17,7 +17,7 @@ test "a calling limits the skills, and a skill limits the callings" {
   expect status_for(climber, :calling(:roofrunner)) == :open
   expect status_for(climber, :calling(:latchwright))
     == :closed(:not_taught(:latchwright, :wayfinding))
-  expect status_for(climber, :skill(:droving)) == :closed(:has_two_skills)
+  expect status_for(climber, :skill(:droving)) == :closed(:has_two_skills([:ropework, :wayfinding]))
 }
 
 test "a skill closes those that it clashes with, and those that no calling teaches beside it" {

@@ -76,6 +76,15 @@ pub fn with_choice(party: Party, seat: Seat, choice: Choice) -> Party {
   changed
 }
 
+pub fn without_choice(party: Party, seat: Seat, choice: Choice) -> Party {
+  claim identical(result[seat], party[seat].without(choice))
+  claim every other in 0..party_size { other == seat or identical(result[other], party[other]) }
+
+  var changed = copy party
+  changed[seat] = party[seat].without(choice)
+  changed
+}
+
 pub fn Character.handles(self, obstacle: Obstacle) -> Bool {
   claim result == any skill: Skill { @has(:skill(skill)) and skill.obstacles.has(obstacle) }
 
