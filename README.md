@@ -27,7 +27,8 @@ A party is **ready** when every character has a calling and two different skills
 Where the brief is silent, the page decides like this:
 
 - Skills clash within one character, and not across the party. Callings may repeat.
-- Another calling is judged with the character's skills kept. A third skill is closed until you untick one, since the page won't pick which to drop.
+- Another calling is judged with the character's skills kept.
+- A third skill is closed, since the page won't pick which to drop. Its full reason says which skill would open it if that alone were unticked: either, just one, or neither. If it isn't taught, or can't go with one of the two, that's the reason instead.
 - While the party is impossible, the only open options are changes of calling that mend it. Unticking always works.
 - Several people can be absent at once. An absence never opens or closes an option.
 - A ready party is **short-handed** while a ticked obstacle has nobody present to handle it. The clerk's note then turns amber, and names everyone absent and every such obstacle, in the sheet's order. If every ticked obstacle still has someone, it stays green and names the absent. With no obstacle ticked, or a party that isn't ready, it doesn't mention absences.
@@ -38,7 +39,6 @@ The six callings, ten skills and ten obstacles were invented for this page.
 ## Questions for the owner
 
 - **Should Erase party ask first?** It can be undone, but only until a reload or a change in another tab. Then the party is gone. Saving the history would also do.
-- **Should a third skill say whether a swap would work?** It says "Untick one first" even where an obstacle would keep it closed, whichever skill went.
 - **May two characters share a name?** They can, and the roll call then reads "Odo and Odo can each do it." The page could number them.
 - **Is it enough that the later save wins between tabs?** A change can be lost if two tabs save within a few milliseconds, or if one couldn't save, which it says, and another then does. The alternative is to let only one tab edit.
 
@@ -48,6 +48,7 @@ These hold for every sheet. They're about the answers that the rules give, and s
 
 - An unticked option is open exactly when the sheet could be completed with it.
 - The reason that's found for a closed option is true of that option. If it blames obstacles, there's at least one, they're ticked, they can't all be covered twice with that option, and without any one of them the rest could be.
+- Where the reason is that a character has two skills, it offers one of them to untick exactly when unticking that one alone would open the option.
 - The verdict is "impossible" exactly when the sheet can't be completed. The obstacles that it blames meet the same conditions.
 - The verdict is "ready" exactly when the party is, and someone present handles each ticked obstacle. Any other ready party is "short-handed", and the verdict lists just the ticked obstacles that are left to nobody, in the sheet's order.
 - Each way out of an impossible party works. Dropping all the obstacles in the advice mends it, and so does unticking all the choices. Doing only some of either list doesn't. There may be a shorter way out.

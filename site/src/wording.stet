@@ -58,7 +58,10 @@ pub table motto_of(calling: Calling) -> Str {
 pub fn full_reason(reason: Reason, choice: Choice, name: Str) -> Text {
   title = title_of(choice)
   match reason {
-    :has_two_skills(_) => "{name} already has two skills. Untick one first."
+    :has_two_skills([]) =>
+      "{name} already has two skills, and {title} would stay closed whichever one you unticked."
+    :has_two_skills([only]) => "{name} already has two skills. Untick {only.title} first."
+    :has_two_skills(_) => "{name} already has two skills. Untick either one first."
     :not_taught(calling, skill) =>
       "A {calling.title} isn’t taught {skill.title}, only {skill_series(calling.skills, "and")}."
     :clashes_with(held, clash) => "{title} clashes with {held.title}. {clash.why}"

@@ -38,7 +38,7 @@ test "a reason about two skills names both" {
 test "the other reasons say who or what is at fault" {
   rope = Choice.skill(:ropework)
   expect both_forms(:has_two_skills([:droving, :wayfinding]), rope)
-    == ["Already has two skills", "Odo already has two skills. Untick one first."]
+    == ["Already has two skills", "Odo already has two skills. Untick either one first."]
   expect both_forms(:leaves_short([:door]), rope) == [
     "Leaves the door short",
     "With Ropework for Odo, the sealed door would have fewer than two characters, however the rest were filled in.",

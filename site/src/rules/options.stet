@@ -32,6 +32,10 @@ pub fn status_of(party: Party, obstacles: [Obstacle], seat: Seat, choice: Choice
     return :closed(rule)
   }
 
+  if is_third_skill(party[seat], choice) {
+    return :closed(:has_two_skills(skills_to_untick(party, obstacles, seat, choice)))
+  }
+
   if can_complete(changed, obstacles) { return :open }
   if not can_complete(party, obstacles) { return :closed(:party_is_impossible) }
 
@@ -54,7 +58,8 @@ spec fn is_true(
       and not blamed.is_empty()
       and are_to_blame(blamed, with_choice(party, seat, choice), obstacles)
     :party_is_impossible => not is_completable(party, obstacles)
-    :has_two_skills(to_untick) => is_broken(reason, party[seat], choice)
+    :has_two_skills(to_untick) => choice is :skill(_)
+      and party[seat].skills.size >= 2
       and to_untick
         == party[seat].skills.filter(held => would_open(party, obstacles, seat, choice, held))
     else => is_broken(reason, party[seat], choice)
@@ -77,7 +82,6 @@ spec fn would_open(
 
 spec fn is_broken(rule: Reason, character: Character, choice: Choice) -> Bool {
   match (rule, choice) {
-    (:has_two_skills(_), :skill(_)) => character.skills.size >= 2
     (:not_taught(calling, held), :calling(tried)) =>
       calling == tried and character.skills.has(held) and not calling.teaches(held)
     (:not_taught(calling, skill), :skill(tried)) =>
@@ -90,10 +94,12 @@ spec fn is_broken(rule: Reason, character: Character, choice: Choice) -> Bool {
   }
 }
 
-// The guild's rule that this choice would break, whatever the rest of the party is.
+// A rule on teaching or clashes that this choice would break, whatever the rest of the party is.
 fn broken_rule(character: Character, choice: Choice) -> Reason? {
   claim if result is some(rule) { is_broken(rule, character, choice) }
-  claim if result is none and character.is_lawful() { character.with_choice(choice).is_lawful() }
+  claim if result is none and character.is_lawful() and not is_third_skill(character, choice) {
+    character.with_choice(choice).is_lawful()
+  }
 
   match choice {
     :calling(calling) =>
@@ -102,7 +108,6 @@ fn broken_rule(character: Character, choice: Choice) -> Reason? {
   }
 }
 
-// Having two skills is given last, since it suggests that unticking either would be enough.
 fn rule_against(character: Character, skill: Skill) -> Reason? {
   claim if result is some(rule) { is_broken(rule, character, :skill(skill)) }
 
@@ -117,7 +122,23 @@ fn rule_against(character: Character, skill: Skill) -> Reason? {
     }
   }
 
-  if character.skills.size >= 2 { :has_two_skills(character.skills) } else { none }
+  none
+}
+
+fn is_third_skill(character: Character, choice: Choice) -> Bool {
+  choice is :skill(_) and character.skills.size >= 2
+}
+
+fn skills_to_untick(
+  party: Party,
+  obstacles: [Obstacle],
+  seat: Seat,
+  choice: Choice,
+) -> List<Skill> {
+  party[seat].skills.filter(held => {
+    unticked = without_choice(party, seat, :skill(held))
+    can_complete(with_choice(unticked, seat, choice), obstacles)
+  })
 }
 
 // These obstacles are ticked and can't be covered together, though without any one the rest can.

@@ -5,7 +5,7 @@ import ./filling { filled_in }
 import ./guild { Obstacle }
 import ./party {
   Character, Choice, Party, Seat, are_lawful, blank_party, is_completable, is_ready, keeps_all,
-  party_size, with_choice,
+  party_size, with_choice, without_choice,
 }
 import ./proofs/lawful { completable_is_lawful }
 
@@ -74,7 +74,7 @@ pub fn Sheet.erase(edit self, seat: Seat, choice: Choice) {
     @party[seat].has(other) == ((old @party)[seat].has(other) and other != choice)
   }
 
-  @party[seat] = @party[seat].without(choice)
+  @party = without_choice(@party, seat, choice)
 }
 
 // The clerk only ever writes in the blanks.

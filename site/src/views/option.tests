@@ -1,5 +1,5 @@
 import test_tabs { BrowserTab, css, open_tab, wait }
-import ../steps { chosen, note, pick_two_lockpickers }
+import ../steps { chosen, note, open_options, pick, pick_two_lockpickers }
 
 with test_tabs
 
@@ -25,4 +25,27 @@ test "a third skill's reason says which skill to untick, or that neither would d
   }
 
   expect chosen(tab) == before
+}
+
+test "a third skill's reason holds while the party is impossible" {
+  tab = open_tab("/")
+  pick_two_lockpickers(tab)
+  tab.click("Marsh fever")
+  expect reason_for(tab, "Herb Lore for Bram")
+    == "Bram already has two skills. Untick Wayfinding first."
+  expect reason_for(tab, "Droving for Bram")
+    == "Bram already has two skills, and Droving would stay closed whichever one you unticked."
+  pick(tab, "Bram", ["Wayfinding"])
+  expect open_options(tab, 3) == ["Herb Lore"]
+}
+
+test "a third skill's reason holds without a calling, whichever skill was ticked first" {
+  tab = open_tab("/")
+  pick_two_lockpickers(tab)
+  ticked_last = each("Ropework", "Wayfinding")
+  pick(tab, "Bram", ["Fen Pilot", ticked_last, ticked_last])
+  expect reason_for(tab, "Lockpicking for Bram")
+    == "Bram already has two skills. Untick Wayfinding first."
+  pick(tab, "Bram", ["Wayfinding", "Lockpicking"])
+  expect chosen(tab)[3] == "Lockpicking, Ropework"
 }
