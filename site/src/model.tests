@@ -29,9 +29,13 @@ test "the page opens just the options that the model does, and keeps every choic
   expect was_ever_tight
 }
 
-// Ticks about half of the other obstacles, and then does whatever the dice say.
+// These often match a stock name, each other, or a name that has been given its number.
+const awkward_names: List<Text> = ["", "Odo", " Odo ", "odo", "Wren", "Odo (1)", "Odo (2)"]
+
+// Ticks about half of the other obstacles, and then does whatever the dice say. Someone is renamed
+// on every third turn.
 fn play_a_night(edit session: Session, seed: Int) {
-  var dice = random.new(seed)
+  var dice = random.new(seed), name_dice = random.new(seed)
   for obstacle in Obstacle.all[3..] {
     if dice.below(2) == 0 { session.press_obstacle(obstacle) }
   }
@@ -39,6 +43,10 @@ fn play_a_night(edit session: Session, seed: Int) {
   check_page(session, 0)
   for turn in 1..=30 {
     session.take_a_step(edit dice)
+    if turn % 3 == 0 {
+      session.rename(name_dice.below(5), awkward_names[name_dice.below(awkward_names.size)])
+    }
+
     check_page(session, turn % 5)
   }
 }

@@ -3,6 +3,7 @@
 import json { Json }
 import storage
 import unicode
+import ./rules/names { told_apart }
 import ./rules/party { Seat, party_size }
 import ./wording
 
@@ -21,10 +22,12 @@ pub live is_unreadable =
 
 pub live typed_names: List<Text> = @saved.value.members.map(member => member.name)
 
-pub live names = List.filled_by(party_size, seat => {
+live plain_names = List.filled_by(party_size, seat => {
   typed = unicode.trim(@typed_names[seat])
   if typed.is_empty() { "{stock_names[seat]}" } else { "{typed}" }
 })
+
+pub live names = told_apart(@plain_names)
 
 pub live absent = List
   .filled_by(party_size, seat => Seat(seat))

@@ -2,7 +2,7 @@
 // in the clerk's note.
 import test_tabs { css }
 import ../rules/guild { Obstacle }
-import ./plain { joined, names, obstacle_words, remedies }
+import ./plain { joined, obstacle_words, remedies }
 import ./session { Session }
 
 fn here_for(session: Session, obstacle: Obstacle) -> List<Int> {
@@ -13,7 +13,9 @@ fn away_for(session: Session, obstacle: Obstacle) -> List<Int> {
   session.paper.hands_for(obstacle).filter(seat => session.is_absent[seat])
 }
 
-fn name_words(seats: [Int]) -> Text { joined(seats.map(seat => names[seat]), "and") }
+fn name_words(session: Session, seats: [Int]) -> Text {
+  joined(seats.map(seat => session.name(seat)), "and")
+}
 
 pub fn check_roll_call(session: Session) {
   (tab, tonight) = (session.tab, session.paper.tonight)
@@ -23,15 +25,15 @@ pub fn check_roll_call(session: Session) {
     == tonight.flat_map(it => hand_lines(session, it, away_for(session, it)))
 
   away = [0, 1, 2, 3, 4].filter(seat => session.is_absent[seat])
-  expect tab.texts(css(".member[aria-pressed=true] .name")) == away.map(seat => names[seat])
+  expect tab.texts(css(".member[aria-pressed=true] .name")) == away.map(seat => session.name(seat))
   expect tab.texts(css(".summary > *")) == summary(session, away)
 }
 
 fn card_for(session: Session, obstacle: Obstacle) -> List<Text> {
   (here, away) = (here_for(session, obstacle), away_for(session, obstacle))
-  who = if here.is_empty() { "Nobody" } else { name_words(here) }
+  who = if here.is_empty() { "Nobody" } else { name_words(session, here) }
   does = if not away.is_empty() {
-    "{if here.size >= 2 { "cover" } else { "covers" }} for {name_words(away)}"
+    "{if here.size >= 2 { "cover" } else { "covers" }} for {name_words(session, away)}"
   } else if here.size >= 2 {
     "can each do it"
   } else if here.size == 1 {
@@ -45,7 +47,9 @@ fn card_for(session: Session, obstacle: Obstacle) -> List<Text> {
 }
 
 fn hand_lines(session: Session, obstacle: Obstacle, seats: [Int]) -> List<Text> {
-  seats.map(seat => "{names[seat]}, with {joined(session.paper.skills_for(seat, obstacle), "or")}")
+  seats.map(
+    seat => "{session.name(seat)}, with {joined(session.paper.skills_for(seat, obstacle), "or")}"
+  )
 }
 
 fn summary(session: Session, away: [Int]) -> List<Text> {
@@ -55,8 +59,8 @@ fn summary(session: Session, away: [Int]) -> List<Text> {
 
   var lines = List<Text>()
   if away.is_empty() { lines.push("Everyone is here.") }
-  if away.size == 1 { lines.push("{name_words(away)} is absent.") }
-  if away.size >= 2 { lines.push("{name_words(away)} are absent.") }
+  if away.size == 1 { lines.push("{name_words(session, away)} is absent.") }
+  if away.size >= 2 { lines.push("{name_words(session, away)} are absent.") }
   if not on_nobody.is_empty() {
     lines.push("Nobody here can handle {obstacle_words(on_nobody, "or")}.")
   }
@@ -89,9 +93,9 @@ pub fn registered_verdict(session: Session) -> List<Text> {
   why = if away.is_empty() {
     "Any one player can stay home, and the other four can still finish the night."
   } else if on_nobody.is_empty() {
-    "With {name_words(away)} absent, someone can still handle every obstacle."
+    "With {name_words(session, away)} absent, someone can still handle every obstacle."
   } else {
-    "With {name_words(away)} absent, nobody can handle {obstacle_words(on_nobody, "or")}."
+    "With {name_words(session, away)} absent, nobody can handle {obstacle_words(on_nobody, "or")}."
   }
 
   how = if on_nobody.is_empty() { " and ready" } else { ", but short-handed tonight" }
@@ -111,7 +115,7 @@ fn note_for(session: Session, obstacle: Obstacle) -> Text {
   }
 
   hands = paper.hands_for(obstacle)
-    .map(seat => names[seat] + if session.is_absent[seat] { " (absent)" } else { "" })
+    .map(seat => session.name(seat) + if session.is_absent[seat] { " (absent)" } else { "" })
   if hands.is_empty() or not paper.tonight.has(obstacle) { return joined(remedies(obstacle), "or") }
   if hands.size == 1 { "Only {hands[0]}" } else { joined(hands, "and") }
 }

@@ -2,7 +2,7 @@
 // with the page, and knows each option by its title.
 import ../rules/guild { Calling, Clash, Obstacle, Skill }
 
-pub const names: List<Text> = ["Wren", "Odo", "Isolde", "Bram", "Tamsin"]
+const stock_names: List<Text> = ["Wren", "Odo", "Isolde", "Bram", "Tamsin"]
 
 pub const titles: List<Text> =
   Calling.all.map(calling => "{calling.title}") + Skill.all.map(skill => "{skill.title}")
@@ -105,6 +105,22 @@ pub fn remedies(obstacle: Obstacle) -> List<Text> {
 
 pub fn Paper.hands_for(self, obstacle: Obstacle) -> List<Int> {
   [0, 1, 2, 3, 4].filter(seat => not @skills_for(seat, obstacle).is_empty())
+}
+
+// What the characters go by, given what's in their name boxes.
+pub fn names_for(typed: [Text]) -> List<Text> {
+  bare = List.filled_by(5, at => if typed[at].is_blank() {
+    "{stock_names[at]}"
+  } else {
+    "{typed[at].trim()}"
+  })
+
+  var names = copy bare
+  for at, name in bare {
+    if bare.count(it => it == name) > 1 { names[at] += " ({at + 1})" }
+  }
+
+  if Set.of(names).size == 5 { names } else { List.filled_by(5, at => "{bare[at]} ({at + 1})") }
 }
 
 pub fn joined(items: [Text], conjunction: Str) -> Text {

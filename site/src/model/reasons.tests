@@ -4,7 +4,7 @@ import test_tabs { css }
 import ../rules/guild { Calling, Clash, Obstacle, Skill }
 import ../steps { verdict }
 import ./attendance { registered_verdict }
-import ./plain { Paper, joined, names, obstacle_words, titles }
+import ./plain { Paper, joined, obstacle_words, titles }
 import ./session { Session }
 
 pub fn check_reasons(session: Session, seat: Int) {
@@ -13,8 +13,8 @@ pub fn check_reasons(session: Session, seat: Int) {
   var in_red = List<Text>()
   for at, title in titles {
     if paper.party[seat].has(title) or paper.with_tick(seat, title).is_possible() { continue }
-    in_full = tab.attribute("{title} for {names[seat]}", "data-tip") else ""
-    expect true_reasons(paper, seat, title, obstacles_in(in_full)).has((lines[at], in_full))
+    in_full = tab.attribute("{title} for {session.name(seat)}", "data-tip") else ""
+    expect true_reasons(session, seat, title, obstacles_in(in_full)).has((lines[at], in_full))
     if lines[at].starts_with("Leaves") { in_red.push(title) }
   }
 
@@ -22,8 +22,9 @@ pub fn check_reasons(session: Session, seat: Int) {
 }
 
 // Each true reason why an option is closed, in short and in full.
-fn true_reasons(paper: Paper, seat: Int, title: Str, blamed: [Obstacle]) -> List<(Text, Text)> {
-  broken = broken_rules(paper, seat, title)
+fn true_reasons(session: Session, seat: Int, title: Str, blamed: [Obstacle]) -> List<(Text, Text)> {
+  paper = session.paper
+  broken = broken_rules(session, seat, title)
   if not broken.is_empty() { return broken }
   if not paper.is_possible() {
     return [
@@ -41,13 +42,13 @@ fn true_reasons(paper: Paper, seat: Int, title: Str, blamed: [Obstacle]) -> List
     else => "1 of {blamed.size} obstacles"
   }
 
-  in_full = "With {title} for {names[seat]}, {obstacle_words(blamed, "or")} "
+  in_full = "With {title} for {session.name(seat)}, {obstacle_words(blamed, "or")} "
     + "would have fewer than two characters, however the rest were filled in."
   [("Leaves {which} short", in_full)]
 }
 
-fn broken_rules(paper: Paper, seat: Int, title: Str) -> List<(Text, Text)> {
-  ticks = paper.with_tick(seat, title).party[seat]
+fn broken_rules(session: Session, seat: Int, title: Str) -> List<(Text, Text)> {
+  ticks = session.paper.with_tick(seat, title).party[seat]
   skills = Skill.all.filter(it => ticks.has(it.title))
   var found = List<(Text, Text)>()
   for calling in Calling.all.filter(it => ticks.has(it.title)) {
@@ -74,8 +75,8 @@ fn broken_rules(paper: Paper, seat: Int, title: Str) -> List<(Text, Text)> {
 
   // This one is given only if there's no other.
   if skills.size == 3 and found.is_empty() {
-    ending = swap_advice(paper, seat, title)
-    found.push(("Already has two skills", "{names[seat]} already has two skills{ending}"))
+    ending = swap_advice(session.paper, seat, title)
+    found.push(("Already has two skills", "{session.name(seat)} already has two skills{ending}"))
   }
 
   found
@@ -144,7 +145,7 @@ fn check_advice(session: Session, advice: Str) {
   expect emptier.is_possible()
   for (seat, spared) in circled { expect not emptier.with_tick(seat, spared).is_possible() }
 
-  to_untick = joined(circled.map(((seat, title)) => "{names[seat]}’s {title}"), "and")
+  to_untick = joined(circled.map(((seat, title)) => "{session.name(seat)}’s {title}"), "and")
   expect advice
     == "Your choices are untouched. "
       + "You could drop {obstacle_words(to_drop, "and")}, or untick {to_untick}."

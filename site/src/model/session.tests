@@ -2,7 +2,7 @@
 import random
 import test_tabs { BrowserTab, css, wait }
 import ../rules/guild { Obstacle }
-import ./plain { Paper, names, titles }
+import ./plain { Paper, names_for, titles }
 
 pub data Session {
   tab: BrowserTab,
@@ -10,7 +10,10 @@ pub data Session {
   earlier: List<Paper> = [],
   later: List<Paper> = [],
   is_absent: [Bool; 5] = [false; 5],
+  typed_names: List<Text> = ["", "", "", "", ""],
 }
+
+pub fn Session.name(self, seat: Int) -> Text { names_for(@typed_names)[seat] }
 
 // Rolls until it gets a step that can be taken. Redo seldom can, so it has many faces.
 pub fn Session.take_a_step(edit self, edit dice: random.Rng) {
@@ -35,7 +38,7 @@ pub fn Session.take_a_step(edit self, edit dice: random.Rng) {
 
 pub fn Session.press_option(edit self, seat: Int, title: Str) {
   // A test can't click a closed option, though a person can.
-  @tab.press_in("{title} for {names[seat]}", "enter")
+  @tab.press_in("{title} for {@name(seat)}", "enter")
   if @paper.party[seat].has(title) {
     @change_to(@paper.without_tick(seat, title))
   } else if @paper.with_tick(seat, title).is_possible() {
@@ -53,8 +56,13 @@ pub fn Session.press_obstacle(edit self, obstacle: Obstacle) {
 }
 
 pub fn Session.press_absent(edit self, seat: Int) {
-  @tab.click("Mark {names[seat]} absent")
+  @tab.click("Mark {@name(seat)} absent")
   @is_absent[seat] = not @is_absent[seat]
+}
+
+pub fn Session.rename(edit self, seat: Int, name: Str) {
+  @tab.type("Name of character {seat + 1}", name)
+  @typed_names[seat] = name
 }
 
 fn Session.undo(edit self) {
