@@ -32,6 +32,7 @@ Where the brief is silent, the page decides like this:
 - While the party is impossible, the only open options are changes of calling that mend it. Unticking always works.
 - Several people can be absent at once. An absence never opens or closes an option.
 - A ready party is **short-handed** while a ticked obstacle has nobody present to handle it. The clerk's note then turns amber, and names everyone absent and every such obstacle, in the sheet's order. If every ticked obstacle still has someone, it stays green and names the absent. With no obstacle ticked, or a party that isn't ready, it doesn't mention absences.
+- Characters whose names are exactly the same after trimming, stock names included, go by their columns' numbers everywhere: "Odo (1)" and "Odo (2)". If that would still leave two the same, all five do. Numbers aren't saved. Names that only look alike, such as two that differ by a capital or by a doubled space inside, aren't numbered.
 - Tabs share one sheet, and a change in one clears the others' Undo. If what's saved can't be read, the page says so and starts a new sheet, or goes back to one that an earlier version of the page saved.
 
 The six callings, ten skills and ten obstacles were invented for this page.
@@ -39,7 +40,6 @@ The six callings, ten skills and ten obstacles were invented for this page.
 ## Questions for the owner
 
 - **Should Erase party ask first?** It can be undone, but only until a reload or a change in another tab. Then the party is gone. Saving the history would also do.
-- **May two characters share a name?** They can, and the roll call then reads "Odo and Odo can each do it." The page could number them.
 - **Is it enough that the later save wins between tabs?** A change can be lost if two tabs save within a few milliseconds, or if one couldn't save, which it says, and another then does. The alternative is to let only one tab edit.
 
 ## What's proved
@@ -56,6 +56,7 @@ These hold for every sheet. They're about the answers that the rules give, and s
 - Filling in the blanks keeps every choice, and gives a ready party whenever there is one. For a blank party there always is, whatever is ticked.
 - In a ready party, whichever one character is missing, someone else handles each ticked obstacle.
 - The roll call has each ticked obstacle once, with exactly those who handle it, split into present and absent, and nobody counted twice.
+- No two characters go by the same name. Namesakes always get their columns' numbers, no name changes in any other way, and five different names are left alone. Trimming, and when the other characters are numbered too, are only tested.
 - No character on a sheet breaks the guild's rules, and the text that's written for any sheet reads back as that sheet, even if its party is impossible. That the browser stores and returns the text is only tested.
 - Working out the options, the verdict, the advice and the roll call always ends, and so do ticking, unticking and filling in. None can panic, unless memory or the stack runs out. How long they take isn't proved.
 
@@ -77,7 +78,7 @@ A saved sheet is checked whenever it's read. It has to have five characters who 
 - Undo and Redo, reloading, a killed browser, sheets that an earlier version saved, names, full or damaged storage, printing, fitting a phone and keeping the focus in sight.
 - Several tabs, including one that hasn't yet heard of another's change.
 
-[model.tests](site/src/model.tests) compares the page with a plain model that shares only the guild's tables with it. Six seeded sessions of 30 steps tick and untick options and obstacles, mark absences, undo, redo, fill in, erase, reload and wait. After each step the model checks all 80 options, the verdict, the advice, the obstacles' notes, the roll call and one character's reasons.
+[model.tests](site/src/model.tests) compares the page with a plain model that shares only the guild's tables with it. Six seeded sessions of 30 steps tick and untick options and obstacles, mark absences, undo, redo, fill in, erase, reload and wait, and keep renaming the characters. After each step the model checks all 80 options, the verdict, the advice, the obstacles' notes, the roll call and one character's reasons. It also checks the clerk's note on three ready sheets, under all 32 sets of absences.
 
 ## The code
 

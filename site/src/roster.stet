@@ -39,4 +39,6 @@ pub fn set_absent(seat: Seat, is_absent: Bool) {
   @saved.change(it => it.members[seat].is_absent = is_absent)
 }
 
+pub fn is_numbered(seat: Seat) -> Bool { @names[seat] != @plain_names[seat] }
+
 pub fn name_series(seats: [Seat]) -> Text { wording.series(seats.map(seat => @names[seat]), "and") }

@@ -1,4 +1,5 @@
-import test_tabs { css, open_tab }
+import test_tabs { css, open_tab, role }
+import ./rules/guild { Obstacle }
 import ./steps { pick_two_lockpickers }
 
 with test_tabs
@@ -13,4 +14,62 @@ test "two characters with the same name are numbered until their names differ" {
 
   tab.type("Name of character 1", "")
   expect tab.texts(css("#cover-door p")) == ["Odo covers for Wren."]
+}
+
+test "all five are numbered if numbering the namesakes would leave two the same" {
+  tab = open_tab("/")
+  pick_two_lockpickers(tab)
+  tab.type("Name of character 1", "Odo")
+  tab.type("Name of character 3", "Odo (1)")
+  expect tab.texts(css(".member .name"))
+    == ["Odo (1)", "Odo (2)", "Odo (1) (3)", "Bram (4)", "Tamsin (5)"]
+  expect tab.texts(css(".number")) == ["(1)", "(2)", "(3)", "(4)", "(5)"]
+}
+
+test "the number is beside the name box, and isn't typed or saved" {
+  tab = open_tab("/")
+  tab.focus("Name of character 4")
+  for key in ["O", "d", "o"] { tab.press(key) }
+  expect tab.is_focused("Name of character 4") and tab.value("Name of character 4") == "Odo"
+  expect tab.texts(css(".number")) == ["(2)", "(4)"]
+  expect tab.attribute("Name of character 2", "placeholder") == "Odo"
+  expect tab.stored(:unsent, "roster") is some(saved)
+    and saved.contains("Odo")
+    and not saved.has('(')
+
+  tab.reload()
+  expect tab.value("Name of character 4") == "Odo" and tab.texts(css(".number")) == ["(2)", "(4)"]
+  tab.type("Name of character 2", "Meg")
+  expect tab.count(css(".number")) == 0
+  expect tab.texts(css(".member .name")) == ["Wren", "Meg", "Isolde", "Odo", "Tamsin"]
+}
+
+test "a screen reader and the handout get each number once" {
+  tab = open_tab("/")
+  tab.type("Name of character 1", "Odo")
+  expect tab.is_visible(role(:group, "Odo (1)")) and tab.is_visible(role(:group, "Odo (2)"))
+  tab.set_printing(true)
+  expect tab.texts(css(".printed-name, .number"))
+    == ["Odo (1)", "Odo (2)", "Isolde", "Bram", "Tamsin"]
+}
+
+test "five absent namesakes with the widest name, facing every obstacle, fit the screen and paper" {
+  set_time_limit(120s)
+  tab = open_tab("/")
+  for obstacle in Obstacle.all[3..] { tab.click(obstacle.title) }
+  tab.click("Fill in the blanks")
+  for seat, name in stock_names {
+    tab.click("Mark {name} absent")
+    tab.type("Name of character {seat + 1}", "W".repeat(20))
+  }
+
+  for width in [320, 768, 1024, 1280] {
+    tab.resize(width, 800)
+    expect not tab.overflows_horizontally(css("html, header, .clerk"))
+    expect tab.count(css(".number")) == 5
+  }
+
+  tab.set_printing(true)
+  tab.resize(718, 1000)
+  expect not tab.overflows_horizontally(css("html, header, p, .obstacle, .cover"))
 }

@@ -3,11 +3,38 @@ import ./party { Seat, party_size }
 
 pub type Names = List<Text> where it.size == party_size
 
+pub fn number_of(seat: Seat) -> Text { "({seat + 1})" }
+
+fn numbered(names: Names, seat: Seat) -> Text { "{names[seat]} {number_of(seat)}" }
+
+fn is_shared(names: Names, seat: Seat) -> Bool {
+  claim result == any other: Seat { other != seat and names[other] == names[seat] }
+
+  names.count(name => name == names[seat]) > 1
+}
+
+// Namesakes get their columns' numbers. If that gives one of them someone else's name, everyone
+// gets a number.
 pub fn told_apart(names: Names) -> Names {
   // No two characters ever go by the same name.
   claim every one: Seat {
     every other: Seat { one == other or result[one] != result[other] }
   }
 
-  names
+  // A name only ever gains its own number, and names that all differ are left alone.
+  claim every seat: Seat {
+    result[seat] == "{names[seat]} ({seat + 1})"
+      or (result[seat] == names[seat] and not is_shared(names, seat))
+  }
+
+  claim result == names or any seat: Seat { is_shared(names, seat) }
+
+  tried: Names = List.filled_by(party_size, seat => if is_shared(names, seat) {
+    numbered(names, seat)
+  } else {
+    names[seat]
+  })
+
+  if every seat in 0..party_size { not is_shared(tried, seat) } { return tried }
+  List.filled_by(party_size, seat => numbered(names, seat))
 }

@@ -37,6 +37,10 @@ input {
 /* The stock name is the character's name until another is typed. */
 input:not(:focus)::placeholder { color: var(--pen); opacity: 1; }
 
+/* The stamp goes under the number, since side by side they would leave no room for the name. */
+.beside-name { display: grid; flex: none; justify-items: start; }
+.number { color: var(--pen); font-size: 1.1rem; font-style: italic; line-height: 1; }
+
 h3 {
   display: flex;
   align-items: baseline;
@@ -70,5 +74,5 @@ h3 {
   .character { display: grid; grid-row: span 5; grid-template: subgrid / minmax(0, 1fr); }
   .character > header { flex-wrap: wrap; align-content: start; }
   .options { align-content: start; }
-  input { display: none; }
+  input, .number { display: none; }
 }

@@ -1,6 +1,7 @@
 import ../desk
 import ../roster
 import ../rules/guild { Calling, Skill }
+import ../rules/names { number_of }
 import ../rules/party { Seat, party_size }
 import ./marks { AbsentStamp, Arms }
 import ./option { Option }
@@ -33,7 +34,12 @@ view Column(seat: Seat) {
         on.input={roster.rename(seat, value)}
       />
       <p class="printed-name">{roster.names[seat]}</p>
-      if roster.absent.has(seat) { <AbsentStamp/> }
+      if roster.is_numbered(seat) or roster.absent.has(seat) {
+        <div class="beside-name">
+          if roster.is_numbered(seat) { <span class="number">{number_of(seat)}</span> }
+          if roster.absent.has(seat) { <AbsentStamp/> }
+        </div>
+      }
     </header>
     <h3>
       "Calling" <Tally chosen={if @character.calling is none { 0 } else { 1 }} wanted={1}/>
