@@ -37,10 +37,10 @@ Where the brief is silent, the page decides like this:
 
 The six callings, ten skills and ten obstacles were invented for this page.
 
-## Questions for the owner
+## The owner's decisions
 
-- **Should Erase party ask first?** It can be undone, but only until a reload or a change in another tab. Then the party is gone. Saving the history would also do.
-- **Is it enough that the later save wins between tabs?** A change can be lost if two tabs save within a few milliseconds, or if one couldn't save, which it says, and another then does. The alternative is to let only one tab edit.
+- **Erase party doesn't ask first,** since erasing and filling in again is how one tries another party, and Undo is beside it. But Undo lasts only until the tab is reloaded or closed, or another tab changes the sheet. Then the party is gone.
+- **Between tabs, the later save wins.** So a change can be lost if two tabs save within a few milliseconds, or if one couldn't save, which it says, and another then does.
 
 ## What's proved
 
@@ -76,6 +76,7 @@ A saved sheet is checked whenever it's read. It has to have five characters who 
 - All that's drawn and worded, including that the page shows the whole of each reason and of the advice.
 - That each control waits to be pressed, passes the right option or obstacle, and makes no second change, and that the changed sheet is the one that's saved and shown.
 - Undo and Redo, reloading, a killed browser, sheets that an earlier version saved, names, full or damaged storage, printing, fitting a phone and keeping the focus in sight.
+- That the page gives the verdict the right absences, and that none opens or closes an option. The rule for options is never told who is absent.
 - Several tabs, including one that hasn't yet heard of another's change.
 
 [model.tests](site/src/model.tests) compares the page with a plain model that shares only the guild's tables with it. Six seeded sessions of 30 steps tick and untick options and obstacles, mark absences, undo, redo, fill in, erase, reload and wait, and keep renaming the characters. After each step the model checks all 80 options, the verdict, the advice, the obstacles' notes, the roll call and one character's reasons. It also checks the clerk's note on three ready sheets, under all 32 sets of absences.
