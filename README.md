@@ -47,8 +47,8 @@ The six callings, ten skills and ten obstacles were invented for this page.
 These hold for every sheet. They're about the answers that the rules give, and stop before those are worded or drawn.
 
 - An unticked option is open exactly when the sheet could be completed with it.
+- Where an option is closed because the character has two skills, its reason offers one of them to untick exactly when unticking that one alone would open the option.
 - The reason that's found for a closed option is true of that option. If it blames obstacles, there's at least one, they're ticked, they can't all be covered twice with that option, and without any one of them the rest could be.
-- Where the reason is that a character has two skills, it offers one of them to untick exactly when unticking that one alone would open the option.
 - The verdict is "impossible" exactly when the sheet can't be completed. The obstacles that it blames meet the same conditions.
 - The verdict is "ready" exactly when the party is, and someone present handles each ticked obstacle. Any other ready party is "short-handed", and the verdict lists just the ticked obstacles that are left to nobody, in the sheet's order.
 - Each way out of an impossible party works. Dropping all the obstacles in the advice mends it, and so does unticking all the choices. Doing only some of either list doesn't. There may be a shorter way out.
@@ -75,7 +75,7 @@ A saved sheet is checked whenever it's read. It has to have five characters who 
 
 - All that's drawn and worded, including that the page shows the whole of each reason and of the advice.
 - That each control waits to be pressed, passes the right option or obstacle, and makes no second change, and that the changed sheet is the one that's saved and shown.
-- Undo and Redo, reloading, a killed browser, sheets that an earlier version saved, names, full or damaged storage, printing, fitting a phone and keeping the focus in sight.
+- Undo and Redo, reloading, a killed browser, sheets that an earlier version saved, renaming, full or damaged storage, printing, fitting a phone and keeping the focus in sight.
 - That the page gives the verdict the right absences, and that none opens or closes an option. The rule for options is never told who is absent.
 - Several tabs, including one that hasn't yet heard of another's change.
 
