@@ -2,7 +2,7 @@
 
 A guild's registration sheet, for a game master who needs five characters who can finish tonight's adventure whichever player stays home.
 
-1. Tick tonight's obstacles.
+1. Tick tonight's obstacles. If the guild's ten lack one, press **Add an obstacle** and write in your own.
 2. Give each character a calling and two skills, in any order. Options are struck out as they close, each with its reason, and in red if it's for the sake of the rest of the party. Point at one or press it to read more. Press a ticked option to take it back.
 3. Or stop at any point, and press **Fill in the blanks**.
 4. In the roll call, mark someone absent to see who covers for them and what rests on one person.
@@ -20,9 +20,12 @@ The page is written in Stet, whose pages are experimental. It has been tried onl
 
 A party is **ready** when every character has a calling and two different skills that it teaches and that don't clash, and two different characters handle each ticked obstacle. A sheet **can be completed** when some ready party has every choice that's on it.
 
-- An option is open exactly when the sheet could be completed with it.
+- An option is open exactly when the sheet could be completed with it, counting your own obstacles too.
 - The page never changes a choice of yours, unless you untick it, pick another calling in its place, or press Undo, Redo or Erase party.
 - Any obstacle can be ticked. If it makes the party impossible, the page says so, suggests what you might untick, and leaves the party alone.
+- The page says that **no party can cover** the ticked obstacles exactly when none could. It then advises only dropping obstacles, and never unticking a calling or a skill. While some party could cover them, an unticked obstacle that would end that says "Too much for any party".
+- You can keep six obstacles of your own, ticked or not, and they count like the guild's. Each has one to three skills, any one of which handles it, and a trimmed name of 1 to 30 characters that no other obstacle has, whatever the capitals.
+- Adding, editing or removing one never changes a character or another obstacle. Each is one step for Undo, and is accepted even if it makes the party impossible. A new one joins the end of the list, ticked, and an edit keeps its place and its tick. Erase party keeps them all.
 
 Where the brief is silent, the page decides like this:
 
@@ -33,6 +36,11 @@ Where the brief is silent, the page decides like this:
 - Several people can be absent at once. An absence never opens or closes an option.
 - A ready party is **short-handed** while a ticked obstacle has nobody present to handle it. The clerk's note then turns amber, and names everyone absent and every such obstacle, in the sheet's order. If every ticked obstacle still has someone, it stays green and names the absent. With no obstacle ticked, or a party that isn't ready, it doesn't mention absences.
 - Characters whose names are exactly the same after trimming, stock names included, go by their columns' numbers everywhere: "Odo (1)" and "Odo (2)". If that would still leave two the same, all five do. Numbers aren't saved. Names that only look alike, such as two that differ by a capital or by a doubled space inside, aren't numbered.
+- An obstacle's name is counted in characters as a reader sees them, so an accented letter or an emoji is one. Names that differ only in how an accent was typed are the same name.
+- An obstacle's skills are given in the sheet's order, and not in the order ticked. An edit keeps the obstacle's turn in the order ticked too, and one that changes nothing gives Undo no step.
+- The line under a skill isn't a sentence, so it lists your obstacles without quotes, in the sheet's order.
+- A click outside the obstacle's form counts as Cancel.
+- If another tab removes the obstacle that you're editing, or adds a sixth while you're adding one, the form says so when you save, ahead of any other mistake, and changes nothing. A new obstacle with the removed one's name is a different obstacle. If the other tab only edits it, your later edit wins.
 - Tabs share one sheet, and a change in one clears the others' Undo. If what's saved can't be read, the page says so and starts a new sheet, or goes back to one that an earlier version of the page saved.
 
 The six callings, ten skills and ten obstacles were invented for this page.
