@@ -40,7 +40,7 @@ pub fn short_reason(reason: Reason, choice: Choice) -> Text {
     :never_taught_with(held) => "Not taught with {held.title}"
     :leaves_short([one]) => "Leaves the {one.name} short"
     :leaves_short([one, other]) => "Leaves {one.name} or {other.name} short"
-    :leaves_short(several) => "Leaves 1 of {several.size} obstacles short"
+    :leaves_short(several) => "Leaves {several[0].name} or {several.size - 1} others short"
     :party_is_impossible => "The party is impossible"
   }
 }

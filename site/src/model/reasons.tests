@@ -39,7 +39,7 @@ fn true_reasons(session: Session, seat: Int, title: Str, blamed: [Obstacle]) -> 
   which = match blamed.size {
     1 => "the {blamed[0].name}"
     2 => "{blamed[0].name} or {blamed[1].name}"
-    else => "1 of {blamed.size} obstacles"
+    else => "{blamed[0].name} or {blamed.size - 1} others"
   }
 
   in_full = "With {title} for {session.name(seat)}, {obstacle_words(blamed, "or")} "

@@ -49,3 +49,16 @@ test "a third skill's reason holds without a calling, whichever skill was ticked
   pick(tab, "Bram", ["Wayfinding", "Lockpicking"])
   expect chosen(tab)[3] == "Lockpicking, Ropework"
 }
+
+test "a reason that blames three obstacles or more names the first" {
+  tab = open_tab("/")
+  for it in ["Flooded river", "Dead language", "Hall of traps", "Wakeful sentry", "Shifting maze"] {
+    tab.click(it)
+  }
+
+  for name in ["Wren", "Odo"] { pick(tab, name, ["Hedge Doctor"]) }
+  expect note(tab, "2-fen_pilot") == "Leaves door or 3 others short"
+  expect reason_for(tab, "Fen Pilot for Isolde")
+    == "With Fen Pilot for Isolde, the sealed door, the hall of traps, the wakeful sentry or the "
+      + "shifting maze would have fewer than two characters, however the rest were filled in."
+}
