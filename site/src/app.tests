@@ -1,5 +1,5 @@
 import test_tabs { css, open_tab, wait }
-import ./rules/guild { Obstacle }
+import ./rules/guild { Obstacle, guild_obstacles }
 import ./steps { chosen, note, open_options, pick, pick_all_rounders, pick_three_doctors, verdict }
 
 with test_tabs
@@ -223,7 +223,7 @@ test "the sheet fits every width of window, even with a long name" {
 
 test "a party can be chosen for all ten obstacles at once" {
   tab = open_tab("/")
-  for obstacle in Obstacle.all[3..] { tab.click(obstacle.title) }
+  for obstacle in guild_obstacles[3..] { tab.click(obstacle.title()) }
   pick_all_rounders(tab)
   expect verdict(tab)[0] == "Registered and ready." and tab.count(css(".pip.filled")) == 20
 }

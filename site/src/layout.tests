@@ -1,7 +1,7 @@
 // The names, the obstacles and the clerk's note stay put while the sheet scrolls. These tests check
 // that they never get in the way.
 import test_tabs { BoundingBox, BrowserTab, css, open_tab, wait }
-import ./rules/guild { Obstacle }
+import ./rules/guild { Obstacle, guild_obstacles }
 import ./steps { pick, pick_two_lockpickers }
 
 with test_tabs
@@ -25,7 +25,7 @@ test "the keyboard can use whatever stays put without scrolling the sheet" {
   controls: List<Text> = each(
     ["Call the roll.", "Undo", "Erase party"],
     List.filled_by(5, seat => "Name of character {seat + 1}"),
-    Obstacle.all.map(obstacle => "{obstacle.title}"),
+    guild_obstacles.map(obstacle => "{obstacle.title()}"),
   )
   for control in controls {
     tab.press_in(control, "x")
@@ -44,13 +44,13 @@ const long_names: List<Text> = [
 // Five of a kind, facing every obstacle, get about the longest advice that there is.
 fn open_hopeless_sheet() -> BrowserTab {
   tab = open_tab("/")
-  for obstacle in Obstacle.all[..3] { tab.click(obstacle.title) }
+  for obstacle in guild_obstacles[..3] { tab.click(obstacle.title()) }
   for seat, name in long_names {
     tab.type("Name of character {seat + 1}", name)
     pick(tab, name, ["Fen Pilot", "Ropework", "Wayfinding"])
   }
 
-  for obstacle in Obstacle.all { tab.press_in(obstacle.title, "enter") }
+  for obstacle in guild_obstacles { tab.press_in(obstacle.title(), "enter") }
   tab
 }
 

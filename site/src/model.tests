@@ -4,7 +4,7 @@ import test_tabs { css, open_tab }
 import ./model/reading { check_page }
 import ./model/reasons { check_verdict }
 import ./model/session { Session }
-import ./rules/guild { Obstacle }
+import ./rules/guild { Obstacle, guild_obstacles }
 import ./steps { keys_lost_in_a_crash }
 
 with test_tabs
@@ -36,7 +36,7 @@ const awkward_names: List<Text> = ["", "Odo", " Odo ", "odo", "Wren", "Odo (1)",
 // on every third turn.
 fn play_a_night(edit session: Session, seed: Int) {
   var dice = random.new(seed), name_dice = random.new(seed)
-  for obstacle in Obstacle.all[3..] {
+  for obstacle in guild_obstacles[3..] {
     if dice.below(2) == 0 { session.press_obstacle(obstacle) }
   }
 
@@ -67,10 +67,10 @@ test "the page agrees with the model as a party is made from nothing" {
 test "the clerk agrees with the model about a ready party, whoever is absent" {
   set_time_limit(120s)
   var session = Session { tab: open_tab("/") }
-  for obstacle in Obstacle.all[..3] { session.press_obstacle(obstacle) }
+  for obstacle in guild_obstacles[..3] { session.press_obstacle(obstacle) }
 
   // The note has to follow the sheet's order, and not the order of ticking.
-  for obstacle in reverse Obstacle.all[..each(0, 3, 10)] { session.press_obstacle(obstacle) }
+  for obstacle in reverse guild_obstacles[..each(0, 3, 10)] { session.press_obstacle(obstacle) }
   session.fill_blanks()
   for seats_away in 0..32 {
     for seat in 0..5 {

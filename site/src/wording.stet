@@ -25,9 +25,17 @@ pub fn title_of(choice: Choice) -> Text {
   }
 }
 
-// Gives "the sealed door and the dead language".
+// Gives "the sealed door and “Toll bridge”".
 pub fn obstacle_series(obstacles: [Obstacle], conjunction: Str) -> Text {
-  series(obstacles.map(obstacle => "the {obstacle.title.lower_ascii()}"), conjunction)
+  series(obstacles.map(in_full), conjunction)
+}
+
+fn in_full(obstacle: Obstacle) -> Text {
+  if obstacle is :own(own) { "“{own.name}”" } else { "the {obstacle.title().lower_ascii()}" }
+}
+
+fn in_brief(obstacle: Obstacle) -> Text {
+  if obstacle is :own(_) { in_full(obstacle) } else { obstacle.word() }
 }
 
 // This has to fit on one line under a closed option.
@@ -38,9 +46,10 @@ pub fn short_reason(reason: Reason, choice: Choice) -> Text {
     :not_taught(calling, _) => "Not a {calling.title}’s skill"
     :clashes_with(held, _) => "Clashes with {held.title}"
     :never_taught_with(held) => "Not taught with {held.title}"
-    :leaves_short([one]) => "Leaves the {one.name} short"
-    :leaves_short([one, other]) => "Leaves {one.name} or {other.name} short"
-    :leaves_short(several) => "Leaves {several[0].name} or {several.size - 1} others short"
+    :leaves_short([:own(one)]) => "Leaves “{one.name}” short"
+    :leaves_short([one]) => "Leaves the {one.word()} short"
+    :leaves_short([one, other]) => "Leaves {in_brief(one)} or {in_brief(other)} short"
+    :leaves_short(several) => "Leaves {in_brief(several[0])} or {several.size - 1} others short"
     :party_is_impossible => "The party is impossible"
   }
 }

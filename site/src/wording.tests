@@ -1,3 +1,5 @@
+import ./rules/samples { own }
+
 expect series([], "or") == ""
 expect series(["a"], "or") == "a"
 expect series(["a", "b"], "or") == "a or b"
@@ -50,3 +52,13 @@ test "the other reasons say who or what is at fault" {
 }
 
 expect describe(:skill(:ropework)) == "Ropework handles the flooded river and the sheer cliff."
+
+test "an own obstacle is named as it was typed, in quotes" {
+  (rope, vault) = (Choice.skill(:ropework), own("The VAULT", [:lockpicking]))
+  expect short_reason(:leaves_short([vault]), rope) == "Leaves “The VAULT” short"
+  expect short_reason(:leaves_short([:door, vault]), rope) == "Leaves door or “The VAULT” short"
+  expect short_reason(:leaves_short([vault, :door, :maze]), rope)
+    == "Leaves “The VAULT” or 2 others short"
+  expect impossibility([vault, :door])
+    == "This party is impossible: it can’t cover “The VAULT” and the sealed door twice each."
+}

@@ -1,7 +1,7 @@
 // Checks who the page says can handle each obstacle: in the roll call, in the list of obstacles and
 // in the clerk's note.
 import test_tabs { css }
-import ../rules/guild { Obstacle }
+import ../rules/guild { Obstacle, guild_obstacles }
 import ./plain { joined, obstacle_words, remedies }
 import ./session { Session }
 
@@ -43,7 +43,7 @@ fn card_for(session: Session, obstacle: Obstacle) -> List<Text> {
   }
 
   depth = ["Nobody", "Rests on one", "Safe"][min(here.size, 2)]
-  ["{obstacle.title}", "{depth}", "{who} {does}."] + hand_lines(session, obstacle, here + away)
+  ["{obstacle.title()}", "{depth}", "{who} {does}."] + hand_lines(session, obstacle, here + away)
 }
 
 fn hand_lines(session: Session, obstacle: Obstacle, seats: [Int]) -> List<Text> {
@@ -103,7 +103,8 @@ pub fn registered_verdict(session: Session) -> List<Text> {
 }
 
 pub fn check_obstacle_notes(session: Session) {
-  expect session.tab.texts(css(".obstacle small")) == Obstacle.all.map(it => note_for(session, it))
+  expect session.tab.texts(css(".obstacle small"))
+    == guild_obstacles.map(it => note_for(session, it))
   expect session.tab.count(css(".pip.filled"))
     == session.paper.tonight.sum(it => min(2, here_for(session, it).size))
 }

@@ -1,6 +1,6 @@
 // A plain model of the page, written from the rules in README.md. It shares only the guild's tables
 // with the page, and knows each option by its title.
-import ../rules/guild { Calling, Clash, Obstacle, Skill }
+import ../rules/guild { Calling, Clash, Obstacle, Skill, guild_obstacles }
 
 const stock_names: List<Text> = ["Wren", "Odo", "Isolde", "Bram", "Tamsin"]
 
@@ -26,7 +26,7 @@ fn list_builds() -> List<Build> {
     for at, a in calling.skills {
       for b in calling.skills[at + 1..] {
         if Clash.all.any(clash => [a, b].has(clash.one) and [a, b].has(clash.other)) { continue }
-        handled = Obstacle.all.filter(it => a.obstacles.has(it) or b.obstacles.has(it))
+        handled = guild_obstacles.filter(it => a.obstacles.has(it) or b.obstacles.has(it))
         found.push(Build { ticks: [calling.title, a.title, b.title], handled })
       }
     }
@@ -35,12 +35,14 @@ fn list_builds() -> List<Build> {
   found
 }
 
+fn place_of(obstacle: Obstacle) -> Int { guild_obstacles.find(obstacle) else panic("unknown") }
+
 pub fn Paper.is_possible(self) -> Bool {
   seats = @party.map(
     ticks => builds.filter(it => ticks.all(tick => it.ticks.has(tick))).map(it => it.handled)
   )
   var wanted = [0; 10]
-  for obstacle in @tonight { wanted[Int(obstacle)] = 2 }
+  for obstacle in @tonight { wanted[place_of(obstacle)] = 2 }
 
   var tried = Set<(Int, [Int; 10])>()
   can_supply(seats.sorted_by(ways => ways.size), wanted, edit tried)
@@ -58,7 +60,10 @@ fn can_supply(
   if not tried.add((seats.size, wanted)) { return false }
   for handled in seats[0] {
     var rest = wanted
-    for obstacle in handled { rest[Int(obstacle)] = max(0, rest[Int(obstacle)] - 1) }
+    for obstacle in handled {
+      rest[place_of(obstacle)] = max(0, rest[place_of(obstacle)] - 1)
+    }
+
     if can_supply(seats[1..], rest, edit tried) { return true }
   }
 
@@ -83,7 +88,7 @@ pub fn Paper.without_tick(self, seat: Int, title: Str) -> Paper {
 }
 
 pub fn Paper.with_obstacle(self, obstacle: Obstacle) -> Paper {
-  Paper { ..self, tonight: Obstacle.all.filter(it => it == obstacle or @tonight.has(it)) }
+  Paper { ..self, tonight: guild_obstacles.filter(it => it == obstacle or @tonight.has(it)) }
 }
 
 pub fn Paper.without_obstacle(self, obstacle: Obstacle) -> Paper {
@@ -137,5 +142,5 @@ pub fn joined(items: [Text], conjunction: Str) -> Text {
 }
 
 pub fn obstacle_words(obstacles: [Obstacle], conjunction: Str) -> Text {
-  joined(obstacles.map(it => "the {it.title.lower_ascii()}"), conjunction)
+  joined(obstacles.map(it => "the {it.title().lower_ascii()}"), conjunction)
 }

@@ -19,7 +19,7 @@ pub fn check_page(session: Session, seat: Int) {
 fn check_ticks(session: Session) {
   (tab, paper) = (session.tab, session.paper)
   expect tab.texts(css(".obstacle[aria-checked=true] .title"))
-    == paper.tonight.map(it => "{it.title}")
+    == paper.tonight.map(it => it.title())
   expect chosen(tab) == paper.party.map(ticks => ticks.join(", "))
   for seat in 0..5 { expect open_options(tab, seat) == paper.open_options(seat) }
 }

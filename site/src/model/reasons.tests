@@ -1,7 +1,7 @@
 // Checks that each reason and each piece of advice is true. Several may be, so this reads which
 // one the page gave, and has the model judge that.
 import test_tabs { css }
-import ../rules/guild { Calling, Clash, Obstacle, Skill }
+import ../rules/guild { Calling, Clash, Obstacle, Skill, guild_obstacles }
 import ../steps { verdict }
 import ./attendance { registered_verdict }
 import ./plain { Paper, joined, obstacle_words, titles }
@@ -37,9 +37,9 @@ fn true_reasons(session: Session, seat: Int, title: Str, blamed: [Obstacle]) -> 
 
   check_blame(paper.with_tick(seat, title), blamed)
   which = match blamed.size {
-    1 => "the {blamed[0].name}"
-    2 => "{blamed[0].name} or {blamed[1].name}"
-    else => "{blamed[0].name} or {blamed.size - 1} others"
+    1 => "the {blamed[0].word()}"
+    2 => "{blamed[0].word()} or {blamed[1].word()}"
+    else => "{blamed[0].word()} or {blamed.size - 1} others"
   }
 
   in_full = "With {title} for {session.name(seat)}, {obstacle_words(blamed, "or")} "
@@ -106,7 +106,7 @@ pub fn check_verdict(session: Session) {
     twice = if blamed.size == 1 { "twice" } else { "twice each" }
     expect lines[0]
       == "This party is impossible: it can’t cover {obstacle_words(blamed, "and")} {twice}."
-    expect tab.texts(css(".blamed .title")).sorted() == blamed.map(it => "{it.title}").sorted()
+    expect tab.texts(css(".blamed .title")).sorted() == blamed.map(it => it.title()).sorted()
     check_advice(session, lines[1])
     return
   }
@@ -161,6 +161,6 @@ fn check_blame(paper: Paper, blamed: [Obstacle]) {
 // The obstacles that a sentence names, in its order.
 fn obstacles_in(sentence: Str) -> List<Obstacle> {
   places =
-    Obstacle.all.filter_map(it => (try sentence.bytes.find_bytes(it.title.lower_ascii()), it))
+    guild_obstacles.filter_map(it => (try sentence.bytes.find_bytes(it.title().lower_ascii()), it))
   places.sorted_by(place => place.0).map(place => place.1)
 }

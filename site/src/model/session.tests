@@ -1,7 +1,7 @@
 // Takes each step that a game master can, both on the page and in the model.
 import random
 import test_tabs { BrowserTab, css, wait }
-import ../rules/guild { Obstacle }
+import ../rules/guild { Obstacle, guild_obstacles }
 import ./plain { Paper, names_for, titles }
 
 pub data Session {
@@ -24,7 +24,7 @@ pub fn Session.take_a_step(edit self, edit dice: random.Rng) {
     0..=11 if not open.is_empty() => @press_option(seat, open[dice.below(open.size)])
     12..=16 if not ticks.is_empty() => @press_option(seat, ticks[dice.below(ticks.size)])
     17 => @press_option(seat, titles[dice.below(titles.size)])
-    18..=22 => @press_obstacle(Obstacle.all[dice.below(10)])
+    18..=22 => @press_obstacle(guild_obstacles[dice.below(10)])
     23..=25 => @press_absent(seat)
     26 | 27 if not @earlier.is_empty() => @undo()
     28..=31 if not @later.is_empty() => @redo()
@@ -47,7 +47,7 @@ pub fn Session.press_option(edit self, seat: Int, title: Str) {
 }
 
 pub fn Session.press_obstacle(edit self, obstacle: Obstacle) {
-  @tab.click(obstacle.title)
+  @tab.click(obstacle.title())
   if @paper.tonight.has(obstacle) {
     @change_to(@paper.without_obstacle(obstacle))
   } else {

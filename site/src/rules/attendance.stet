@@ -1,5 +1,5 @@
 // Who can handle what, with everyone there or with some away.
-import ./guild { Obstacle }
+import ./guild { Obstacle, guild_obstacles }
 import ./party { Party, Seat, count_hands, is_ready, party_size }
 
 // Nobody is listed twice, so the size of such a list is a number of people.
@@ -31,17 +31,17 @@ pub spec fn is_anyone_here_for(party: Party, obstacle: Obstacle, absent: [Seat])
 // Tonight's obstacles that nobody present handles, in the guild's order.
 pub fn left_to_nobody(party: Party, obstacles: [Obstacle], absent: [Seat]) -> List<Obstacle> {
   claim result
-    == Obstacle.all.filter(it => obstacles.has(it) and not is_anyone_here_for(party, it, absent))
+    == guild_obstacles.filter(it => obstacles.has(it) and not is_anyone_here_for(party, it, absent))
 
   prove every it: Obstacle {
     who_handles(party, it, absent).is_empty() == not is_anyone_here_for(party, it, absent)
   }
 
-  Obstacle.all.filter(it => obstacles.has(it) and who_handles(party, it, absent).is_empty())
+  guild_obstacles.filter(it => obstacles.has(it) and who_handles(party, it, absent).is_empty())
 }
 
 // Those who handle an obstacle, split by whether they came.
-pub data Cover { key obstacle: Obstacle, present: List<Seat>, missing: List<Seat> }
+pub data Cover { obstacle: Obstacle, present: List<Seat>, missing: List<Seat> }
 
 spec fn Cover.is_true_of(self, party: Party, absent: [Seat]) -> Bool {
   are_in_order(@present) and are_in_order(@missing) and every seat: Seat {
@@ -55,13 +55,13 @@ spec fn Cover.is_true_of(self, party: Party, absent: [Seat]) -> Bool {
 pub fn covers_of(party: Party, obstacles: [Obstacle], absent: [Seat]) -> List<Cover> {
   claim terminates
   claim never panics
-  claim result.map(cover => cover.obstacle) == Obstacle.all.filter(it => obstacles.has(it))
+  claim result.map(cover => cover.obstacle) == guild_obstacles.filter(it => obstacles.has(it))
   claim every cover in result { cover.is_true_of(party, absent) }
   claim if is_ready(party, obstacles) and absent.size <= 1 {
     every cover in result { not cover.present.is_empty() }
   }
 
-  Obstacle.all.filter(it => obstacles.has(it)).map(obstacle => cover_of(party, obstacle, absent))
+  guild_obstacles.filter(it => obstacles.has(it)).map(obstacle => cover_of(party, obstacle, absent))
 }
 
 fn cover_of(party: Party, obstacle: Obstacle, absent: [Seat]) -> Cover {

@@ -1,24 +1,24 @@
 // Whether a party that's partly filled in can still be made ready.
 import ./characters { ways_to_finish }
-import ./cover { Need, ObstacleSet, Offers, can_meet, is_meetable }
-import ./guild { Obstacle }
+import ./cover { Need, ObstacleSet, Offers, Place, can_meet, is_meetable }
+import ./guild { Obstacle, Obstacles, Skill, most_obstacles }
 import ./party { Character, Party, party_size, is_completable, is_ready, keeps_all }
 
 part proofs/completion
 
-pub fn can_complete(drafts: Party, obstacles: [Obstacle]) -> Bool {
+pub fn can_complete(drafts: Party, obstacles: Obstacles) -> Bool {
   claim terminates
   claim never panics except ["deep recursion"]
   claim result == is_completable(drafts, obstacles)
 
-  need = Need.two_for_each(obstacles)
+  need = Need.two_for_each(obstacles.size)
   seats = drafts.map(draft => offers_of(draft, obstacles))
   proof search_is_exact(drafts, obstacles, seats, need)
   can_meet(need, seats)
 }
 
 // Many ways to finish a draft are alike for tonight's obstacles, and the search needs only one.
-fn offers_of(draft: Character, obstacles: [Obstacle]) -> Offers {
+fn offers_of(draft: Character, obstacles: Obstacles) -> Offers {
   claim are_offers_of(result, draft, obstacles)
 
   ways = ways_to_finish(draft)
@@ -35,8 +35,13 @@ fn offers_of(draft: Character, obstacles: [Obstacle]) -> Offers {
   offers
 }
 
-fn handled_by(character: Character, obstacles: [Obstacle]) -> ObstacleSet {
+fn handled_by(character: Character, obstacles: Obstacles) -> ObstacleSet {
   claim stands_for(result, character, obstacles)
 
-  ObstacleSet.of(obstacles.filter(obstacle => character.handles(obstacle)))
+  var set = ObstacleSet()
+  for place, obstacle in obstacles {
+    if character.handles(obstacle) { set = set.plus(place) }
+  }
+
+  set
 }

@@ -1,27 +1,25 @@
 // The search at the heart of the page. It knows nothing of callings or skills: each seat offers a
 // few sets of obstacles, and it looks for one set from each seat that together meet a need.
-import ./guild { Obstacle }
+import ./guild { most_obstacles }
 
-// One bit for each obstacle, since a click may cost a hundred thousand steps of the search.
+// The search knows an obstacle only by its place in a list.
+pub type Place = Int where 0 <= it < most_obstacles
+
+// One bit for each obstacle, since a click may cost a million steps of the search.
 pub type ObstacleSet { bits: u16 = 0 }
-  claim @bits < 1024  // There are ten obstacles.
 
-pub fn ObstacleSet.has(self, obstacle: Obstacle) -> Bool { ((@bits >> Int(obstacle)) & 1) == 1 }
+pub fn ObstacleSet.has(self, place: Place) -> Bool { ((@bits >> place) & 1) == 1 }
 
-fn ObstacleSet.plus(self, added: Obstacle) -> ObstacleSet {
-  claim every obstacle: Obstacle {
-    result.has(obstacle) == (@has(obstacle) or obstacle == added)
-  }
+pub fn ObstacleSet.plus(self, added: Place) -> ObstacleSet {
+  claim every place: Place { result.has(place) == (@has(place) or place == added) }
 
-  ObstacleSet { bits: @bits | (u16(1) << Int(added)) }
+  ObstacleSet { bits: @bits | (u16(1) << added) }
 }
 
-pub fn ObstacleSet.of(obstacles: [Obstacle]) -> ObstacleSet {
-  claim every obstacle: Obstacle { result.has(obstacle) == obstacles.has(obstacle) }
+pub fn ObstacleSet.new() -> ObstacleSet {
+  claim every place: Place { not result.has(place) }
 
-  var set = ObstacleSet {}
-  for obstacle in obstacles { set = set.plus(obstacle) }
-  set
+  ObstacleSet {}
 }
 
 fn ObstacleSet.count_shared(self, other: ObstacleSet) -> Int { (@bits & other.bits).count_ones() }
@@ -30,21 +28,23 @@ fn ObstacleSet.count_shared(self, other: ObstacleSet) -> Int { (@bits & other.bi
 pub type Need { first: ObstacleSet, second: ObstacleSet }
   claim (@second.bits & ~@first.bits) == 0
 
-pub spec fn Need.hands_for(self, obstacle: Obstacle) -> Int {
-  if @second.has(obstacle) { 2 } else if @first.has(obstacle) { 1 } else { 0 }
+pub spec fn Need.hands_for(self, place: Place) -> Int {
+  if @second.has(place) { 2 } else if @first.has(place) { 1 } else { 0 }
 }
 
-pub fn Need.two_for_each(obstacles: [Obstacle]) -> Need {
-  claim every obstacle: Obstacle {
-    result.hands_for(obstacle) == if obstacles.has(obstacle) { 2 } else { 0 }
+pub fn Need.two_for_each(count: Int) -> Need {
+  require 0 <= count <= most_obstacles
+  claim every place: Place {
+    result.hands_for(place) == if place < count { 2 } else { 0 }
   }
 
-  set = ObstacleSet.of(obstacles)
+  var set = ObstacleSet()
+  for place in 0..count { set = set.plus(place) }
   Need { first: set, second: set }
 }
 
 pub fn Need.is_met(self) -> Bool {
-  claim result == every obstacle: Obstacle { @hands_for(obstacle) == 0 }
+  claim result == every place: Place { @hands_for(place) == 0 }
 
   @first.bits == 0
 }
@@ -53,9 +53,8 @@ fn Need.total(self) -> Int { @first.bits.count_ones() + @second.bits.count_ones(
 
 // What's still wanted once someone has joined who handles these obstacles.
 pub fn Need.after(self, handled: ObstacleSet) -> Need {
-  claim every obstacle: Obstacle {
-    result.hands_for(obstacle)
-      == max(0, @hands_for(obstacle) - if handled.has(obstacle) { 1 } else { 0 })
+  claim every place: Place {
+    result.hands_for(place) == max(0, @hands_for(place) - if handled.has(place) { 1 } else { 0 })
   }
 
   Need {

@@ -2,12 +2,12 @@
 import random
 import ./characters { ways_to_finish }
 import ./completion { can_complete }
-import ./guild { Obstacle, Skill }
+import ./guild { Obstacle, Obstacles, Skill }
 import ./party {
   Character, Party, Seat, count_hands, is_completable, is_ready, keeps_all, party_size,
 }
 
-pub fn filled_in(drafts: Party, obstacles: [Obstacle], seed: u32) -> Party? {
+pub fn filled_in(drafts: Party, obstacles: Obstacles, seed: u32) -> Party? {
   claim (result is none) == not is_completable(drafts, obstacles)
   claim if result is some(party) { keeps_all(party, drafts) and is_ready(party, obstacles) }
 
@@ -33,7 +33,7 @@ fn with_character(party: Party, seat: Seat, character: Character) -> Party {
 }
 
 // The ways to finish one character that leave the others a way to finish too.
-fn workable_ways(party: Party, obstacles: [Obstacle], seat: Seat) -> List<Character> {
+fn workable_ways(party: Party, obstacles: Obstacles, seat: Seat) -> List<Character> {
   claim every way in result {
     way.finishes(party[seat]) and is_completable(with_character(party, seat, way), obstacles)
   }
@@ -51,14 +51,14 @@ fn workable_ways(party: Party, obstacles: [Obstacle], seat: Seat) -> List<Charac
 }
 
 // The position of the least dull way. A tie goes to the first one from `start` on, going round.
-fn least_dull(ways: [Character], party: Party, obstacles: [Obstacle], start: Int) -> Int {
+fn least_dull(ways: [Character], party: Party, obstacles: Obstacles, start: Int) -> Int {
   positions = List.filled_by(ways.size, step => (start + step) % ways.size)
   positions.min_by(at => dullness(ways[at], party, obstacles)) else panic("there's no way")
 }
 
 // It's worst to have nothing to do tonight, and next worst to repeat a calling. Meeting needs
 // early leaves the last characters free to be different.
-fn dullness(way: Character, party: Party, obstacles: [Obstacle]) -> (Bool, Int, Int, Int) {
+fn dullness(way: Character, party: Party, obstacles: Obstacles) -> (Bool, Int, Int, Int) {
   is_idle = not obstacles.any(obstacle => way.handles(obstacle))
   same_callings = party.count(other => other.calling == way.calling)
   needs_met =
@@ -67,7 +67,7 @@ fn dullness(way: Character, party: Party, obstacles: [Obstacle]) -> (Bool, Int, 
   (is_idle, same_callings, -needs_met, same_skills)
 }
 
-proof fn finished_party_is_ready(party: Party, obstacles: [Obstacle]) {
+proof fn finished_party_is_ready(party: Party, obstacles: Obstacles) {
   require is_completable(party, obstacles) and every character in party { character.is_finished() }
   claim is_ready(party, obstacles)
 

@@ -1,3 +1,4 @@
+import ./guild { guild_obstacles }
 import ./party { blank_party }
 
 test "on an easy night, everyone gets a different calling and something to do" {
@@ -8,6 +9,6 @@ test "on an easy night, everyone gets a different calling and something to do" {
 }
 
 test "different seeds give different parties" {
-  parties = List.filled_by(10, seed => filled_in(blank_party(), Obstacle.all, u32(seed)))
+  parties = List.filled_by(10, seed => filled_in(blank_party(), guild_obstacles, u32(seed)))
   expect Set.of(parties).size >= 8
 }

@@ -1,20 +1,61 @@
 // What the guild recognizes: its obstacles, skills and callings, and the skills that clash.
 
-pub table Obstacle | title: Str {
-  door             | "Sealed door"
-  river            | "Flooded river"
-  language         | "Dead language"
-  traps            | "Hall of traps"
-  sentry           | "Wakeful sentry"
-  ghost            | "Restless ghost"
-  fever            | "Marsh fever"
-  beast            | "Hungry beast"
-  cliff            | "Sheer cliff"
-  maze             | "Shifting maze"
+pub type Obstacle =
+  | door
+  | river
+  | language
+  | traps
+  | sentry
+  | ghost
+  | fever
+  | beast
+  | cliff
+  | maze
+  | own(OwnObstacle)
+
+pub const guild_obstacles: List<Obstacle> = [
+  :door, :river, :language, :traps, :sentry, :ghost, :fever, :beast, :cliff, :maze,
+]
+
+// An obstacle that the game master wrote in. Any one of its skills handles it.
+pub data OwnObstacle { id: u32, name: Text, skills: List<Skill> }
+
+pub const most_own = 6
+pub const most_obstacles = 10 + most_own
+
+pub type Obstacles = List<Obstacle> where it.size <= most_obstacles
+
+pub table Obstacle.title(self) -> Text {
+  :door     => "Sealed door"
+  :river    => "Flooded river"
+  :language => "Dead language"
+  :traps    => "Hall of traps"
+  :sentry   => "Wakeful sentry"
+  :ghost    => "Restless ghost"
+  :fever    => "Marsh fever"
+  :beast    => "Hungry beast"
+  :cliff    => "Sheer cliff"
+  :maze     => "Shifting maze"
+  :own(own) => own.name
 }
 
-// Each skill handles two obstacles and each obstacle yields to two skills, so no skill is simply
-// better than another.
+// One word that no other obstacle has, and that an edit doesn't change.
+pub table Obstacle.word(self) -> Text {
+  :door     => "door"
+  :river    => "river"
+  :language => "language"
+  :traps    => "traps"
+  :sentry   => "sentry"
+  :ghost    => "ghost"
+  :fever    => "fever"
+  :beast    => "beast"
+  :cliff    => "cliff"
+  :maze     => "maze"
+  :own(own) => "own-{own.id}"
+}
+
+// Each skill handles two of the guild's obstacles and each of those yields to two skills, so no
+// skill is simply better than another.
 pub table Skill | title: Str      | obstacles: [Obstacle; 2] {
   droving       | "Droving"       | [:river, :beast]
   grave_manners | "Grave Manners" | [:language, :ghost]
@@ -45,7 +86,9 @@ pub table Clash | one: Skill     | other: Skill  | why: Str {
   noise         | :soft_tread    | :wallbreaking | "Nobody tiptoes with a sledgehammer."
 }
 
-pub fn Skill.handles(self, obstacle: Obstacle) -> Bool { @obstacles.has(obstacle) }
+pub fn Skill.handles(self, obstacle: Obstacle) -> Bool {
+  if obstacle is :own(own) { own.skills.has(self) } else { @obstacles.has(obstacle) }
+}
 
 pub fn Calling.teaches(self, skill: Skill) -> Bool { @skills.has(skill) }
 

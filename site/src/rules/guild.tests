@@ -1,5 +1,5 @@
 test "every obstacle yields to exactly two skills" {
-  obstacle = each(Obstacle.all)
+  obstacle = each(guild_obstacles)
   expect Skill.all.count(skill => skill.handles(obstacle)) == 2
 }
 

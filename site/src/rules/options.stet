@@ -1,6 +1,6 @@
 // Which options are open, and why the others are closed.
 import ./completion { can_complete }
-import ./guild { Calling, Clash, Obstacle, Skill, clash_between }
+import ./guild { Calling, Clash, Obstacle, Obstacles, Skill, clash_between }
 import ./party {
   Character, Choice, Party, Seat, are_lawful, is_completable, with_choice, without_choice,
 }
@@ -17,7 +17,7 @@ pub type Reason =
   | leaves_short(List<Obstacle>)
   | party_is_impossible
 
-pub fn status_of(party: Party, obstacles: [Obstacle], seat: Seat, choice: Choice) -> Status {
+pub fn status_of(party: Party, obstacles: Obstacles, seat: Seat, choice: Choice) -> Status {
   claim terminates
   claim never panics except ["deep recursion"]
   spec tried = with_choice(party, seat, choice)
@@ -49,7 +49,7 @@ pub fn status_of(party: Party, obstacles: [Obstacle], seat: Seat, choice: Choice
 spec fn is_true(
   reason: Reason,
   party: Party,
-  obstacles: [Obstacle],
+  obstacles: Obstacles,
   seat: Seat,
   choice: Choice,
 ) -> Bool {
@@ -69,7 +69,7 @@ spec fn is_true(
 // The option would be open if this one skill were unticked.
 spec fn would_open(
   party: Party,
-  obstacles: [Obstacle],
+  obstacles: Obstacles,
   seat: Seat,
   choice: Choice,
   unticked: Skill,
@@ -129,12 +129,7 @@ fn is_third_skill(character: Character, choice: Choice) -> Bool {
   choice is :skill(_) and character.skills.size >= 2
 }
 
-fn skills_to_untick(
-  party: Party,
-  obstacles: [Obstacle],
-  seat: Seat,
-  choice: Choice,
-) -> List<Skill> {
+fn skills_to_untick(party: Party, obstacles: Obstacles, seat: Seat, choice: Choice) -> List<Skill> {
   party[seat].skills.filter(held => {
     unticked = without_choice(party, seat, :skill(held))
     can_complete(with_choice(unticked, seat, choice), obstacles)
@@ -142,14 +137,14 @@ fn skills_to_untick(
 }
 
 // These obstacles are ticked and can't be covered together, though without any one the rest can.
-pub spec fn are_to_blame(blamed: [Obstacle], party: Party, obstacles: [Obstacle]) -> Bool {
+pub spec fn are_to_blame(blamed: [Obstacle], party: Party, obstacles: Obstacles) -> Bool {
   not is_completable(party, blamed) and every obstacle in blamed {
     obstacles.has(obstacle) and is_completable(party, blamed.filter(other => other != obstacle))
   }
 }
 
 // Some obstacles that this party can't cover together, pared down until none can be left out.
-pub fn obstacles_to_blame(party: Party, obstacles: [Obstacle]) -> List<Obstacle> {
+pub fn obstacles_to_blame(party: Party, obstacles: Obstacles) -> List<Obstacle> {
   claim every obstacle in result { obstacles.has(obstacle) }
   claim if not is_completable(party, obstacles) { not is_completable(party, result) }
   claim if is_completable(party, []) and not is_completable(party, obstacles) {
@@ -191,7 +186,7 @@ pub fn obstacles_to_blame(party: Party, obstacles: [Obstacle]) -> List<Obstacle>
 proof fn broken_rules_stay_broken(
   rule: Reason,
   party: Party,
-  obstacles: [Obstacle],
+  obstacles: Obstacles,
   seat: Seat,
   choice: Choice,
 ) {

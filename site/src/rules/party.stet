@@ -86,7 +86,10 @@ pub fn without_choice(party: Party, seat: Seat, choice: Choice) -> Party {
 }
 
 pub fn Character.handles(self, obstacle: Obstacle) -> Bool {
-  claim result == any skill: Skill { @has(:skill(skill)) and skill.obstacles.has(obstacle) }
+  claim result == any skill: Skill {
+    is_one_of_its_skills = obstacle is :own(own) and own.skills.has(skill)
+    @has(:skill(skill)) and (skill.obstacles.has(obstacle) or is_one_of_its_skills)
+  }
 
   @skills.any(skill => skill.handles(obstacle))
 }

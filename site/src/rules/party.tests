@@ -1,3 +1,4 @@
+import ./guild { guild_obstacles }
 import ./samples { all_rounders, finished }
 
 test "a finished character has a calling and two skills that go with it and with each other" {
@@ -19,7 +20,7 @@ test "a character keeps a draft whose choices it has, in any order" {
 
 test "two skills for an obstacle in one pair of hands count once" {
   var party = all_rounders()
-  expect is_ready(party, Obstacle.all)
+  expect is_ready(party, guild_obstacles)
   party[1] = finished(:latchwright, :wallbreaking, :quillcraft)
   party[4] = finished(:fen_pilot, :ropework, :wayfinding)
   expect count_hands(party, :cliff) == 1

@@ -1,11 +1,13 @@
 // Parties that several tests use.
 import ./completion { can_complete }
-import ./guild { Calling, Obstacle, Skill }
+import ./guild { Calling, Obstacle, OwnObstacle, Skill, guild_obstacles }
 import ./party { Character, Choice, Party, Seat, blank_party, with_choice }
 
 pub fn finished(calling: Calling, a: Skill, b: Skill) -> Character {
   Character { calling, skills: [a, b] }
 }
+
+pub fn own(name: Str, skills: [Skill]) -> Obstacle { :own(OwnObstacle { id: 0, name, skills }) }
 
 // This party has each skill once, so exactly two of its members handle each of the ten obstacles.
 pub fn all_rounders() -> Party {
@@ -31,5 +33,5 @@ pub fn party_after(presses: [(Seat, Choice)]) -> Party {
 
 // Short lists are generated most often, so this makes most nights hard ones.
 pub fn all_obstacles_but(left_out: [Obstacle]) -> List<Obstacle> {
-  Obstacle.all.filter(obstacle => not left_out.has(obstacle))
+  guild_obstacles.filter(obstacle => not left_out.has(obstacle))
 }

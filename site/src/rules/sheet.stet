@@ -58,7 +58,7 @@ pub fn Sheet.choose(edit self, seat: Seat, choice: Choice) {
 
   changed = with_choice(@party, seat, choice)
   proof completable_is_lawful(changed, @obstacles)
-  if can_complete(changed, @obstacles) { @party = changed }
+  if can_complete(changed, copy @obstacles) { @party = changed }
 }
 
 // A choice can always be taken back, and nothing else goes with it.
@@ -88,7 +88,7 @@ pub fn Sheet.fill_blanks(edit self, seed: u32) {
     identical(@party, old @party)
   }
 
-  if filled_in(@party, @obstacles, seed) is some(party) { @party = party }
+  if filled_in(@party, copy @obstacles, seed) is some(party) { @party = party }
 }
 
 pub fn Sheet.erase_party(edit self) {

@@ -1,7 +1,7 @@
 // The clerk's verdict on the sheet as a whole.
 import ./attendance { is_anyone_here_for, left_to_nobody }
 import ./completion { can_complete }
-import ./guild { Obstacle }
+import ./guild { Obstacle, Obstacles }
 import ./options { are_to_blame, obstacles_to_blame }
 import ./party { Party, Seat, are_lawful, is_completable, is_ready }
 import ./proofs/lawful { lawful_is_completable }
@@ -12,7 +12,7 @@ pub type Standing =
   | short_handed(on_nobody: List<Obstacle>)
   | impossible(blamed: List<Obstacle>)
 
-pub fn standing_of(party: Party, obstacles: [Obstacle], absent: [Seat]) -> Standing {
+pub fn standing_of(party: Party, obstacles: Obstacles, absent: [Seat]) -> Standing {
   claim terminates
   claim never panics except ["deep recursion"]
   claim (result is :ready | :short_handed(_)) == is_ready(party, obstacles)

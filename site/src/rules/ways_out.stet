@@ -1,6 +1,6 @@
 // Advice for an impossible party. It's only advice: nothing here changes the sheet.
 import ./completion { can_complete }
-import ./guild { Obstacle }
+import ./guild { Obstacle, Obstacles }
 import ./party {
   Character, Choice, Party, Seat, are_lawful, blank_party, count_hands, is_completable, is_ready,
   keeps_all, party_size, with_choice,
@@ -15,7 +15,7 @@ pub data Entry { seat: Seat, choice: Choice }
 pub spec fn Entry.is_on(self, party: Party) -> Bool { party[@seat].has(@choice) }
 
 // Obstacles that the party could manage together. Those that were ticked first are kept first.
-fn obstacles_to_keep(party: Party, obstacles: [Obstacle]) -> List<Obstacle> {
+fn obstacles_to_keep(party: Party, obstacles: Obstacles) -> List<Obstacle> {
   claim result.is_empty() or is_completable(party, result)
   claim every obstacle in result { obstacles.has(obstacle) }
 
@@ -36,7 +36,7 @@ fn obstacles_to_keep(party: Party, obstacles: [Obstacle]) -> List<Obstacle> {
 }
 
 // Unticking all of these is enough, and unticking only some of them isn't.
-pub fn obstacles_to_untick(party: Party, obstacles: [Obstacle]) -> List<Obstacle> {
+pub fn obstacles_to_untick(party: Party, obstacles: Obstacles) -> List<Obstacle> {
   claim terminates
   claim never panics except ["deep recursion"]
   claim every obstacle in result { obstacles.has(obstacle) }
@@ -60,7 +60,7 @@ pub fn obstacles_to_untick(party: Party, obstacles: [Obstacle]) -> List<Obstacle
 
 // Erasing all of these is enough, and erasing only some of them isn't. Which entries don't fit
 // depends on where the copying starts, so this tries every start and takes the shortest list.
-pub fn entries_to_erase(party: Party, obstacles: [Obstacle]) -> List<Entry> {
+pub fn entries_to_erase(party: Party, obstacles: Obstacles) -> List<Entry> {
   claim terminates
   claim never panics except ["deep recursion"]
   claim every entry in result { entry.is_on(party) }
@@ -101,7 +101,7 @@ fn entries_of(party: Party) -> List<Entry> {
 }
 
 // Copies the entries to a blank sheet in order, and returns those that were closed by their turn.
-fn misfits(entries: [Entry], obstacles: [Obstacle]) -> List<Entry> {
+fn misfits(entries: [Entry], obstacles: Obstacles) -> List<Entry> {
   proved require any whole: Party {
     every entry in entries { entry.is_on(whole) }
   }

@@ -13,6 +13,7 @@ table icon_of_obstacle(obstacle: Obstacle) -> icons.Drawing {
   :beast    => icons.paw_print
   :cliff    => icons.mountain
   :maze     => icons.route
+  :own(_)   => icons.signpost
 }
 
 pub view ObstacleIcon(obstacle: Obstacle) {

@@ -71,6 +71,6 @@ fn press(seat: Seat, choice: Choice, status: Status, explanation: Str) {
 view Uses(skill: Skill) {
   for at, obstacle in skill.obstacles key at {
     if at > 0 { ", " }
-    if desk.sheet.obstacles.has(obstacle) { <b>{obstacle.name}</b> } else { "{obstacle.name}" }
+    if desk.sheet.obstacles.has(obstacle) { <b>{obstacle.word()}</b> } else { "{obstacle.word()}" }
   }
 }

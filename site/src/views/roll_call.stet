@@ -19,7 +19,7 @@ pub view RollCall() {
     </div>
     <div class="summary" role="status"><Summary covers={@covers}/></div>
     <ul class="covers">
-      for cover in @covers { <CoverCard cover={cover}/> }
+      for cover in @covers key cover.obstacle.word() { <CoverCard cover={cover}/> }
     </ul>
   </section>
 }
@@ -82,10 +82,10 @@ view CoverCard(cover: Cover) {
     class="cover"
     class.thin={cover.present.size == 1}
     class.bare={cover.present.is_empty()}
-    id="cover-{cover.obstacle.name}"
+    id="cover-{cover.obstacle.word()}"
   >
     <header>
-      <h3><ObstacleIcon obstacle={cover.obstacle}/>{cover.obstacle.title}</h3>
+      <h3><ObstacleIcon obstacle={cover.obstacle}/>{cover.obstacle.title()}</h3>
       <span class="depth">{depth_of(cover.present.size)}</span>
     </header>
     <p>{sentence_for(cover)}</p>

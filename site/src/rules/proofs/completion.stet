@@ -1,12 +1,12 @@
 // Why a search over sets of obstacles answers a question about parties.
 part of completion
 
-spec fn stands_for(offer: ObstacleSet, character: Character, obstacles: [Obstacle]) -> Bool {
-  every obstacle in obstacles { offer.has(obstacle) == character.handles(obstacle) }
+spec fn stands_for(offer: ObstacleSet, character: Character, obstacles: Obstacles) -> Bool {
+  every place, obstacle in obstacles { offer.has(place) == character.handles(obstacle) }
 }
 
 // Each offer stands for a way to finish the draft, and each such way has an offer.
-spec fn are_offers_of(offers: [ObstacleSet], draft: Character, obstacles: [Obstacle]) -> Bool {
+spec fn are_offers_of(offers: [ObstacleSet], draft: Character, obstacles: Obstacles) -> Bool {
   are_all_real = every offer in offers {
     any way: Character { way.finishes(draft) and stands_for(offer, way, obstacles) }
   }
@@ -20,20 +20,25 @@ spec fn are_offers_of(offers: [ObstacleSet], draft: Character, obstacles: [Obsta
   are_all_real and is_none_missing
 }
 
-spec fn are_seats_of(seats: [Offers], drafts: [Character], obstacles: [Obstacle]) -> Bool {
+spec fn are_seats_of(seats: [Offers], drafts: [Character], obstacles: Obstacles) -> Bool {
   seats.size == drafts.size
     and every i in 0..seats.size { are_offers_of(seats[i], drafts[i], obstacles) }
 }
 
-spec fn is_only_for(need: Need, obstacles: [Obstacle]) -> Bool {
-  every obstacle: Obstacle { obstacles.has(obstacle) or need.hands_for(obstacle) == 0 }
+spec fn is_only_for(need: Need, obstacles: Obstacles) -> Bool {
+  every place: Place { place < obstacles.size or need.hands_for(place) == 0 }
 }
 
-spec fn is_answer(party: [Character], drafts: [Character], need: Need) -> Bool {
+spec fn is_answer(
+  party: [Character],
+  drafts: [Character],
+  obstacles: Obstacles,
+  need: Need,
+) -> Bool {
   party.size == drafts.size
     and (every i in 0..party.size { party[i].finishes(drafts[i]) })
-    and every obstacle: Obstacle {
-      party.count(character => character.handles(obstacle)) >= need.hands_for(obstacle)
+    and every place, obstacle in obstacles {
+      party.count(character => character.handles(obstacle)) >= need.hands_for(place)
     }
 }
 
@@ -41,12 +46,12 @@ spec fn is_answer(party: [Character], drafts: [Character], need: Need) -> Bool {
 proof fn misses_nothing(
   party: [Character],
   drafts: [Character],
-  obstacles: [Obstacle],
+  obstacles: Obstacles,
   seats: [Offers],
   need: Need,
 ) {
   require are_seats_of(seats, drafts, obstacles) and is_only_for(need, obstacles)
-  require is_answer(party, drafts, need)
+  require is_answer(party, drafts, obstacles, need)
   claim is_meetable(need, seats)
 
   if seats.is_empty() { return }
@@ -56,10 +61,10 @@ proof fn misses_nothing(
 }
 
 // If the search succeeds, there's a party.
-proof fn invents_nothing(drafts: [Character], obstacles: [Obstacle], seats: [Offers], need: Need) {
+proof fn invents_nothing(drafts: [Character], obstacles: Obstacles, seats: [Offers], need: Need) {
   require are_seats_of(seats, drafts, obstacles) and is_only_for(need, obstacles)
   require is_meetable(need, seats) and drafts.size <= party_size
-  claim any party: List<Character> { is_answer(party, drafts, need) }
+  claim any party: List<Character> { is_answer(party, drafts, obstacles, need) }
 
   if seats.is_empty() { return }
 
@@ -69,36 +74,37 @@ proof fn invents_nothing(drafts: [Character], obstacles: [Obstacle], seats: [Off
     every rest: List<Character> {
       if first.finishes(drafts[0])
           and stands_for(offer, first, obstacles)
-          and is_answer(rest, drafts[1..], need.after(offer)) {
-        any party: List<Character> { is_answer(party, drafts, need) }
+          and is_answer(rest, drafts[1..], obstacles, need.after(offer)) {
+        any party: List<Character> { is_answer(party, drafts, obstacles, need) }
       }
     }
   } by {
-    has_answer([first] + rest, drafts, need)
+    has_answer([first] + rest, drafts, obstacles, need)
   }
 }
 
 // This points the prover at the party that satisfies an `any`.
-proof fn has_answer(found: [Character], drafts: [Character], need: Need) {
-  require is_answer(found, drafts, need) and drafts.size <= party_size
-  claim any party: List<Character> { is_answer(party, drafts, need) }
+proof fn has_answer(found: [Character], drafts: [Character], obstacles: Obstacles, need: Need) {
+  require is_answer(found, drafts, obstacles, need) and drafts.size <= party_size
+  claim any party: List<Character> { is_answer(party, drafts, obstacles, need) }
 }
 
-proof fn search_is_exact(drafts: [Character], obstacles: [Obstacle], seats: [Offers], need: Need) {
+proof fn search_is_exact(drafts: [Character], obstacles: Obstacles, seats: [Offers], need: Need) {
   require are_seats_of(seats, drafts, obstacles) and drafts.size <= party_size
-  require every obstacle: Obstacle {
-    need.hands_for(obstacle) == if obstacles.has(obstacle) { 2 } else { 0 }
+  require every place: Place {
+    need.hands_for(place) == if place < obstacles.size { 2 } else { 0 }
   }
 
   claim is_meetable(need, seats) == is_completable(drafts, obstacles)
 
   prove every party: List<Character> {
-    is_answer(party, drafts, need) == (keeps_all(party, drafts) and is_ready(party, obstacles))
+    is_answer(party, drafts, obstacles, need)
+      == (keeps_all(party, drafts) and is_ready(party, obstacles))
   }
 
   if is_meetable(need, seats) { invents_nothing(drafts, obstacles, seats, need) }
   prove every party: List<Character> {
-    if is_answer(party, drafts, need) { is_meetable(need, seats) }
+    if is_answer(party, drafts, obstacles, need) { is_meetable(need, seats) }
   } by {
     misses_nothing(party, drafts, obstacles, seats, need)
   }
