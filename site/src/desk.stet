@@ -29,7 +29,7 @@ pub live is_unreadable =
   @saved.is_unreadable or (@saved.found is none and @saved_before.is_unreadable)
 
 pub live sheet = @saved.value
-pub live standing = standing_of(@sheet.party, @sheet.obstacles, roster.absent)
+pub live standing = standing_of(@sheet, roster.absent)
 
 pub live in_the_way: List<Entry> = if @standing is :impossible(_) {
   entries_to_erase(@sheet.party, @sheet.obstacles)

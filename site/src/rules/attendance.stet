@@ -1,5 +1,5 @@
 // Who can handle what, with everyone there or with some away.
-import ./guild { Obstacle, guild_obstacles }
+import ./guild { Obstacle }
 import ./party { Party, Seat, count_hands, is_ready, party_size }
 
 // Nobody is listed twice, so the size of such a list is a number of people.
@@ -28,16 +28,15 @@ pub spec fn is_anyone_here_for(party: Party, obstacle: Obstacle, absent: [Seat])
   any seat: Seat { party[seat].handles(obstacle) and not absent.has(seat) }
 }
 
-// Tonight's obstacles that nobody present handles, in the guild's order.
-pub fn left_to_nobody(party: Party, obstacles: [Obstacle], absent: [Seat]) -> List<Obstacle> {
-  claim result
-    == guild_obstacles.filter(it => obstacles.has(it) and not is_anyone_here_for(party, it, absent))
+// Those of tonight's obstacles that nobody present handles, in the same order.
+pub fn left_to_nobody(party: Party, tonight: [Obstacle], absent: [Seat]) -> List<Obstacle> {
+  claim result == tonight.filter(it => not is_anyone_here_for(party, it, absent))
 
   prove every it: Obstacle {
     who_handles(party, it, absent).is_empty() == not is_anyone_here_for(party, it, absent)
   }
 
-  guild_obstacles.filter(it => obstacles.has(it) and who_handles(party, it, absent).is_empty())
+  tonight.filter(it => who_handles(party, it, absent).is_empty())
 }
 
 // Those who handle an obstacle, split by whether they came.
@@ -51,17 +50,17 @@ spec fn Cover.is_true_of(self, party: Party, absent: [Seat]) -> Bool {
   }
 }
 
-// The roll call has each of tonight's obstacles once, in the guild's order.
-pub fn covers_of(party: Party, obstacles: [Obstacle], absent: [Seat]) -> List<Cover> {
+// The roll call has each of tonight's obstacles, in the same order.
+pub fn covers_of(party: Party, tonight: [Obstacle], absent: [Seat]) -> List<Cover> {
   claim terminates
   claim never panics
-  claim result.map(cover => cover.obstacle) == guild_obstacles.filter(it => obstacles.has(it))
+  claim result.map(cover => cover.obstacle) == tonight
   claim every cover in result { cover.is_true_of(party, absent) }
-  claim if is_ready(party, obstacles) and absent.size <= 1 {
+  claim if is_ready(party, tonight) and absent.size <= 1 {
     every cover in result { not cover.present.is_empty() }
   }
 
-  guild_obstacles.filter(it => obstacles.has(it)).map(obstacle => cover_of(party, obstacle, absent))
+  tonight.map(obstacle => cover_of(party, obstacle, absent))
 }
 
 fn cover_of(party: Party, obstacle: Obstacle, absent: [Seat]) -> Cover {

@@ -17,13 +17,18 @@ pub const guild_obstacles: List<Obstacle> = [
   :door, :river, :language, :traps, :sentry, :ghost, :fever, :beast, :cliff, :maze,
 ]
 
-// An obstacle that the game master wrote in. Any one of its skills handles it.
-pub data OwnObstacle { id: u32, name: Text, skills: List<Skill> }
+// An obstacle that the game master wrote in. Any one of its skills handles it. Its id outlasts an
+// edit and is never used again, so that every tab means the same obstacle by it.
+pub data OwnObstacle { key id: Int, name: Text, skills: List<Skill> }
+  where not name.is_empty() and 1 <= skills.size <= most_skills
 
+pub const most_skills = 3
 pub const most_own = 6
 pub const most_obstacles = 10 + most_own
 
 pub type Obstacles = List<Obstacle> where it.size <= most_obstacles
+
+pub fn Obstacle.has_id(self, id: Int) -> Bool { self is :own(own) and own.id == id }
 
 pub table Obstacle.title(self) -> Text {
   :door     => "Sealed door"

@@ -2,16 +2,32 @@
 import json { Json }
 import ./completion { can_complete }
 import ./filling { filled_in }
-import ./guild { Obstacle }
+import ./guild { Obstacle, Obstacles, OwnObstacle, Skill, guild_obstacles, most_own }
 import ./party {
   Character, Choice, Party, Seat, are_lawful, blank_party, is_completable, is_ready, keeps_all,
   party_size, with_choice, without_choice,
 }
 import ./proofs/lawful { completable_is_lawful }
+import ./writing_in { Refusal, is_acceptable, written_in }
 
-// The obstacles are in the order that they were ticked.
-pub type Sheet { pub readonly obstacles: List<Obstacle>, pub readonly party: Party }
-  // allow(slow-guard): There are ten obstacles, so a longer list fails by its eleventh entry.
+// `obstacles` has the ticked ones, in the order that they were ticked. `own` has the game master's,
+// ticked or not, in the order that they were added.
+pub type Sheet {
+  pub readonly obstacles: List<Obstacle>,
+  pub readonly party: Party,
+  pub readonly own: List<OwnObstacle> = [],
+}
+  claim @own.size <= most_own
+  // allow(slow-guard): There are at most six.
+  claim every later in 0..@own.size {
+    every earlier in 0..later { @own[earlier].id != @own[later].id }
+  }
+  // What's ticked is never one that has been removed, or one as it was before an edit.
+  // allow(slow-guard): Each is looked for among at most six.
+  claim every obstacle in @obstacles {
+    if obstacle is :own(own) { @own.has(own) }
+  }
+  // allow(slow-guard): There are sixteen obstacles, so a longer list fails by its next entry.
   claim every later in 0..@obstacles.size {
     every earlier in 0..later { @obstacles[earlier] != @obstacles[later] }
   }
@@ -23,7 +39,10 @@ pub type Sheet { pub readonly obstacles: List<Obstacle>, pub readonly party: Par
   claim every method except [choose, erase, erase_party, fill_blanks] {
     identical(@party, old @party)
   }
-  claim every method except [set_obstacle] { identical(@obstacles, old @obstacles) }
+  claim every method except [set_obstacle, add_own, edit_own, remove_own] {
+    identical(@obstacles, old @obstacles)
+  }
+  claim every method except [add_own, edit_own, remove_own] { identical(@own, old @own) }
 
 pub Sheet is Json
 
@@ -31,21 +50,92 @@ pub fn Sheet.new() -> Sheet {
   Sheet { obstacles: [:door, :river, :language], party: blank_party() }
 }
 
+// Every obstacle, ticked or not, in the sheet's order.
+pub fn Sheet.listed(self) -> List<Obstacle> {
+  claim every obstacle in @obstacles { result.has(obstacle) }
+
+  guild_obstacles + @own.map(own => Obstacle.own(own))
+}
+
+// The ticked obstacles, which are never too many for the search.
+pub fn Sheet.ticked(self) -> Obstacles {
+  claim result == @obstacles
+
+  proof pigeonhole(@obstacles, it => it, @listed())
+  copy @obstacles
+}
+
+// The ticked obstacles, in the sheet's order.
+pub fn Sheet.tonight(self) -> List<Obstacle> {
+  claim every obstacle: Obstacle { result.has(obstacle) == @obstacles.has(obstacle) }
+
+  @listed().filter(obstacle => @obstacles.has(obstacle))
+}
+
+// An obstacle as it is now, since another tab may have edited or removed the one that was drawn.
+fn Sheet.latest(self, drawn: Obstacle) -> Obstacle? {
+  claim if @listed().has(drawn) { result == drawn }
+
+  :own(own) = drawn else return drawn
+  :own(try @own.first_where(it => it.id == own.id))
+}
+
 // An obstacle is always accepted, even one that makes the party impossible.
-pub fn Sheet.set_obstacle(edit self, obstacle: Obstacle, is_ticked: Bool) {
+pub fn Sheet.set_obstacle(edit self, drawn: Obstacle, is_ticked: Bool) {
   claim terminates
   claim never panics
   claim identical(@party, old @party)
-  claim @obstacles.has(obstacle) == is_ticked
-  claim every other: Obstacle {
-    other == obstacle or @obstacles.has(other) == (old @obstacles).has(other)
+  spec latest = old @latest(drawn)
+  claim every it: Obstacle {
+    @obstacles.has(it) == if it == latest { is_ticked } else { (old @obstacles).has(it) }
   }
 
+  obstacle = @latest(drawn) else return
   if not is_ticked {
     @obstacles.retain(other => other != obstacle)
   } else if not @obstacles.has(obstacle) {
     @obstacles.push(obstacle)
   }
+}
+
+// The next three don't look at the party, so they too accept what makes it impossible.
+pub fn Sheet.add_own(edit self, id: Int, name: Str, skills: [Skill]) {
+  require every own in @own { own.id != id }
+  claim succeeds == (old @own.size < 6 and is_acceptable(name, skills, old @listed()))
+  claim if fails { identical(self, old self) }
+  claim if succeeds {
+    added = written_in(id, name, skills, old @listed())
+    @own == old @own + [added] and @obstacles == old @obstacles + [:own(added)]
+  }
+
+  if @own.size == most_own { fail Refusal.list_is_full }
+  added = written_in(id, name, skills, @listed())
+  @own.push(added)
+  @obstacles.push(:own(added))
+}
+
+pub fn Sheet.edit_own(edit self, id: Int, name: Str, skills: [Skill]) {
+  spec others = (old @listed()).filter(it => not it.has_id(id))
+  claim succeeds == ((old @own).any(it => it.id == id) and is_acceptable(name, skills, others))
+  claim if fails { identical(self, old self) }
+  claim if succeeds {
+    edited = written_in(id, name, skills, others)
+    @own == (old @own).map(it => if it.id == id { edited } else { it })
+      and @obstacles == (old @obstacles).map(it => if it.has_id(id) { :own(edited) } else { it })
+  }
+
+  at = @own.find_where(it => it.id == id) else fail Refusal.is_gone
+  edited = written_in(id, name, skills, @listed().filter(it => not it.has_id(id)))
+  if @obstacles.find_where(it => it.has_id(id)) is some(turn) { @obstacles[turn] = :own(edited) }
+  @own[at] = edited
+}
+
+pub fn Sheet.remove_own(edit self, id: Int) {
+  claim @own == (old @own).filter(it => it.id != id)
+  claim @obstacles == (old @obstacles).filter(it => not it.has_id(id))
+
+  @own.retain(it => it.id != id)
+  @obstacles.retain(it => not it.has_id(id))
 }
 
 // A choice is made exactly when the party can be completed around it.
@@ -58,7 +148,7 @@ pub fn Sheet.choose(edit self, seat: Seat, choice: Choice) {
 
   changed = with_choice(@party, seat, choice)
   proof completable_is_lawful(changed, @obstacles)
-  if can_complete(changed, copy @obstacles) { @party = changed }
+  if can_complete(changed, @ticked()) { @party = changed }
 }
 
 // A choice can always be taken back, and nothing else goes with it.
@@ -88,7 +178,7 @@ pub fn Sheet.fill_blanks(edit self, seed: u32) {
     identical(@party, old @party)
   }
 
-  if filled_in(@party, copy @obstacles, seed) is some(party) { @party = party }
+  if filled_in(@party, @ticked(), seed) is some(party) { @party = party }
 }
 
 pub fn Sheet.erase_party(edit self) {
