@@ -32,7 +32,7 @@ pub live sheet = @saved.value
 pub live standing = standing_of(@sheet, roster.absent)
 
 pub live in_the_way: List<Entry> = if @standing is :impossible(_) {
-  entries_to_erase(@sheet.party, @sheet.obstacles)
+  entries_to_erase(@sheet.party, @sheet.ticked())
 } else {
   []
 }

@@ -1,5 +1,7 @@
 // Steps that several page tests take.
 import test_tabs { BrowserTab, TabStorageArea, css }
+import ./rules/guild { Skill }
+import ./rules/sheet { Sheet, read_sheet, write_sheet }
 
 pub fn pick(tab: BrowserTab, name: Str, options: [Str]) {
   for option in options { tab.click("{option} for {name}") }
@@ -26,6 +28,13 @@ pub fn pick_two_lockpickers(tab: BrowserTab) {
   pick(tab, "Isolde", ["Barrow Clerk", "Grave Manners", "Soft Tread"])
   pick(tab, "Bram", ["Fen Pilot", "Ropework", "Wayfinding"])
   pick(tab, "Tamsin", ["Hedge Doctor", "Herb Lore", "Salt Warding"])
+}
+
+// Adds these obstacles to the saved sheet, as another tab would.
+pub fn store_own(tab: BrowserTab, own: [(Str, List<Skill>)]) {
+  var sheet = read_sheet(tab.stored(:unsent, "sheet") else "") else Sheet()
+  for (name, skills) in own { sheet.add_own(sheet.own.size, name, skills) }
+  tab.store(:unsent, "sheet", write_sheet(sheet))
 }
 
 pub fn verdict(tab: BrowserTab) -> List<Text> { tab.texts(css(".verdict > *")) }

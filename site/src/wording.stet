@@ -89,6 +89,11 @@ pub fn describe(choice: Choice) -> Text {
 }
 
 pub fn impossibility(blamed: [Obstacle]) -> Text {
-  how_often = if blamed.size == 1 { "twice" } else { "twice each" }
-  "This party is impossible: it can’t cover {obstacle_series(blamed, "and")} {how_often}."
+  "This party is impossible: it can’t cover {twice_over(blamed)}."
+}
+
+pub fn too_much(blamed: [Obstacle]) -> Text { "No party can cover {twice_over(blamed)}." }
+
+fn twice_over(blamed: [Obstacle]) -> Text {
+  "{obstacle_series(blamed, "and")} {if blamed.size == 1 { "twice" } else { "twice each" }}"
 }

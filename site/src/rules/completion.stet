@@ -2,7 +2,8 @@
 import ./characters { ways_to_finish }
 import ./cover { Need, ObstacleSet, Offers, Place, can_meet, is_meetable }
 import ./guild { Obstacle, Obstacles, Skill, most_obstacles }
-import ./party { Character, Party, party_size, is_completable, is_ready, keeps_all }
+import ./party { Character, Party, blank_party, party_size, is_completable, is_coverable, is_ready, keeps_all }
+import ./proofs/easing { any_party_completes_a_blank_one }
 
 part proofs/completion
 
@@ -15,6 +16,14 @@ pub fn can_complete(drafts: Party, obstacles: Obstacles) -> Bool {
   seats = drafts.map(draft => offers_of(draft, obstacles))
   proof search_is_exact(drafts, obstacles, seats, need)
   can_meet(need, seats)
+}
+
+// Whether any party at all could be made ready.
+pub fn can_cover(obstacles: Obstacles) -> Bool {
+  claim result == is_coverable(obstacles)
+
+  proof any_party_completes_a_blank_one(obstacles)
+  can_complete(blank_party(), obstacles)
 }
 
 // Many ways to finish a draft are alike for tonight's obstacles, and the search needs only one.

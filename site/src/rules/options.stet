@@ -2,7 +2,7 @@
 import ./completion { can_complete }
 import ./guild { Calling, Clash, Obstacle, Obstacles, Skill, clash_between }
 import ./party {
-  Character, Choice, Party, Seat, are_lawful, is_completable, with_choice, without_choice,
+  Character, Choice, Party, Seat, are_lawful, is_completable, is_coverable, with_choice, without_choice,
 }
 import ./proofs/easing { fewer_obstacles_are_easier }
 import ./proofs/lawful { completable_is_lawful, lawful_is_completable }
@@ -24,6 +24,11 @@ pub fn status_of(party: Party, obstacles: Obstacles, seat: Seat, choice: Choice)
   claim (result is :chosen) == party[seat].has(choice)
   claim (result is :open) == (not party[seat].has(choice) and is_completable(tried, obstacles))
   claim if result is :closed(reason) { is_true(reason, party, obstacles, seat, choice) }
+
+  // Nobody is sent to untick a skill for nothing.
+  claim if result is :closed(:has_two_skills(to_untick)) {
+    is_coverable(obstacles) or to_untick.is_empty()
+  }
 
   if party[seat].has(choice) { return :chosen }
   changed = with_choice(party, seat, choice)

@@ -157,3 +157,8 @@ pub spec fn keeps_all(party: [Character], drafts: [Character]) -> Bool {
 pub spec fn is_completable(drafts: [Character], obstacles: [Obstacle]) -> Bool {
   any party: List<Character> { keeps_all(party, drafts) and is_ready(party, obstacles) }
 }
+
+// Some five characters, whoever they are, are ready for these obstacles.
+pub spec fn is_coverable(obstacles: [Obstacle]) -> Bool {
+  any party: List<Character> { party.size == party_size and is_ready(party, obstacles) }
+}

@@ -1,11 +1,11 @@
 // Advice for an impossible party. It's only advice: nothing here changes the sheet.
-import ./completion { can_complete }
+import ./completion { can_complete, can_cover }
 import ./guild { Obstacle, Obstacles }
 import ./party {
-  Character, Choice, Party, Seat, are_lawful, blank_party, count_hands, is_completable, is_ready,
+  Character, Choice, Party, Seat, are_lawful, blank_party, count_hands, is_completable, is_coverable, is_ready,
   keeps_all, party_size, with_choice,
 }
-import ./proofs/easing { blank_party_is_completable, fewer_obstacles_are_easier }
+import ./proofs/easing { any_party_completes_a_blank_one, fewer_obstacles_are_easier }
 import ./proofs/lawful { lawful_is_completable }
 
 part proofs/ways_out
@@ -65,13 +65,18 @@ pub fn entries_to_erase(party: Party, obstacles: Obstacles) -> List<Entry> {
   claim never panics except ["deep recursion"]
   claim every entry in result { entry.is_on(party) }
   claim every left: Party {
-    if every entry: Entry { result.has(entry) or entry.is_on(left) == entry.is_on(party) } {
+    if is_coverable(obstacles)
+        and every entry: Entry { result.has(entry) or entry.is_on(left) == entry.is_on(party) } {
       is_completable(left, obstacles) == every entry in result { not entry.is_on(left) }
     }
   }
 
+  // Nobody is sent to untick choices for nothing.
+  claim is_coverable(obstacles) or result.is_empty()
+
+  if not can_cover(obstacles) { return [] }
   entries = entries_of(party)
-  proof blank_party_is_completable(obstacles)
+  proof any_party_completes_a_blank_one(obstacles)
   proof keeping_is_having(blank_party(), party)
   tries =
     List.filled_by(entries.size, start => misfits(entries[start..] + entries[..start], obstacles))
@@ -102,6 +107,7 @@ fn entries_of(party: Party) -> List<Entry> {
 
 // Copies the entries to a blank sheet in order, and returns those that were closed by their turn.
 fn misfits(entries: [Entry], obstacles: Obstacles) -> List<Entry> {
+  proved require is_completable(blank_party(), obstacles)
   proved require any whole: Party {
     every entry in entries { entry.is_on(whole) }
   }
@@ -113,7 +119,6 @@ fn misfits(entries: [Entry], obstacles: Obstacles) -> List<Entry> {
     }
   }
 
-  proof blank_party_is_completable(obstacles)
   var party: Party = blank_party(), left_out = List<Entry>()
   for at, entry in entries {
     // The copy only grows, so an entry that was closed by its turn stays closed.

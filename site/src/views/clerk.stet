@@ -12,6 +12,7 @@ table icon_of(standing: Standing) -> icons.Drawing {
   :ready           => icons.check
   :short_handed(_) => icons.triangle_alert
   :impossible(_)   => icons.x
+  :too_much(_)     => icons.x
 }
 
 // The clerk's note stays at the foot of the window, so that its news is never out of sight.
@@ -20,7 +21,7 @@ pub view Clerk() {
     class="clerk"
     class.ready={desk.standing is :ready}
     class.short-handed={desk.standing is :short_handed(_)}
-    class.impossible={desk.standing is :impossible(_)}
+    class.impossible={desk.standing.is_stuck()}
     aria-label="The clerk’s note"
   >
     <span class="seal"><Icon name={icon_of(desk.standing)}/></span>
@@ -30,6 +31,7 @@ pub view Clerk() {
         :ready => <Ready/>
         :short_handed(on_nobody) => <ShortHanded on_nobody={on_nobody}/>
         :impossible(blamed) => <Impossible blamed={blamed}/>
+        :too_much(blamed) => <TooMuch blamed={blamed}/>
       }
     </div>
     <Tools/>
@@ -112,13 +114,19 @@ view RollCallLink() {
 }
 
 view Impossible(blamed: List<Obstacle>) {
-  live to_untick = obstacles_to_untick(desk.sheet.party, desk.sheet.obstacles)
   live to_erase =
     desk.in_the_way.map(entry => "{roster.names[entry.seat]}’s {wording.title_of(entry.choice)}")
 
   <strong>{wording.impossibility(blamed)}</strong>
-  <p>
-    "Your choices are untouched. You could drop {wording.obstacle_series(@to_untick, "and")}, "
-    "or untick {wording.series(@to_erase, "and")}."
-  </p>
+  <p>"{advice_to_drop()}, or untick {wording.series(@to_erase, "and")}."</p>
+}
+
+view TooMuch(blamed: List<Obstacle>) {
+  <strong>{wording.too_much(blamed)}</strong>
+  <p>"{advice_to_drop()}."</p>
+}
+
+fn advice_to_drop() -> Text {
+  to_untick = obstacles_to_untick(desk.sheet.party, desk.sheet.ticked())
+  "Your choices are untouched. You could drop {wording.obstacle_series(to_untick, "and")}"
 }

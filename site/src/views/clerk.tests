@@ -1,5 +1,5 @@
-import test_tabs { css, open_tab }
-import ../steps { open_options, pick, pick_two_lockpickers, verdict }
+import test_tabs { BrowserTab, css, open_tab }
+import ../steps { chosen, note, open_options, pick, pick_two_lockpickers, store_own, verdict }
 
 with test_tabs
 
@@ -59,4 +59,51 @@ test "only a ready party is short-handed, and only for a ticked obstacle" {
   tab.click("Sealed door")
   expect verdict(tab)
     == [ready, "With Wren and Odo absent, someone can still handle every obstacle. Call the roll."]
+}
+
+const too_much = "No party can cover “Vault lock”, “Bricked arch” and the marsh fever twice each."
+
+fn add_vault_and_arch(tab: BrowserTab) {
+  store_own(tab, [("Vault lock", [:lockpicking]), ("Bricked arch", [:wallbreaking])])
+}
+
+fn too_much_for_any_party(tab: BrowserTab) -> List<Text> {
+  lines = tab.texts(css(".obstacle :is(.title, small)")).chunks(2)
+  lines.filter(it => it[1] == "Too much for any party").map(it => it[0])
+}
+
+test "an obstacle that's too much for any party says so, before and after it's ticked" {
+  tab = open_tab("/")
+  for obstacle in ["Sealed door", "Flooded river", "Dead language"] { tab.click(obstacle) }
+  add_vault_and_arch(tab)
+  expect verdict(tab)[0] == "This party can still be completed."
+  expect too_much_for_any_party(tab) == ["Marsh fever", "Hungry beast"]
+
+  tab.click("Marsh fever")
+  expect verdict(tab) == [too_much, "Your choices are untouched. You could drop the marsh fever."]
+  expect tab.is_visible(css(".clerk.impossible")) and tab.is_disabled("Fill in the blanks")
+  expect tab.texts(css(".blamed .title")) == ["Marsh fever", "Vault lock", "Bricked arch"]
+  expect note(tab, "beast") == "Droving or Herb Lore"
+  for seat in 0..5 { expect open_options(tab, seat).is_empty() }
+}
+
+test "when no party would do, the advice is to drop obstacles, and never to untick a choice" {
+  tab = open_tab("/")
+  pick_two_lockpickers(tab)
+  before = chosen(tab)
+  add_vault_and_arch(tab)
+  expect verdict(tab)[0] == "This party is impossible: it can’t cover “Bricked arch” twice."
+  expect note(tab, "fever") == "Too much for any party" and tab.count(css(".circled")) > 0
+
+  tab.click("Marsh fever")
+  expect verdict(tab)
+    == [too_much, "Your choices are untouched. You could drop “Bricked arch” and the marsh fever."]
+  expect tab.count(css(".circled, [data-tip*=Untick]")) == 0 and chosen(tab) == before
+  pick(tab, "Bram", ["Wayfinding"])
+  expect chosen(tab)[3] == "Fen Pilot, Ropework"
+  tab.click("Undo")
+
+  for obstacle in ["Bricked arch", "Marsh fever"] { tab.click(obstacle) }
+  expect verdict(tab)[0] == ready and tab.is_visible("Bricked arch")
+  expect tab.count(css("[data-tip*=Untick]")) > 0
 }

@@ -1,8 +1,8 @@
 import ../desk
 import ../roster
 import ../rules/attendance { who_handles }
-import ../rules/completion { can_complete }
-import ../rules/guild { Obstacle, guild_obstacles }
+import ../rules/guild { Obstacle }
+import ../rules/standing { warning_for }
 import ../wording
 import ./marks { ObstacleIcon, TickBox }
 
@@ -11,7 +11,7 @@ pub view Obstacles() {
     <header class="part-heading"><h2><span>"I. "</span>"Tonight’s Obstacles"</h2></header>
     <p class="rule">"Tick each one in the adventure. It will need two different characters."</p>
     <ul>
-      for obstacle in guild_obstacles key obstacle.word() {
+      for obstacle in desk.sheet.listed() key obstacle.word() {
         <li><ObstacleBox obstacle={obstacle}/></li>
       }
     </ul>
@@ -28,15 +28,13 @@ view ObstacleBox(obstacle: Obstacle) {
     "{roster.names[seat]}"
   })
 
-  live is_blamed = desk.standing is :impossible(blamed) and blamed.has(obstacle)
-  live is_one_too_many = desk.standing is not :impossible(_)
-    and not @is_ticked
-    and not can_complete(desk.sheet.party, desk.sheet.obstacles + [obstacle])
+  live is_blamed = desk.standing is :impossible(blamed) | :too_much(blamed) and blamed.has(obstacle)
+  live warning = warning_for(desk.sheet, obstacle)
 
   <button
     class="obstacle plain"
     class.blamed={@is_blamed}
-    class.one-too-many={@is_one_too_many}
+    class.one-too-many={@warning is not none}
     role="checkbox"
     aria-checked={@is_ticked}
     aria-label={obstacle.title()}
@@ -53,7 +51,9 @@ view ObstacleBox(obstacle: Obstacle) {
       </span>
     }
     <small id="note-{obstacle.word()}">
-      if @is_one_too_many {
+      if @warning == :too_much_for_any_party {
+        "Too much for any party"
+      } else if @warning == :makes_party_impossible {
         "Would make the party impossible"
       } else if not @is_ticked or @hands.is_empty() {
         "{wording.skills_for(obstacle)}"

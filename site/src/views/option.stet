@@ -19,7 +19,7 @@ table class_of(status: Status) -> Literal {
 
 // One calling or skill of one character.
 pub view Option(seat: Seat, choice: Choice) {
-  live status = status_of(desk.sheet.party, desk.sheet.obstacles, seat, choice)
+  live status = status_of(desk.sheet.party, desk.sheet.ticked(), seat, choice)
   live title = wording.title_of(choice)
   live note_id: HtmlName = match choice {
     :calling(calling) => "note-{seat}-{calling.name}"
