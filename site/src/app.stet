@@ -6,6 +6,7 @@ import ./rules/sheet { Sheet }
 import ./views/bylaws { Bylaws }
 import ./views/characters { Characters }
 import ./views/clerk { Clerk }
+import ./views/obstacle_form
 import ./views/obstacles { Obstacles }
 import ./views/option
 import ./views/roll_call { RollCall }
@@ -14,6 +15,7 @@ import ./roster
 // The page never changes a choice by itself. Each kind of change comes only from the view that has
 // its control, though it's only tested that the view waits to be pressed.
 claim never uses Sheet.set_obstacle except [obstacles.ObstacleBox]
+claim never uses Sheet.add_own except [obstacle_form.ObstacleForm]
 claim never uses Sheet.choose except [option.press]
 claim never uses Sheet.erase except [option.press]
 claim never uses Sheet.fill_blanks except [clerk.Tools]
@@ -26,6 +28,7 @@ claim never uses roster.set_absent except [roll_call.Member]
 // Nothing goes round those by saving in some other way.
 claim never uses Storage.set except [
   desk.set_obstacle,
+  desk.add_own,
   desk.choose,
   desk.erase,
   desk.fill_blanks,

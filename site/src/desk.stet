@@ -1,8 +1,9 @@
 // The sheet that's being filled in. It's saved in the browser, and each change can be undone.
+import clock
 import storage
 import extra/undo
 import ./roster
-import ./rules/guild { Obstacle }
+import ./rules/guild { Obstacle, Skill }
 import ./rules/party { Choice, Seat }
 import ./rules/sheet { Sheet, read_sheet, write_sheet }
 import ./rules/standing { standing_of }
@@ -47,6 +48,14 @@ pub fn set_obstacle(obstacle: Obstacle, is_ticked: Bool) {
   change(it => it.set_obstacle(obstacle, is_ticked))
 }
 
+pub fn add_own(name: Str, skills: [Skill]) {
+  claim Sheet.add_own(_, _, name, skills) called
+
+  // A counter would go back with Undo, and another tab's edit could then land on the wrong one.
+  id = clock.random_id(1_000_000_000_000)
+  change(it => it.add_own(id, name, skills))
+}
+
 pub fn choose(seat: Seat, choice: Choice) {
   claim Sheet.choose(_, seat, choice) called
   claim never uses Sheet.erase
@@ -86,7 +95,7 @@ pub fn step_forward() {
   if @history.redo(edit later) { @saved.set(later) }
 }
 
-fn change(make_change: pure fn(edit Sheet)) {
+fn change<E>(make_change: pure fn(edit Sheet) fails E) {
   @saved.read_again()
   before = copy @sheet
   @saved.change(make_change)

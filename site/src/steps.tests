@@ -1,7 +1,5 @@
 // Steps that several page tests take.
 import test_tabs { BrowserTab, TabStorageArea, css }
-import ./rules/guild { Skill }
-import ./rules/sheet { Sheet, read_sheet, write_sheet }
 
 pub fn pick(tab: BrowserTab, name: Str, options: [Str]) {
   for option in options { tab.click("{option} for {name}") }
@@ -30,11 +28,16 @@ pub fn pick_two_lockpickers(tab: BrowserTab) {
   pick(tab, "Tamsin", ["Hedge Doctor", "Herb Lore", "Salt Warding"])
 }
 
-// Adds these obstacles to the saved sheet, as another tab would.
-pub fn store_own(tab: BrowserTab, own: [(Str, List<Skill>)]) {
-  var sheet = read_sheet(tab.stored(:unsent, "sheet") else "") else Sheet()
-  for (name, skills) in own { sheet.add_own(sheet.own.size, name, skills) }
-  tab.store(:unsent, "sheet", write_sheet(sheet))
+pub fn add_own(tab: BrowserTab, name: Str, skills: [Str]) {
+  tab.click("Add an obstacle")
+  tab.type("Name", name)
+  for skill in skills { tab.click(skill) }
+  tab.click("Add")
+}
+
+// Each obstacle in the list, with the line that's under it.
+pub fn listed(tab: BrowserTab) -> List<Text> {
+  tab.texts(css(".obstacle :is(.title, small)")).chunks(2).map(pair => pair.join(": "))
 }
 
 pub fn verdict(tab: BrowserTab) -> List<Text> { tab.texts(css(".verdict > *")) }

@@ -2,6 +2,7 @@
 import ./rules/guild { Calling, Obstacle, Skill }
 import ./rules/options { Reason }
 import ./rules/party { Choice }
+import ./rules/writing_in { Refusal }
 
 // Gives "a", "a or b" or "a, b or c".
 pub fn series(items: [Text], conjunction: Str) -> Text {
@@ -96,4 +97,13 @@ pub fn too_much(blamed: [Obstacle]) -> Text { "No party can cover {twice_over(bl
 
 fn twice_over(blamed: [Obstacle]) -> Text {
   "{obstacle_series(blamed, "and")} {if blamed.size == 1 { "twice" } else { "twice each" }}"
+}
+
+pub table refusal(why: Refusal) -> Str {
+  :no_name       => "Give the obstacle a name."
+  :name_is_long  => "Keep the name to 30 characters."
+  :name_is_taken => "There’s already an obstacle of that name."
+  :skill_count   => "Choose one to three skills."
+  :list_is_full  => "Six is the most. Remove one first."
+  :is_gone       => "This obstacle was removed in another tab, so your edit changed nothing."
 }

@@ -1,5 +1,5 @@
 import test_tabs { BrowserTab, css, open_tab }
-import ../steps { chosen, note, open_options, pick, pick_two_lockpickers, store_own, verdict }
+import ../steps { add_own, chosen, listed, note, open_options, pick, pick_two_lockpickers, verdict }
 
 with test_tabs
 
@@ -64,12 +64,8 @@ test "only a ready party is short-handed, and only for a ticked obstacle" {
 const too_much = "No party can cover “Vault lock”, “Bricked arch” and the marsh fever twice each."
 
 fn add_vault_and_arch(tab: BrowserTab) {
-  store_own(tab, [("Vault lock", [:lockpicking]), ("Bricked arch", [:wallbreaking])])
-}
-
-fn too_much_for_any_party(tab: BrowserTab) -> List<Text> {
-  lines = tab.texts(css(".obstacle :is(.title, small)")).chunks(2)
-  lines.filter(it => it[1] == "Too much for any party").map(it => it[0])
+  add_own(tab, "Vault lock", ["Lockpicking"])
+  add_own(tab, "Bricked arch", ["Wallbreaking"])
 }
 
 test "an obstacle that's too much for any party says so, before and after it's ticked" {
@@ -77,7 +73,8 @@ test "an obstacle that's too much for any party says so, before and after it's t
   for obstacle in ["Sealed door", "Flooded river", "Dead language"] { tab.click(obstacle) }
   add_vault_and_arch(tab)
   expect verdict(tab)[0] == "This party can still be completed."
-  expect too_much_for_any_party(tab) == ["Marsh fever", "Hungry beast"]
+  expect listed(tab).filter_map(it => it.strip_suffix(": Too much for any party"))
+    == ["Marsh fever", "Hungry beast"]
 
   tab.click("Marsh fever")
   expect verdict(tab) == [too_much, "Your choices are untouched. You could drop the marsh fever."]

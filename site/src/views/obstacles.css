@@ -38,6 +38,9 @@ small { grid-column: 2 / -1; overflow-wrap: anywhere; color: var(--faded-ink); f
 .one-too-many small { color: var(--red-ink); }
 .obstacle.blamed { background: #9c2a1c1c; color: var(--red-ink); }
 
+.add { margin-top: 0.6rem; height: auto; border: 1px solid var(--rule); background: var(--paper-light); white-space: normal; }
+.add[aria-disabled="true"] { border-style: dashed; background: none; box-shadow: none; color: var(--faded-ink); font-style: italic; opacity: 1; }
+
 .pips { display: flex; gap: 0.2rem; }
 .pip { width: 0.8rem; height: 0.8rem; border: 1px dashed currentColor; border-radius: 50%; transition: background-color 0.3s; }
 .pip.filled { border: 1px solid var(--green-ink); background: var(--green-ink); }
@@ -48,5 +51,5 @@ small { grid-column: 2 / -1; overflow-wrap: anywhere; color: var(--faded-ink); f
 }
 
 @media print {
-  .rule, .pips, li:has([aria-checked="false"]) { display: none; }
+  .rule, .pips, .add, li:has([aria-checked="false"]) { display: none; }
 }

@@ -1,12 +1,17 @@
+import icons { Icon }
 import ../desk
 import ../roster
 import ../rules/attendance { who_handles }
-import ../rules/guild { Obstacle }
+import ../rules/guild { Obstacle, most_own }
 import ../rules/standing { warning_for }
 import ../wording
 import ./marks { ObstacleIcon, TickBox }
+import ./obstacle_form { ObstacleForm }
 
 pub view Obstacles() {
+  var is_adding = false
+  live is_full = desk.sheet.own.size == most_own
+
   <section class="obstacles">
     <header class="part-heading"><h2><span>"I. "</span>"Tonight’s Obstacles"</h2></header>
     <p class="rule">"Tick each one in the adventure. It will need two different characters."</p>
@@ -15,6 +20,10 @@ pub view Obstacles() {
         <li><ObstacleBox obstacle={obstacle}/></li>
       }
     </ul>
+    <button id="add-obstacle" class="add" aria-disabled={@is_full} on.click={@is_adding = not @is_full}>
+      if @is_full { "{wording.refusal(:list_is_full)}" } else { <Icon name={icons.plus}/>"Add an obstacle" }
+    </button>
+    if @is_adding { <ObstacleForm on.close={@is_adding = false}/> }
   </section>
 }
 
