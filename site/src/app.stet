@@ -16,6 +16,8 @@ import ./roster
 // its control, though it's only tested that the view waits to be pressed.
 claim never uses Sheet.set_obstacle except [obstacles.ObstacleBox]
 claim never uses Sheet.add_own except [obstacle_form.ObstacleForm]
+claim never uses Sheet.edit_own except [obstacle_form.ObstacleForm]
+claim never uses Sheet.remove_own except [obstacles.OwnTools]
 claim never uses Sheet.choose except [option.press]
 claim never uses Sheet.erase except [option.press]
 claim never uses Sheet.fill_blanks except [clerk.Tools]
@@ -29,6 +31,8 @@ claim never uses roster.set_absent except [roll_call.Member]
 claim never uses Storage.set except [
   desk.set_obstacle,
   desk.add_own,
+  desk.edit_own,
+  desk.remove_own,
   desk.choose,
   desk.erase,
   desk.fill_blanks,

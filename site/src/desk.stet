@@ -56,6 +56,18 @@ pub fn add_own(name: Str, skills: [Skill]) {
   change(it => it.add_own(id, name, skills))
 }
 
+pub fn edit_own(id: Int, name: Str, skills: [Skill]) {
+  claim Sheet.edit_own(_, id, name, skills) called
+
+  change(it => it.edit_own(id, name, skills))
+}
+
+pub fn remove_own(id: Int) {
+  claim Sheet.remove_own(_, id) called
+
+  change(it => it.remove_own(id))
+}
+
 pub fn choose(seat: Seat, choice: Choice) {
   claim Sheet.choose(_, seat, choice) called
   claim never uses Sheet.erase

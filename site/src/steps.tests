@@ -35,6 +35,13 @@ pub fn add_own(tab: BrowserTab, name: Str, skills: [Str]) {
   tab.click("Add")
 }
 
+// Opens the form, presses these skills and saves.
+pub fn edit_own(tab: BrowserTab, name: Str, skills: [Str]) {
+  tab.click("Edit {name}")
+  for skill in skills { tab.click(skill) }
+  tab.click("Save")
+}
+
 // Each obstacle in the list, with the line that's under it.
 pub fn listed(tab: BrowserTab) -> List<Text> {
   tab.texts(css(".obstacle :is(.title, small)")).chunks(2).map(pair => pair.join(": "))

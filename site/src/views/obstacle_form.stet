@@ -1,18 +1,22 @@
 import widgets/dialog
 import ../desk
-import ../rules/guild { Skill }
+import ../rules/guild { OwnObstacle, Skill }
 import ../rules/writing_in { Refusal }
 import ../wording
 import ./marks { TickBox }
 
-// The slip on which the game master writes in an obstacle of her own.
-pub view ObstacleForm(on.close) {
-  var name = ""
-  var skills: List<Skill> = []
+// The slip on which the game master writes in an obstacle of her own, or edits one.
+pub view ObstacleForm(edited: OwnObstacle?, on.close) {
+  var name: Text = edited?.name else ""
+  var skills: List<Skill> = edited?.skills else []
   var refusal: Refusal? = none
 
+  fn pass_to_desk() {
+    if edited is some(own) { desk.edit_own(own.id, @name, @skills) } else { desk.add_own(@name, @skills) }
+  }
+
   fn save() {
-    desk.add_own(@name, @skills) catch why {
+    pass_to_desk() catch why {
       @refusal = why
 
       // The message is between these two, so either brings it into sight.
@@ -29,7 +33,9 @@ pub view ObstacleForm(on.close) {
 
   <dialog.Dialog class="slip" aria-labelledby="own-heading" on.close={on.close()}>
     <form on.submit={save()}>
-      <header class="part-heading"><h2 id="own-heading">"A New Obstacle"</h2></header>
+      <header class="part-heading">
+        <h2 id="own-heading">if edited is none { "A New Obstacle" } else { "Edit Your Obstacle" }</h2>
+      </header>
       <label>
         "Name"
         <input id="own-name" autocomplete="off" aria-describedby="own-refusal" value={edit @name}/>
@@ -54,7 +60,7 @@ pub view ObstacleForm(on.close) {
       </fieldset>
       <footer>
         <button type="button" on.click={on.close()}>"Cancel"</button>
-        <button class="primary">"Add"</button>
+        <button class="primary">if edited is none { "Add" } else { "Save" }</button>
       </footer>
     </form>
   </dialog.Dialog>

@@ -14,7 +14,7 @@
 
 .rule { margin: 0.5rem 0; color: var(--faded-ink); font-size: 0.95rem; font-style: italic; line-height: 1.3; }
 ul { margin: 0; padding: 0; list-style: none; border-top: 1px solid var(--rule); }
-li { margin: 0; border-bottom: 1px solid var(--rule); }
+li { display: flex; margin: 0; border-bottom: 1px solid var(--rule); }
 
 .obstacle {
   display: grid;
@@ -33,11 +33,14 @@ li { margin: 0; border-bottom: 1px solid var(--rule); }
 .obstacle[aria-checked="true"] { background: var(--paper-light); color: var(--ink); }
 .obstacle[aria-checked="true"] .title { font-weight: 700; }
 .obstacle:hover { background: var(--paper-dark); }
-.title { display: flex; align-items: center; gap: 0.4rem; font-size: 1.03rem; }
+.title { display: flex; align-items: center; gap: 0.4rem; font-size: 1.03rem; overflow-wrap: anywhere; }
 small { grid-column: 2 / -1; overflow-wrap: anywhere; color: var(--faded-ink); font-size: 0.82rem; font-style: italic; }
 .one-too-many small { color: var(--red-ink); }
 .obstacle.blamed { background: #9c2a1c1c; color: var(--red-ink); }
 
+.own-tools { display: flex; flex: none; align-items: center; }
+.own-tools button { color: var(--faded-ink); }
+.own-tools button:hover { background: var(--paper-dark); color: var(--ink); }
 .add { margin-top: 0.6rem; height: auto; border: 1px solid var(--rule); background: var(--paper-light); white-space: normal; }
 .add[aria-disabled="true"] { border-style: dashed; background: none; box-shadow: none; color: var(--faded-ink); font-style: italic; opacity: 1; }
 
@@ -51,5 +54,5 @@ small { grid-column: 2 / -1; overflow-wrap: anywhere; color: var(--faded-ink); f
 }
 
 @media print {
-  .rule, .pips, .add, li:has([aria-checked="false"]) { display: none; }
+  .rule, .pips, .own-tools, .add, li:has([aria-checked="false"]) { display: none; }
 }

@@ -2,7 +2,7 @@ import icons { Icon }
 import ../desk
 import ../roster
 import ../rules/attendance { who_handles }
-import ../rules/guild { Obstacle, most_own }
+import ../rules/guild { Obstacle, OwnObstacle, most_own }
 import ../rules/standing { warning_for }
 import ../wording
 import ./marks { ObstacleIcon, TickBox }
@@ -10,21 +10,65 @@ import ./obstacle_form { ObstacleForm }
 
 pub view Obstacles() {
   var is_adding = false
+
+  // This isn't kept in the obstacle's row, which another tab may remove during the edit.
+  var edited: OwnObstacle? = none
   live is_full = desk.sheet.own.size == most_own
+
+  fn stop_editing(id: Int) {
+    @edited = none
+    if not desk.sheet.own.any(own => own.id == id) { Window.focus("add-obstacle") }
+  }
 
   <section class="obstacles">
     <header class="part-heading"><h2><span>"I. "</span>"Tonight’s Obstacles"</h2></header>
     <p class="rule">"Tick each one in the adventure. It will need two different characters."</p>
     <ul>
       for obstacle in desk.sheet.listed() key obstacle.word() {
-        <li><ObstacleBox obstacle={obstacle}/></li>
+        <li>
+          <ObstacleBox obstacle={obstacle}/>
+          if obstacle is :own(own) { <OwnTools own={own} on.edit={@edited = own}/> }
+        </li>
       }
     </ul>
-    <button id="add-obstacle" class="add" aria-disabled={@is_full} on.click={@is_adding = not @is_full}>
-      if @is_full { "{wording.refusal(:list_is_full)}" } else { <Icon name={icons.plus}/>"Add an obstacle" }
+    <button
+      id="add-obstacle"
+      class="add"
+      aria-disabled={@is_full}
+      on.click={@is_adding = not @is_full}
+    >
+      if @is_full {
+        "{wording.refusal(:list_is_full)}"
+      } else {
+        <Icon name={icons.plus}/>"Add an obstacle"
+      }
     </button>
-    if @is_adding { <ObstacleForm on.close={@is_adding = false}/> }
+    if @is_adding {
+      <ObstacleForm key="new" edited={none} on.close={@is_adding = false}/>
+    }
+    if @edited is some(own) {
+      <ObstacleForm key={own.id} edited={own} on.close={stop_editing(own.id)}/>
+    }
   </section>
+}
+
+view OwnTools(own: OwnObstacle, on.edit) {
+  <div class="own-tools">
+    <button class="icon ghost" aria-label="Edit {own.name}" data-tip="Edit" on.click={on.edit()}>
+      <Icon name={icons.pencil}/>
+    </button>
+    <button
+      class="icon ghost"
+      aria-label="Remove {own.name}"
+      data-tip="Remove"
+      on.click={
+        desk.remove_own(own.id)
+        Window.focus("add-obstacle")
+      }
+    >
+      <Icon name={icons.trash_2}/>
+    </button>
+  </div>
 }
 
 view ObstacleBox(obstacle: Obstacle) {
