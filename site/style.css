@@ -44,6 +44,7 @@ html:has(.clerk:focus-within) { scroll-padding-block-end: 0; }
 body { background: none; color: var(--ink); }
 h2, h3, p { margin: 0; }
 .toasts { --toasts-inset: 1rem 1rem auto auto; }
+.toast, .floating-panel { overflow-wrap: anywhere; }
 
 /* Each part of the form has a numbered heading, with a line of instructions. */
 .part-heading {

@@ -2,6 +2,7 @@
 import ./rules/guild { Calling, Obstacle, Skill }
 import ./rules/options { Reason }
 import ./rules/party { Choice }
+import ./rules/sheet { Sheet }
 import ./rules/writing_in { Refusal }
 
 // Gives "a", "a or b" or "a, b or c".
@@ -39,7 +40,7 @@ fn in_brief(obstacle: Obstacle) -> Text {
   if obstacle is :own(_) { in_full(obstacle) } else { obstacle.word() }
 }
 
-// This has to fit on one line under a closed option.
+// This goes on one line under a closed option, where a long name may be cut short.
 pub fn short_reason(reason: Reason, choice: Choice) -> Text {
   match reason {
     :has_two_skills(_) => "Already has two skills"
@@ -82,10 +83,10 @@ pub fn full_reason(reason: Reason, choice: Choice, name: Str) -> Text {
 }
 
 // What an option brings to a character.
-pub fn describe(choice: Choice) -> Text {
+pub fn describe(choice: Choice, sheet: Sheet) -> Text {
   match choice {
     :calling(calling) => "A {calling.title} is taught {skill_series(calling.skills, "and")}."
-    :skill(skill) => "{skill.title} handles {obstacle_series(skill.obstacles, "and")}."
+    :skill(skill) => "{skill.title} handles {obstacle_series(sheet.uses_of(skill), "and")}."
   }
 }
 

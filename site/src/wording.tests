@@ -51,7 +51,8 @@ test "the other reasons say who or what is at fault" {
   ]
 }
 
-expect describe(:skill(:ropework)) == "Ropework handles the flooded river and the sheer cliff."
+expect describe(:skill(:ropework), Sheet())
+  == "Ropework handles the flooded river and the sheer cliff."
 
 test "an own obstacle is named as it was typed, in quotes" {
   (rope, vault) = (Choice.skill(:ropework), own("The VAULT", [:lockpicking]))

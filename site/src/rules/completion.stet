@@ -2,7 +2,9 @@
 import ./characters { ways_to_finish }
 import ./cover { Need, ObstacleSet, Offers, Place, can_meet, is_meetable }
 import ./guild { Obstacle, Obstacles, Skill, most_obstacles }
-import ./party { Character, Party, blank_party, party_size, is_completable, is_coverable, is_ready, keeps_all }
+import ./party {
+  Character, Party, blank_party, party_size, is_completable, is_coverable, is_ready, keeps_all,
+}
 import ./proofs/easing { any_party_completes_a_blank_one }
 
 part proofs/completion

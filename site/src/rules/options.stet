@@ -2,7 +2,8 @@
 import ./completion { can_complete }
 import ./guild { Calling, Clash, Obstacle, Obstacles, Skill, clash_between }
 import ./party {
-  Character, Choice, Party, Seat, are_lawful, is_completable, is_coverable, with_choice, without_choice,
+  Character, Choice, Party, Seat, are_lawful, is_completable, is_coverable, with_choice,
+  without_choice,
 }
 import ./proofs/easing { fewer_obstacles_are_easier }
 import ./proofs/lawful { completable_is_lawful, lawful_is_completable }

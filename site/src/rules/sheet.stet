@@ -72,6 +72,12 @@ pub fn Sheet.tonight(self) -> List<Obstacle> {
   @listed().filter(obstacle => @obstacles.has(obstacle))
 }
 
+// What a skill is good for: the guild's two, and then whichever of the game master's are ticked.
+pub fn Sheet.uses_of(self, skill: Skill) -> List<Obstacle> {
+  ticked_own = @own.map(own => Obstacle.own(own)).filter(it => @obstacles.has(it))
+  skill.obstacles.list() + ticked_own.filter(it => skill.handles(it))
+}
+
 // An obstacle as it is now, since another tab may have edited or removed the one that was drawn.
 fn Sheet.latest(self, drawn: Obstacle) -> Obstacle? {
   claim if @listed().has(drawn) { result == drawn }

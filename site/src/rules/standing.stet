@@ -44,7 +44,10 @@ pub fn standing_of(sheet: Sheet, absent: [Seat]) -> Standing {
   obstacles = sheet.ticked()
   proof lawful_is_completable(party)
   proof lawful_is_completable(blank_party())
-  if not can_cover(obstacles) { return :too_much(obstacles_to_blame(blank_party(), obstacles)) }
+  if not can_cover(obstacles) {
+    return :too_much(obstacles_to_blame(blank_party(), obstacles))
+  }
+
   if not can_complete(party, obstacles) { return :impossible(obstacles_to_blame(party, obstacles)) }
   if not is_ready(party, obstacles) { return :unfinished }
   on_nobody = left_to_nobody(party, sheet.tonight(), absent)

@@ -2,8 +2,8 @@
 import ./completion { can_complete, can_cover }
 import ./guild { Obstacle, Obstacles }
 import ./party {
-  Character, Choice, Party, Seat, are_lawful, blank_party, count_hands, is_completable, is_coverable, is_ready,
-  keeps_all, party_size, with_choice,
+  Character, Choice, Party, Seat, are_lawful, blank_party, count_hands, is_completable,
+  is_coverable, is_ready, keeps_all, party_size, with_choice,
 }
 import ./proofs/easing { any_party_completes_a_blank_one, fewer_obstacles_are_easier }
 import ./proofs/lawful { lawful_is_completable }

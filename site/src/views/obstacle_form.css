@@ -1,13 +1,13 @@
 .slip {
   width: min(26rem, 100% - 1rem);
-  padding: 1.1rem 1.2rem;
+  padding: 1rem min(1.2rem, 3vw);
   border: 3px double var(--rule);
   border-radius: 0;
   background: var(--paper);
   color: var(--ink);
 
   /* This keeps the message in sight beside whatever has the focus. */
-  scroll-padding-block: 4.5rem;
+  scroll-padding-block: 5.5rem 4rem;
 }
 
 form { display: grid; grid-template-columns: minmax(0, 1fr); gap: 0.6rem; }
@@ -30,11 +30,12 @@ input {
 }
 
 [role="alert"] { min-height: 1.3em; color: var(--red-ink); font-weight: 700; line-height: 1.3; }
-fieldset { display: grid; grid-template-columns: repeat(auto-fill, minmax(7.5rem, 1fr)); gap: 0; margin: 0; padding: 0; border: 0; }
+fieldset { display: grid; grid-template-columns: repeat(2, minmax(0, 1fr)); gap: 0; margin: 0; padding: 0; border: 0; }
 
 .skill {
   display: flex;
   align-items: center;
+  justify-content: start;
   gap: 0.3rem;
   min-height: 2.5rem;
   padding: 0 0.3rem;

@@ -12,7 +12,11 @@ pub view ObstacleForm(edited: OwnObstacle?, on.close) {
   var refusal: Refusal? = none
 
   fn pass_to_desk() {
-    if edited is some(own) { desk.edit_own(own.id, @name, @skills) } else { desk.add_own(@name, @skills) }
+    if edited is some(own) {
+      desk.edit_own(own.id, @name, @skills)
+    } else {
+      desk.add_own(@name, @skills)
+    }
   }
 
   fn save() {
@@ -34,7 +38,9 @@ pub view ObstacleForm(edited: OwnObstacle?, on.close) {
   <dialog.Dialog class="slip" aria-labelledby="own-heading" on.close={on.close()}>
     <form on.submit={save()}>
       <header class="part-heading">
-        <h2 id="own-heading">if edited is none { "A New Obstacle" } else { "Edit Your Obstacle" }</h2>
+        <h2 id="own-heading">
+          if edited is none { "A New Obstacle" } else { "Edit Your Obstacle" }
+        </h2>
       </header>
       <label>
         "Name"
@@ -60,7 +66,9 @@ pub view ObstacleForm(edited: OwnObstacle?, on.close) {
       </fieldset>
       <footer>
         <button type="button" on.click={on.close()}>"Cancel"</button>
-        <button class="primary">if edited is none { "Add" } else { "Save" }</button>
+        <button class="primary">
+          if edited is none { "Add" } else { "Save" }
+        </button>
       </footer>
     </form>
   </dialog.Dialog>

@@ -14,7 +14,7 @@
 
 .rule { margin: 0.5rem 0; color: var(--faded-ink); font-size: 0.95rem; font-style: italic; line-height: 1.3; }
 ul { margin: 0; padding: 0; list-style: none; border-top: 1px solid var(--rule); }
-li { display: flex; margin: 0; border-bottom: 1px solid var(--rule); }
+li { display: grid; grid-template: 1fr auto / minmax(0, 1fr); margin: 0; border-bottom: 1px solid var(--rule); }
 
 .obstacle {
   display: grid;
@@ -38,9 +38,16 @@ small { grid-column: 2 / -1; overflow-wrap: anywhere; color: var(--faded-ink); f
 .one-too-many small { color: var(--red-ink); }
 .obstacle.blamed { background: #9c2a1c1c; color: var(--red-ink); }
 
-.own-tools { display: flex; flex: none; align-items: center; }
-.own-tools button { color: var(--faded-ink); }
-.own-tools button:hover { background: var(--paper-dark); color: var(--ink); }
+.own-tools { display: flex; justify-content: end; gap: 0.3rem; }
+.own-tools button { min-height: 1.6rem; padding: 0 0.5rem; color: var(--red-ink); font-size: 0.85rem; text-decoration: underline; cursor: pointer; }
+.own-tools button:hover { background: var(--paper-dark); }
+.obstacle[aria-checked="true"] + .own-tools { background: var(--paper-light); }
+.obstacle.blamed + .own-tools { background: #9c2a1c1c; }
+
+@media (pointer: coarse) {
+  .own-tools button { min-height: 2.5rem; padding-inline: 0.8rem; }
+}
+
 .add { margin-top: 0.6rem; height: auto; border: 1px solid var(--rule); background: var(--paper-light); white-space: normal; }
 .add[aria-disabled="true"] { border-style: dashed; background: none; box-shadow: none; color: var(--faded-ink); font-style: italic; opacity: 1; }
 

@@ -15,6 +15,12 @@ pub view Obstacles() {
   var edited: OwnObstacle? = none
   live is_full = desk.sheet.own.size == most_own
 
+  // The focus goes back to the button, which a new row may have pushed out of sight.
+  fn stop_adding() {
+    @is_adding = false
+    Window.scroll_into_view("add-obstacle")
+  }
+
   fn stop_editing(id: Int) {
     @edited = none
     if not desk.sheet.own.any(own => own.id == id) { Window.focus("add-obstacle") }
@@ -44,7 +50,7 @@ pub view Obstacles() {
       }
     </button>
     if @is_adding {
-      <ObstacleForm key="new" edited={none} on.close={@is_adding = false}/>
+      <ObstacleForm key="new" edited={none} on.close={stop_adding()}/>
     }
     if @edited is some(own) {
       <ObstacleForm key={own.id} edited={own} on.close={stop_editing(own.id)}/>
@@ -54,19 +60,16 @@ pub view Obstacles() {
 
 view OwnTools(own: OwnObstacle, on.edit) {
   <div class="own-tools">
-    <button class="icon ghost" aria-label="Edit {own.name}" data-tip="Edit" on.click={on.edit()}>
-      <Icon name={icons.pencil}/>
-    </button>
+    <button class="plain" aria-label="Edit {own.name}" on.click={on.edit()}>"Edit"</button>
     <button
-      class="icon ghost"
+      class="plain"
       aria-label="Remove {own.name}"
-      data-tip="Remove"
       on.click={
         desk.remove_own(own.id)
         Window.focus("add-obstacle")
       }
     >
-      <Icon name={icons.trash_2}/>
+      "Remove"
     </button>
   </div>
 }

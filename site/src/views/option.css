@@ -20,11 +20,21 @@
   transition: background-size 0.35s ease-out;
 }
 
-/* This face is narrow enough to keep every reason on one line, and so the columns' rows level. */
+/* This face is narrow enough to keep most reasons whole on one line. */
 small {
   grid-column: 2;
   color: var(--faded-ink);
   font: italic 0.77rem / 1.15 "Times New Roman", "Liberation Serif", serif;
+  overflow-wrap: anywhere;
+}
+
+/* One line keeps the columns' rows level. The padding is for the lean of the last letter. */
+@media screen and (width >= 62rem) {
+  small { overflow: hidden; padding-inline: 1px; text-overflow: ellipsis; white-space: nowrap; }
+}
+
+@media screen and (width < 62rem) {
+  small { display: -webkit-box; overflow: hidden; -webkit-box-orient: vertical; -webkit-line-clamp: 2; }
 }
 
 b { color: var(--green-ink); font-weight: 700; }

@@ -29,7 +29,7 @@ pub view Option(seat: Seat, choice: Choice) {
   live explanation = if @status is :closed(reason) {
     wording.full_reason(reason, choice, roster.names[seat])
   } else {
-    wording.describe(choice)
+    wording.describe(choice, desk.sheet)
   }
 
   <button
@@ -69,8 +69,9 @@ fn press(seat: Seat, choice: Choice, status: Status, explanation: Str) {
 
 // The obstacles that a skill handles, with tonight's in bold.
 view Uses(skill: Skill) {
-  for at, obstacle in skill.obstacles key at {
+  for at, obstacle in desk.sheet.uses_of(skill) key at {
+    name = if obstacle is :own(_) { obstacle.title() } else { obstacle.word() }
     if at > 0 { ", " }
-    if desk.sheet.obstacles.has(obstacle) { <b>{obstacle.word()}</b> } else { "{obstacle.word()}" }
+    if desk.sheet.obstacles.has(obstacle) { <b>{name}</b> } else { "{name}" }
   }
 }

@@ -1,5 +1,5 @@
 import test_tabs { BrowserTab, css, open_tab, wait }
-import ../steps { chosen, note, open_options, pick, pick_two_lockpickers }
+import ../steps { add_own, chosen, note, open_options, pick, pick_two_lockpickers }
 
 with test_tabs
 
@@ -61,4 +61,18 @@ test "a reason that blames three obstacles or more names the first" {
   expect reason_for(tab, "Fen Pilot for Isolde")
     == "With Fen Pilot for Isolde, the sealed door, the hall of traps, the wakeful sentry or the "
       + "shifting maze would have fewer than two characters, however the rest were filled in."
+}
+
+test "a skill lists an own obstacle after the guild's two, while that's ticked" {
+  tab = open_tab("/")
+  add_own(tab, "Toll bridge", ["Quillcraft", "Wayfinding"])
+  add_own(tab, "Old deed", ["Quillcraft"])
+  expect note(tab, "0-quillcraft") == "language, sentry, Toll bridge, Old deed"
+  expect tab.texts(css("#note-0-wayfinding b")) == ["Toll bridge"]
+  expect note(tab, "0-ropework") == "river, cliff"
+
+  tab.click("Toll bridge")
+  expect note(tab, "0-wayfinding") == "cliff, maze"
+  expect tab.attribute("Quillcraft for Wren", "data-tip")
+    == "Quillcraft handles the dead language, the wakeful sentry and “Old deed”."
 }

@@ -47,7 +47,7 @@ small { color: var(--ink); font-size: 0.9rem; }
 .cover.bare { --tone: var(--red-ink); border-color: #cf9484; background: #f3dccb; }
 .cover header { display: flex; align-items: center; justify-content: space-between; gap: 0.5rem; }
 h3 { display: flex; align-items: center; gap: 0.4rem; font-size: 1.03rem; }
-.depth { color: var(--tone); font-size: 0.68rem; font-weight: 700; letter-spacing: 0.1em; text-transform: uppercase; }
+.depth { flex: none; color: var(--tone); font-size: 0.68rem; font-weight: 700; letter-spacing: 0.1em; text-transform: uppercase; }
 .cover p { margin: 0.2rem 0 0.3rem; line-height: 1.3; }
 .hand { --arms-size: 0.62rem; display: flex; align-items: center; gap: 0.4rem; margin-top: 0.15rem; font-size: 0.92rem; }
 .hand i { color: var(--pen); }

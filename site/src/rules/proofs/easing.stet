@@ -1,7 +1,9 @@
 // Why unticking is a way out: fewer obstacles are never harder, and a blank party can face whatever
 // any party can.
 import ../guild { Obstacle }
-import ../party { Character, blank_party, count_hands, keeps_all, is_ready, is_completable, is_coverable }
+import ../party {
+  Character, blank_party, count_hands, keeps_all, is_ready, is_completable, is_coverable,
+}
 
 pub proof fn fewer_obstacles_are_easier(drafts: [Character], fewer: [Obstacle], more: [Obstacle]) {
   require every obstacle in fewer { more.has(obstacle) }
