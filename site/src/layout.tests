@@ -2,7 +2,7 @@
 // that they never get in the way.
 import test_tabs { BoundingBox, BrowserTab, css, open_tab, wait }
 import ./rules/guild { Obstacle, guild_obstacles }
-import ./steps { pick, pick_two_lockpickers }
+import ./steps { add_own, pick, pick_two_lockpickers }
 
 with test_tabs
 
@@ -105,4 +105,65 @@ test "Tab keeps the focus in sight, both ways, in every shape of window" {
   }
 
   expect tab.is_focused("Print")
+}
+
+fn widest_name(number: Int) -> Text { "{"W".repeat(29)}{number}" }
+
+fn add_six_of_the_widest(tab: BrowserTab, each_time: fn()) {
+  for number in 0..6 {
+    add_own(tab, widest_name(number), ["Lockpicking"])
+    each_time()
+  }
+}
+
+test "all sixteen obstacles and their buttons are within reach in a low window" {
+  set_time_limit(300s)
+  tab = open_tab("/")
+  (width, height) = each((1280, 690), (1280, 400), (320, 480))
+  tab.resize(width, height)
+  add_six_of_the_widest(tab, () => { expect is_focus_in_sight(tab) })
+  for _ in 0..16 + 2 * 6 {
+    tab.press("shift+tab")
+    expect is_focus_in_sight(tab)
+  }
+
+  expect tab.is_focused("Sealed door") and not tab.overflows_horizontally(css("html, .obstacles"))
+}
+
+test "the obstacle's form fits a small window, and its message comes into sight" {
+  set_time_limit(120s)
+  tab = open_tab("/")
+  (width, height) = each((320, 256), (844, 390))
+  tab.resize(width, height)
+  tab.press_in("Add an obstacle", "enter")
+  for name in ["W".repeat(31), "W".repeat(30)] {
+    tab.type("Name", name)
+    tab.click("Add")
+    (form, message) = (tab.bounding_box(css("dialog")), tab.bounding_box(css("#own-refusal")))
+    expect form.x >= 0.0 and form.x + form.width <= F64(width)
+    expect 0.0 <= form.y <= message.y
+    expect message.y + message.height <= form.y + form.height <= F64(height)
+    expect not tab.overflows_horizontally(css("dialog"))
+  }
+}
+
+test "long obstacle names keep the rows level, and are whole in a full reason and on paper" {
+  set_time_limit(180s)
+  tab = open_tab("/")
+  add_six_of_the_widest(tab, () => {})
+  for name in ["Wren", "Odo", "Isolde"] { pick(tab, name, ["Hedge Doctor"]) }
+  tab.resize(1280, 800)
+  expect tab.bounding_box("Wayfinding for Wren").y == tab.bounding_box("Wayfinding for Bram").y
+
+  tab.resize(320, 640)
+  tab.press_in("Well Digger for Bram", "enter")
+  expect tab.has_text(css(".toast"), "“{widest_name(0)}”")
+  expect not tab.overflows_horizontally(css("html, .toast, .clerk"))
+
+  tab.click("Fill in the blanks")
+  tab.resize(718, 1000)
+  tab.set_printing(true)
+  expect tab.has_text(css("#note-3-lockpicking"), List.filled_by(6, widest_name).join(", "))
+  expect not tab.overflows_horizontally(css("html, header, p, small, .option, .obstacle, .cover"))
+  expect not tab.is_visible("Edit {widest_name(0)}")
 }
