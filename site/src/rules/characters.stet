@@ -11,6 +11,15 @@ type Catalog { characters: List<Character> }
 
 const catalog = make_catalog()
 
+pub fn every_finished() -> [Character] {
+  claim every way in result { way.is_finished() }
+  claim every way: Character {
+    if way.is_finished() { result.has(way) }
+  }
+
+  catalog.characters
+}
+
 pub fn ways_to_finish(draft: Character) -> List<Character> {
   claim every way in result { way.finishes(draft) }
   claim every way: Character {

@@ -1,5 +1,5 @@
 // Whether a party that's partly filled in can still be made ready.
-import ./characters { ways_to_finish }
+import ./characters { every_finished }
 import ./cover { Need, ObstacleSet, Offers, Place, can_meet, is_meetable }
 import ./guild { Obstacle, Obstacles, Skill, most_obstacles }
 import ./party {
@@ -14,9 +14,11 @@ pub fn can_complete(drafts: Party, obstacles: Obstacles) -> Bool {
   claim never panics except ["deep recursion"]
   claim result == is_completable(drafts, obstacles)
 
+  hardest_first: Obstacles = obstacles.sorted_by(obstacle => obstacle.count_skills())
   need = Need.two_for_each(obstacles.size)
-  seats = drafts.map(draft => offers_of(draft, obstacles))
-  proof search_is_exact(drafts, obstacles, seats, need)
+  by_skill = Skill.all.map(skill => handled_by(skill, hardest_first))
+  seats = drafts.map(draft => offers_of(draft, by_skill))
+  proof search_is_exact(drafts, hardest_first, seats, need)
   can_meet(need, seats)
 }
 
@@ -29,29 +31,24 @@ pub fn can_cover(obstacles: Obstacles) -> Bool {
 }
 
 // Many ways to finish a draft are alike for tonight's obstacles, and the search needs only one.
-fn offers_of(draft: Character, obstacles: Obstacles) -> Offers {
-  claim are_offers_of(result, draft, obstacles)
-
-  ways = ways_to_finish(draft)
+fn offers_of(draft: Character, by_skill: [ObstacleSet]) -> Offers {
+  ways = every_finished()  // Copying out the draft's own ways would take longer than the search.
   var offers: Offers = []
-  for at, character in ways {
-    invariant every i in 0..at {
-      any offer in offers { stands_for(offer, ways[i], obstacles) }
-    }
-
-    offer = handled_by(character, obstacles)
+  for character in ways {
+    if not character.keeps(draft) { continue }
+    offer = by_skill[Int(character.skills[0])].union(by_skill[Int(character.skills[1])])
     if not offers.has(offer) { offers.push(offer) }
   }
 
   offers
 }
 
-fn handled_by(character: Character, obstacles: Obstacles) -> ObstacleSet {
-  claim stands_for(result, character, obstacles)
+fn handled_by(skill: Skill, obstacles: Obstacles) -> ObstacleSet {
+  claim every place, obstacle in obstacles { result.has(place) == skill.handles(obstacle) }
 
   var set = ObstacleSet()
   for place, obstacle in obstacles {
-    if character.handles(obstacle) { set = set.plus(place) }
+    if skill.handles(obstacle) { set = set.plus(place) }
   }
 
   set

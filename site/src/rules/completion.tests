@@ -1,3 +1,4 @@
+import ./characters { ways_to_finish }
 import ./guild { guild_obstacles }
 import ./party { blank_party }
 import ./samples { all_rounders, finished, own }

@@ -2,6 +2,8 @@
 // few sets of obstacles, and it looks for one set from each seat that together meet a need.
 import ./guild { most_obstacles }
 
+part proofs/cover
+
 // The search knows an obstacle only by its place in a list.
 pub type Place = Int where 0 <= it < most_obstacles
 
@@ -21,6 +23,17 @@ pub fn ObstacleSet.new() -> ObstacleSet {
 
   ObstacleSet {}
 }
+
+pub fn ObstacleSet.union(self, other: ObstacleSet) -> ObstacleSet {
+  claim every place: Place { result.has(place) == (@has(place) or other.has(place)) }
+
+  ObstacleSet { bits: @bits | other.bits }
+}
+
+fn ObstacleSet.has_all(self, other: ObstacleSet) -> Bool { (other.bits & ~@bits) == 0 }
+
+// Just the obstacle with the first place, if there is one.
+fn ObstacleSet.lowest(self) -> ObstacleSet { ObstacleSet { bits: @bits & (0 -% @bits) } }
 
 fn ObstacleSet.count_shared(self, other: ObstacleSet) -> Int { (@bits & other.bits).count_ones() }
 
@@ -72,10 +85,20 @@ pub spec fn is_meetable(need: Need, seats: [Offers]) -> Bool {
   any offer in seats[0] { is_meetable(need.after(offer), seats[1..]) }
 }
 
+// This is quickest if the obstacles that are hardest to handle have the first places.
 pub fn can_meet(need: Need, seats: [Offers]) -> Bool {
   claim result == is_meetable(need, seats)
 
-  if seats.is_empty() { return need.is_met() }
+  // Blank seats offer the most, and all the same, so this leaves them together at the end.
+  fewest_first = seats.sorted_by(offers => offers.size)
+  proof order_is_ignored(need, fewest_first, seats)
+  can_meet_in_order(need, fewest_first)
+}
+
+fn can_meet_in_order(need: Need, seats: [Offers]) -> Bool {
+  claim result == is_meetable(need, seats)
+
+  if are_alike(seats) { return can_meet_alike(need, seats) }
 
   // Counting rules out most dead ends long before the last seat.
   if seats.sum(offers => most_help(offers, need.first)) < need.total() {
@@ -84,7 +107,32 @@ pub fn can_meet(need: Need, seats: [Offers]) -> Bool {
   }
 
   for offer in seats[0] {
-    if can_meet(need.after(offer), seats[1..]) { return true }
+    if can_meet_in_order(need.after(offer), seats[1..]) { return true }
+  }
+
+  false
+}
+
+fn are_alike(seats: [Offers]) -> Bool {
+  every at in 1..seats.size { seats[at] == seats[0] }
+}
+
+fn can_meet_alike(need: Need, seats: [Offers]) -> Bool {
+  proved require are_alike(seats)
+  claim result == is_meetable(need, seats)
+
+  offers = seats.first() else return need.is_met()
+  if seats.size == 1 {
+    return need.second.bits == 0 and offers.any(offer => offer.has_all(need.first))
+  }
+
+  // Someone has to handle the first obstacle that's wanted, and it may as well be the next seat.
+  urgent = need.first.lowest()
+  least_help = need.total() - (seats.size - 1) * most_help(offers, need.first)
+  proof next_seat_will_do(need, seats, urgent)
+  for offer in offers {
+    if not offer.has_all(urgent) or offer.count_shared(need.first) < least_help { continue }
+    if can_meet_alike(need.after(offer), seats[1..]) { return true }
   }
 
   false
@@ -98,28 +146,4 @@ fn most_help(offers: Offers, wanted: ObstacleSet) -> Int {
   var most = 0
   for offer in offers { most = max(most, offer.count_shared(wanted)) }
   most
-}
-
-// A need can't be met by seats whose best offers add up to less than it.
-proof fn counting_is_safe(need: Need, seats: [Offers], wanted: ObstacleSet) {
-  require (need.first.bits & ~wanted.bits) == 0
-  claim if is_meetable(need, seats) {
-    need.total() <= seats.sum(offers => most_help(offers, wanted))
-  }
-
-  if seats.is_empty() { return }
-  prove every offer in seats[0] {
-    if is_meetable(need.after(offer), seats[1..]) {
-      need.total() <= seats.sum(offers => most_help(offers, wanted))
-    }
-  } by {
-    one_seat_helps_so_much(need, offer, wanted)
-    counting_is_safe(need.after(offer), seats[1..], wanted)
-  }
-}
-
-proof fn one_seat_helps_so_much(need: Need, offer: ObstacleSet, wanted: ObstacleSet) {
-  require (need.first.bits & ~wanted.bits) == 0
-  claim (need.after(offer).first.bits & ~wanted.bits) == 0
-  claim need.total() <= need.after(offer).total() + offer.count_shared(wanted)
 }

@@ -30,6 +30,10 @@ pub type Obstacles = List<Obstacle> where it.size <= most_obstacles
 
 pub fn Obstacle.has_id(self, id: Int) -> Bool { self is :own(own) and own.id == id }
 
+pub fn Obstacle.count_skills(self) -> Int {
+  if self is :own(own) { own.skills.size } else { 2 }
+}
+
 pub table Obstacle.title(self) -> Text {
   :door     => "Sealed door"
   :river    => "Flooded river"
