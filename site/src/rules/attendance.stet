@@ -1,6 +1,7 @@
 // Who can handle what, with everyone there or with some away.
 import ./guild { Obstacle }
 import ./party { Party, Seat, count_hands, is_ready, party_size }
+import ./sheet { Sheet }
 
 // Nobody is listed twice, so the size of such a list is a number of people.
 spec fn are_in_order(seats: [Seat]) -> Bool {
@@ -31,6 +32,7 @@ pub spec fn is_anyone_here_for(party: Party, obstacle: Obstacle, absent: [Seat])
 // Those of tonight's obstacles that nobody present handles, in the same order.
 pub fn left_to_nobody(party: Party, tonight: [Obstacle], absent: [Seat]) -> List<Obstacle> {
   claim result == tonight.filter(it => not is_anyone_here_for(party, it, absent))
+  claim every it in tonight { result.has(it) or is_anyone_here_for(party, it, absent) }
 
   prove every it: Obstacle {
     who_handles(party, it, absent).is_empty() == not is_anyone_here_for(party, it, absent)
@@ -50,17 +52,17 @@ spec fn Cover.is_true_of(self, party: Party, absent: [Seat]) -> Bool {
   }
 }
 
-// The roll call has each of tonight's obstacles, in the same order.
-pub fn covers_of(party: Party, tonight: [Obstacle], absent: [Seat]) -> List<Cover> {
+// The roll call has each of tonight's obstacles once, in the sheet's order.
+pub fn covers_of(sheet: Sheet, absent: [Seat]) -> List<Cover> {
   claim terminates
   claim never panics
-  claim result.map(cover => cover.obstacle) == tonight
-  claim every cover in result { cover.is_true_of(party, absent) }
-  claim if is_ready(party, tonight) and absent.size <= 1 {
+  claim result.map(cover => cover.obstacle) == sheet.tonight()
+  claim every cover in result { cover.is_true_of(sheet.party, absent) }
+  claim if is_ready(sheet.party, sheet.obstacles) and absent.size <= 1 {
     every cover in result { not cover.present.is_empty() }
   }
 
-  tonight.map(obstacle => cover_of(party, obstacle, absent))
+  sheet.tonight().map(obstacle => cover_of(sheet.party, obstacle, absent))
 }
 
 fn cover_of(party: Party, obstacle: Obstacle, absent: [Seat]) -> Cover {

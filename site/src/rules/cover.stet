@@ -130,7 +130,12 @@ fn can_meet_alike(need: Need, seats: [Offers]) -> Bool {
   urgent = need.first.lowest()
   least_help = need.total() - (seats.size - 1) * most_help(offers, need.first)
   proof next_seat_will_do(need, seats, urgent)
-  for offer in offers {
+  proof seats_that_are_alike_help_alike(need, seats, need.first)
+  for at, offer in offers {
+    invariant every i in 0..at {
+      not (offers[i].has_all(urgent) and is_meetable(need.after(offers[i]), seats[1..]))
+    }
+
     if not offer.has_all(urgent) or offer.count_shared(need.first) < least_help { continue }
     if can_meet_alike(need.after(offer), seats[1..]) { return true }
   }

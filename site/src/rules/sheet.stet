@@ -52,7 +52,11 @@ pub fn Sheet.new() -> Sheet {
 
 // Every obstacle, ticked or not, in the sheet's order.
 pub fn Sheet.listed(self) -> List<Obstacle> {
-  claim every obstacle in @obstacles { result.has(obstacle) }
+  claim result == guild_obstacles + @own.map(own => Obstacle.own(own))
+  claim result.size == 10 + @own.size and result.all_distinct(obstacle => obstacle)
+  claim every obstacle: Obstacle {
+    result.has(obstacle) == if obstacle is :own(own) { @own.has(own) } else { true }
+  }
 
   guild_obstacles + @own.map(own => Obstacle.own(own))
 }
@@ -68,6 +72,7 @@ pub fn Sheet.ticked(self) -> Obstacles {
 // The ticked obstacles, in the sheet's order.
 pub fn Sheet.tonight(self) -> List<Obstacle> {
   claim every obstacle: Obstacle { result.has(obstacle) == @obstacles.has(obstacle) }
+  claim result == @listed().filter(it => @obstacles.has(it)) and result.all_distinct(it => it)
 
   @listed().filter(obstacle => @obstacles.has(obstacle))
 }
@@ -81,6 +86,7 @@ pub fn Sheet.uses_of(self, skill: Skill) -> List<Obstacle> {
 // An obstacle as it is now, since another tab may have edited or removed the one that was drawn.
 fn Sheet.latest(self, drawn: Obstacle) -> Obstacle? {
   claim if @listed().has(drawn) { result == drawn }
+  claim if drawn is :own(own) { result == @listed().first_where(it => it.has_id(own.id)) }
 
   :own(own) = drawn else return drawn
   :own(try @own.first_where(it => it.id == own.id))
@@ -109,6 +115,7 @@ pub fn Sheet.add_own(edit self, id: Int, name: Str, skills: [Skill]) {
   require every own in @own { own.id != id }
   claim succeeds == (old @own.size < 6 and is_acceptable(name, skills, old @listed()))
   claim if fails { identical(self, old self) }
+  claim leaves_the_rest_alone(old self, self, id)
   claim if succeeds {
     added = written_in(id, name, skills, old @listed())
     @own == old @own + [added] and @obstacles == old @obstacles + [:own(added)]
@@ -124,6 +131,7 @@ pub fn Sheet.edit_own(edit self, id: Int, name: Str, skills: [Skill]) {
   spec others = (old @listed()).filter(it => not it.has_id(id))
   claim succeeds == ((old @own).any(it => it.id == id) and is_acceptable(name, skills, others))
   claim if fails { identical(self, old self) }
+  claim leaves_the_rest_alone(old self, self, id)
   claim if succeeds {
     edited = written_in(id, name, skills, others)
     @own == (old @own).map(it => if it.id == id { edited } else { it })
@@ -139,9 +147,19 @@ pub fn Sheet.edit_own(edit self, id: Int, name: Str, skills: [Skill]) {
 pub fn Sheet.remove_own(edit self, id: Int) {
   claim @own == (old @own).filter(it => it.id != id)
   claim @obstacles == (old @obstacles).filter(it => not it.has_id(id))
+  claim leaves_the_rest_alone(old self, self, id)
 
   @own.retain(it => it.id != id)
   @obstacles.retain(it => not it.has_id(id))
+}
+
+// No character has changed, and nor has any obstacle but this one, or its tick.
+spec fn leaves_the_rest_alone(before: Sheet, after: Sheet, id: Int) -> Bool {
+  identical(after.party, before.party)
+    and (every it: OwnObstacle { it.id == id or after.own.has(it) == before.own.has(it) })
+    and every it: Obstacle {
+      it.has_id(id) or after.obstacles.has(it) == before.obstacles.has(it)
+    }
 }
 
 // A choice is made exactly when the party can be completed around it.

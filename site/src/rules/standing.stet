@@ -50,7 +50,9 @@ pub fn standing_of(sheet: Sheet, absent: [Seat]) -> Standing {
 
   if not can_complete(party, obstacles) { return :impossible(obstacles_to_blame(party, obstacles)) }
   if not is_ready(party, obstacles) { return :unfinished }
-  on_nobody = left_to_nobody(party, sheet.tonight(), absent)
+  tonight = sheet.tonight()
+  prove every it in sheet.obstacles { tonight.has(it) }
+  on_nobody = left_to_nobody(party, tonight, absent)
   if on_nobody.is_empty() { :ready } else { :short_handed(on_nobody) }
 }
 
@@ -71,6 +73,7 @@ pub fn warning_for(sheet: Sheet, obstacle: Obstacle) -> Warning? {
 
   ticked = sheet.ticked()
   if ticked.has(obstacle) or not can_cover(ticked) { return none }
+  proof pigeonhole(ticked + [obstacle], it => it, sheet.listed())
   with_it: Obstacles = ticked + [obstacle]
   if not can_cover(with_it) { return :too_much_for_any_party }
   if can_complete(sheet.party, with_it) or not can_complete(sheet.party, ticked) { return none }

@@ -55,6 +55,16 @@ pub fn obstacles_to_untick(party: Party, obstacles: Obstacles) -> List<Obstacle>
     fewer_obstacles_are_easier(party, left, kept)
   }
 
+  prove every left: List<Obstacle> {
+    if is_completable(party, left) and every it in kept { left.has(it) } {
+      every it in obstacles { kept.has(it) or not left.has(it) }
+    }
+  } by {
+    prove every full: List<Character> {
+      if is_ready(full, left) { is_ready(full, kept) }
+    }
+  }
+
   obstacles.filter(obstacle => not kept.has(obstacle))
 }
 

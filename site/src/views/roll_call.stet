@@ -7,7 +7,7 @@ import ../wording
 import ./marks { AbsentStamp, Arms, ObstacleIcon }
 
 pub view RollCall() {
-  live covers = covers_of(desk.sheet.party, desk.sheet.tonight(), roster.absent)
+  live covers = covers_of(desk.sheet, roster.absent)
 
   <section id="roll-call">
     <header class="part-heading">

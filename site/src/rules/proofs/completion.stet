@@ -5,6 +5,17 @@ spec fn stands_for(offer: ObstacleSet, character: Character, obstacles: Obstacle
   every place, obstacle in obstacles { offer.has(place) == character.handles(obstacle) }
 }
 
+proof fn two_skills_stand_for_a_character(by_skill: [ObstacleSet], obstacles: Obstacles) {
+  require by_skill.size == Skill.all.size
+  require every skill: Skill {
+    every place, it in obstacles { by_skill[Int(skill)].has(place) == skill.handles(it) }
+  }
+
+  claim every way: Character {
+    if way.is_finished() { stands_for(handled_with(way, by_skill), way, obstacles) }
+  }
+}
+
 // Each offer stands for a way to finish the draft, and each such way has an offer.
 spec fn are_offers_of(offers: [ObstacleSet], draft: Character, obstacles: Obstacles) -> Bool {
   are_all_real = every offer in offers {
