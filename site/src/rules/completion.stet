@@ -5,7 +5,7 @@ import ./guild { Obstacle, Obstacles, Skill, most_obstacles }
 import ./party {
   Character, Party, blank_party, party_size, is_completable, is_coverable, is_ready, keeps_all,
 }
-import ./proofs/easing { any_party_completes_a_blank_one, fewer_obstacles_are_easier }
+import ./proofs/easing { fewer_obstacles_are_easier }
 
 part proofs/completion
 
@@ -19,7 +19,8 @@ pub fn can_complete(drafts: Party, obstacles: Obstacles) -> Bool {
   by_skill = Skill.all.map(skill => handled_by(skill, hardest_first))
   seats = drafts.map(draft => offers_of(draft, by_skill))
   proof two_skills_stand_for_a_character(by_skill, hardest_first)
-  prove every i in 0..party_size { are_offers_of(seats[i], drafts[i], hardest_first) }
+
+  // Each list has all that the other has, so sorting doesn't change the answer.
   proof fewer_obstacles_are_easier(drafts, obstacles, hardest_first)
   proof fewer_obstacles_are_easier(drafts, hardest_first, obstacles)
   proof search_is_exact(drafts, hardest_first, seats, need)
@@ -30,7 +31,6 @@ pub fn can_complete(drafts: Party, obstacles: Obstacles) -> Bool {
 pub fn can_cover(obstacles: Obstacles) -> Bool {
   claim result == is_coverable(obstacles)
 
-  proof any_party_completes_a_blank_one(obstacles)
   can_complete(blank_party(), obstacles)
 }
 

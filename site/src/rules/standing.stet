@@ -43,7 +43,6 @@ pub fn standing_of(sheet: Sheet, absent: [Seat]) -> Standing {
   party = sheet.party
   obstacles = sheet.ticked()
   proof lawful_is_completable(party)
-  proof lawful_is_completable(blank_party())
   if not can_cover(obstacles) {
     return :too_much(obstacles_to_blame(blank_party(), obstacles))
   }

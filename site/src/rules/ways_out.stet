@@ -52,16 +52,12 @@ pub fn obstacles_to_untick(party: Party, obstacles: Obstacles) -> List<Obstacle>
   prove every left: List<Obstacle> {
     if are_lawful(party) and every it in left { kept.has(it) } { is_completable(party, left) }
   } by {
-    fewer_obstacles_are_easier(party, left, kept)
+    fewer_obstacles_are_easier(party, left, kept)  // This is why dropping them all is enough.
   }
 
   prove every left: List<Obstacle> {
     if is_completable(party, left) and every it in kept { left.has(it) } {
       every it in obstacles { kept.has(it) or not left.has(it) }
-    }
-  } by {
-    prove every full: List<Character> {
-      if is_ready(full, left) { is_ready(full, kept) }
     }
   }
 

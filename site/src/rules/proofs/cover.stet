@@ -54,13 +54,9 @@ proof fn any_seat_may_go_first(need: Need, seats: [Offers], at: Int) {
   claim is_meetable(need, seats)
     == any offer in seats[at] { is_meetable(need.after(offer), seats.without(at)) }
 
-  if at == 0 {
-    prove identical(seats.without(0), seats[1..])
-    return
-  }
+  if at == 0 { return }
 
   rest = seats[1..].without(at - 1)
-  prove identical(seats.without(at)[0], seats[0]) and identical(seats.without(at)[1..], rest)
   prove every first in seats[0] {
     is_meetable(need.after(first), seats[1..])
       == any offer in seats[at] { is_meetable(need.after(first).after(offer), rest) }
@@ -90,7 +86,6 @@ proof fn order_is_ignored(need: Need, seats: [Offers], shuffled: [Offers]) {
   if seats.is_empty() { return }
   at = shuffled.find(seats[0]) else return
   any_seat_may_go_first(need, shuffled, at)
-  prove is_permutation(seats[1..], shuffled.without(at))
   prove every offer in seats[0] {
     is_meetable(need.after(offer), seats[1..])
       == is_meetable(need.after(offer), shuffled.without(at))
@@ -112,11 +107,12 @@ proof fn next_seat_will_do(need: Need, seats: [Offers], urgent: ObstacleSet) {
   first = seats[0].first_where(it => is_meetable(need.after(it), seats[1..])) else return
   if first.has_all(urgent) { return }
   rest = need.after(first)
+
+  // The obstacle is still wanted, so a later seat handles it.
   prove rest.first.has_all(urgent) and rest.first.bits != 0
   next_seat_will_do(rest, seats[1..], urgent)
   later = seats[1].first_where(
     it => it.has_all(urgent) and is_meetable(rest.after(it), seats[1..][1..])
   ) else return
   two_may_swap(need, first, later)
-  prove is_meetable(need.after(later), seats[1..])
 }

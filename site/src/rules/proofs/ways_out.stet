@@ -36,8 +36,6 @@ proof fn all_have_to_go(party: Party, erased: [Entry], left: Party, obstacles: [
   require every entry: Entry { erased.has(entry) or entry.is_on(left) == entry.is_on(party) }
   claim is_completable(left, obstacles) == every entry in erased { not entry.is_on(left) }
 
-  prove every entry in erased { not entry.is_on(party) }
-
   keeping_is_having(left, party)
   keeping_is_having(party, left)
 }
