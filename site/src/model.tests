@@ -5,7 +5,7 @@ import ./model/reading { check_page }
 import ./model/reasons { check_verdict }
 import ./model/session { Session }
 import ./rules/guild { Obstacle, guild_obstacles }
-import ./steps { keys_lost_in_a_crash }
+import ./steps { keys_lost_in_a_crash, verdict }
 
 with test_tabs
 
@@ -62,6 +62,38 @@ test "the page agrees with the model as a party is made from nothing" {
   set_time_limit(300s)
   var session = Session { tab: open_tab("/") }
   play_a_night(edit session, each(4..6))
+}
+
+// Returns how each of the clerk's notes began.
+fn write_an_adventure(seed: Int) -> List<Text> {
+  var session = Session { tab: open_tab("/", browser: "night {seed}") }
+  var dice = random.new(seed), openings = List<Text>()
+  for obstacle in reverse guild_obstacles[3..[10, 6, 10, 3][seed]] {
+    session.press_obstacle(obstacle)
+  }
+
+  if seed % 2 == 0 { session.fill_blanks() }
+  for turn in 0..24 {
+    if turn < 3 or turn % 2 == 0 {
+      session.change_own("Peril {turn}", edit dice)
+    } else {
+      session.take_a_step(edit dice)
+    }
+
+    check_page(session, turn % 5)
+    openings.push(verdict(session.tab)[0].first_bytes(12))
+  }
+
+  openings
+}
+
+test "the page agrees with the model as the game master writes in her own obstacles" {
+  set_time_limit(600s)
+  var openings = List<Text>()
+  for seed in 0..4 { openings.append(write_an_adventure(seed)) }
+  for wanted in ["No party can", "This party i", "This party c", "Registered a"] {
+    expect openings.has(wanted)
+  }
 }
 
 test "the clerk agrees with the model about a ready party, whoever is absent" {

@@ -1,7 +1,7 @@
 // Checks who the page says can handle each obstacle: in the roll call, in the list of obstacles and
 // in the clerk's note.
 import test_tabs { css }
-import ../rules/guild { Obstacle, guild_obstacles }
+import ../rules/guild { Obstacle }
 import ./plain { joined, obstacle_words, remedies }
 import ./session { Session }
 
@@ -104,15 +104,20 @@ pub fn registered_verdict(session: Session) -> List<Text> {
 
 pub fn check_obstacle_notes(session: Session) {
   expect session.tab.texts(css(".obstacle small"))
-    == guild_obstacles.map(it => note_for(session, it))
+    == session.paper.listed().map(it => note_for(session, it))
   expect session.tab.count(css(".pip.filled"))
     == session.paper.tonight.sum(it => min(2, here_for(session, it).size))
 }
 
 fn note_for(session: Session, obstacle: Obstacle) -> Text {
   paper = session.paper
-  if paper.is_possible() and not paper.with_obstacle(obstacle).is_possible() {
-    return "Would make the party impossible"
+  if not paper.tonight.has(obstacle) {
+    harder = paper.with_obstacle(obstacle)
+    if paper.blank().is_possible() and not harder.blank().is_possible() {
+      return "Too much for any party"
+    }
+
+    if paper.is_possible() and not harder.is_possible() { return "Would make the party impossible" }
   }
 
   hands = paper.hands_for(obstacle)

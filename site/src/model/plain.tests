@@ -10,24 +10,26 @@ pub const titles: List<Text> =
 // The titles of one character's ticked boxes, in the order that they're printed.
 pub type Ticks = List<Text>
 
+// `tonight` is in the sheet's order, and `turns` has the same obstacles in the order ticked.
 pub data Paper {
   tonight: List<Obstacle> = [:door, :river, :language],
+  turns: List<Obstacle> = [:door, :river, :language],
+  own: List<Obstacle> = [],
   party: List<Ticks> = [[], [], [], [], []],
 }
 
-// A finished character, and the obstacles that it handles.
-data Build { ticks: Ticks, handled: List<Obstacle> }
+pub fn Paper.listed(self) -> List<Obstacle> { guild_obstacles + @own }
 
+// Each finished character.
 const builds = list_builds()
 
-fn list_builds() -> List<Build> {
-  var found = List<Build>()
+fn list_builds() -> List<Ticks> {
+  var found = List<Ticks>()
   for calling in Calling.all {
     for at, a in calling.skills {
       for b in calling.skills[at + 1..] {
         if Clash.all.any(clash => [a, b].has(clash.one) and [a, b].has(clash.other)) { continue }
-        handled = guild_obstacles.filter(it => a.obstacles.has(it) or b.obstacles.has(it))
-        found.push(Build { ticks: [calling.title, a.title, b.title], handled })
+        found.push([calling.title, a.title, b.title])
       }
     }
   }
@@ -35,36 +37,42 @@ fn list_builds() -> List<Build> {
   found
 }
 
-fn place_of(obstacle: Obstacle) -> Int { guild_obstacles.find(obstacle) else panic("unknown") }
-
 pub fn Paper.is_possible(self) -> Bool {
+  // These are the places in tonight's list that each build handles.
+  wants = @tonight.map(remedies)
+  places = List.filled_by(wants.size, at => at)
+  handled = builds.map(build => places.filter(at => wants[at].any(title => build.has(title))))
   seats = @party.map(
-    ticks => builds.filter(it => ticks.all(tick => it.ticks.has(tick))).map(it => it.handled)
+    ticks => List
+      .filled_by(builds.size, at => at)
+      .filter(at => ticks.all(tick => builds[at].has(tick)))
+      .map(at => handled[at])
   )
-  var wanted = [0; 10]
-  for obstacle in @tonight { wanted[place_of(obstacle)] = 2 }
+  var wanted = [0; 16]
+  for place in places { wanted[place] = 2 }
 
-  var tried = Set<(Int, [Int; 10])>()
-  can_supply(seats.sorted_by(ways => ways.size), wanted, edit tried)
+  var tried = Set<(Int, [Int; 16])>()
+  most = handled.map(it => it.size).max() else 0
+  can_supply(seats.sorted_by(ways => ways.size), wanted, most, edit tried)
 }
+
+pub fn Paper.blank(self) -> Paper { Paper { ..self, party: Paper {}.party } }
 
 // Whether these seats can supply the hands that each obstacle still wants.
 fn can_supply(
-  seats: [List<List<Obstacle>>],
-  wanted: [Int; 10],
-  edit tried: Set<(Int, [Int; 10])>,
+  seats: [List<List<Int>>],
+  wanted: [Int; 16],
+  most: Int,
+  edit tried: Set<(Int, [Int; 16])>,
 ) -> Bool {
-  // A character is one hand for each of at most four obstacles.
-  if wanted.any(hands => hands > seats.size) or wanted.sum() > 4 * seats.size { return false }
+  // A character is one hand for each obstacle that it handles, and none handles more than `most`.
+  if wanted.any(hands => hands > seats.size) or wanted.sum() > most * seats.size { return false }
   if seats.is_empty() { return true }
   if not tried.add((seats.size, wanted)) { return false }
   for handled in seats[0] {
     var rest = wanted
-    for obstacle in handled {
-      rest[place_of(obstacle)] = max(0, rest[place_of(obstacle)] - 1)
-    }
-
-    if can_supply(seats[1..], rest, edit tried) { return true }
+    for place in handled { rest[place] = max(0, rest[place] - 1) }
+    if can_supply(seats[1..], rest, most, edit tried) { return true }
   }
 
   false
@@ -72,7 +80,7 @@ fn can_supply(
 
 pub fn Paper.blanks(self) -> Int { 15 - @party.sum(ticks => ticks.size) }
 
-fn is_calling(title: Str) -> Bool { Calling.all.any(calling => calling.title == title) }
+pub fn is_calling(title: Str) -> Bool { Calling.all.any(calling => calling.title == title) }
 
 pub fn Paper.with_tick(self, seat: Int, title: Str) -> Paper {
   kept = @party[seat].filter(tick => not (is_calling(tick) and is_calling(title)))
@@ -88,11 +96,27 @@ pub fn Paper.without_tick(self, seat: Int, title: Str) -> Paper {
 }
 
 pub fn Paper.with_obstacle(self, obstacle: Obstacle) -> Paper {
-  Paper { ..self, tonight: guild_obstacles.filter(it => it == obstacle or @tonight.has(it)) }
+  tonight = @listed().filter(it => it == obstacle or @tonight.has(it))
+  Paper { ..self, tonight, turns: @turns + [obstacle] }
 }
 
 pub fn Paper.without_obstacle(self, obstacle: Obstacle) -> Paper {
-  Paper { ..self, tonight: @tonight.filter(it => it != obstacle) }
+  Paper { ..@replacing(obstacle, []), own: @own }
+}
+
+// Puts an edited obstacle wherever the old one was, or nothing.
+pub fn Paper.replacing(self, obstacle: Obstacle, by: List<Obstacle>) -> Paper {
+  Paper {
+    ..self,
+    tonight: replaced(@tonight, obstacle, by),
+    turns: replaced(@turns, obstacle, by),
+    own: replaced(@own, obstacle, by),
+  }
+}
+
+fn replaced(obstacles: [Obstacle], obstacle: Obstacle, by: List<Obstacle>) -> List<Obstacle> {
+  at = obstacles.find(obstacle) else return obstacles.list()
+  obstacles[..at] + by + obstacles[at + 1..]
 }
 
 pub fn Paper.open_options(self, seat: Int) -> List<Text> {
@@ -105,7 +129,10 @@ pub fn Paper.skills_for(self, seat: Int, obstacle: Obstacle) -> List<Text> {
 }
 
 pub fn remedies(obstacle: Obstacle) -> List<Text> {
-  Skill.all.filter(skill => skill.obstacles.has(obstacle)).map(skill => "{skill.title}")
+  own_skills: [Skill] = if obstacle is :own(own) { own.skills } else { [] }
+  Skill.all
+    .filter(skill => skill.obstacles.has(obstacle) or own_skills.has(skill))
+    .map(skill => "{skill.title}")
 }
 
 pub fn Paper.hands_for(self, obstacle: Obstacle) -> List<Int> {
@@ -142,5 +169,11 @@ pub fn joined(items: [Text], conjunction: Str) -> Text {
 }
 
 pub fn obstacle_words(obstacles: [Obstacle], conjunction: Str) -> Text {
-  joined(obstacles.map(it => "the {it.title().lower_ascii()}"), conjunction)
+  words = obstacles.map(it => if it is :own(own) {
+    "“{own.name}”"
+  } else {
+    "the {it.title().lower_ascii()}"
+  })
+
+  joined(words, conjunction)
 }

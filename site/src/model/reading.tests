@@ -20,6 +20,7 @@ fn check_ticks(session: Session) {
   (tab, paper) = (session.tab, session.paper)
   expect tab.texts(css(".obstacle[aria-checked=true] .title"))
     == paper.tonight.map(it => it.title())
+  expect tab.texts(css(".obstacle .title")) == paper.listed().map(it => it.title())
   expect chosen(tab) == paper.party.map(ticks => ticks.join(", "))
   for seat in 0..5 { expect open_options(tab, seat) == paper.open_options(seat) }
 }
@@ -28,6 +29,7 @@ fn check_tools(session: Session) {
   (tab, paper) = (session.tab, session.paper)
   expect tab.is_disabled("Undo") == session.earlier.is_empty()
   expect tab.is_disabled("Redo") == session.later.is_empty()
+  expect tab.is_visible("Add an obstacle") == (paper.own.size < 6)
   expect tab.is_disabled("Erase party") == (paper.blanks() == 15)
   expect tab.is_enabled("Fill in the blanks") == (paper.blanks() > 0 and paper.is_possible())
 }

@@ -1,10 +1,10 @@
 // Checks that each reason and each piece of advice is true. Several may be, so this reads which
 // one the page gave, and has the model judge that.
 import test_tabs { css }
-import ../rules/guild { Calling, Clash, Obstacle, Skill, guild_obstacles }
+import ../rules/guild { Calling, Clash, Obstacle, Skill }
 import ../steps { verdict }
 import ./attendance { registered_verdict }
-import ./plain { Paper, joined, obstacle_words, titles }
+import ./plain { Paper, is_calling, joined, obstacle_words, remedies, titles }
 import ./session { Session }
 
 pub fn check_reasons(session: Session, seat: Int) {
@@ -12,13 +12,26 @@ pub fn check_reasons(session: Session, seat: Int) {
   lines = tab.texts(css("#character-{seat} .option small"))
   var in_red = List<Text>()
   for at, title in titles {
-    if paper.party[seat].has(title) or paper.with_tick(seat, title).is_possible() { continue }
+    if paper.party[seat].has(title) or paper.with_tick(seat, title).is_possible() {
+      if at >= Calling.all.size {
+        expect lines[at] == uses_line(paper, Skill.all[at - Calling.all.size])
+      }
+
+      continue
+    }
+
     in_full = tab.attribute("{title} for {session.name(seat)}", "data-tip") else ""
-    expect true_reasons(session, seat, title, obstacles_in(in_full)).has((lines[at], in_full))
+    expect true_reasons(session, seat, title, obstacles_in(paper, in_full))
+      .has((lines[at], in_full))
     if lines[at].starts_with("Leaves") { in_red.push(title) }
   }
 
   expect tab.texts(css("#character-{seat} .for-the-party .title")) == in_red
+}
+
+fn uses_line(paper: Paper, skill: Skill) -> Text {
+  own = paper.own.filter(it => paper.tonight.has(it) and remedies(it).has(skill.title))
+  (skill.obstacles.map(it => it.word()) + own.map(it => it.title())).join(", ")
 }
 
 // Each true reason why an option is closed, in short and in full.
@@ -36,10 +49,12 @@ fn true_reasons(session: Session, seat: Int, title: Str, blamed: [Obstacle]) -> 
   }
 
   check_blame(paper.with_tick(seat, title), blamed)
+  names = blamed.map(it => if it is :own(own) { "“{own.name}”" } else { it.word() })
   which = match blamed.size {
-    1 => "the {blamed[0].word()}"
-    2 => "{blamed[0].word()} or {blamed[1].word()}"
-    else => "{blamed[0].word()} or {blamed.size - 1} others"
+    1 if blamed[0] is :own(_) => names[0]
+    1 => "the {names[0]}"
+    2 => "{names[0]} or {names[1]}"
+    else => "{names[0]} or {blamed.size - 1} others"
   }
 
   in_full = "With {title} for {session.name(seat)}, {obstacle_words(blamed, "or")} "
@@ -101,13 +116,14 @@ pub fn check_verdict(session: Session) {
   expect tab.is_visible(css(".clerk.short-handed")) == lines[0].contains("short-handed")
   expect tab.is_visible(css(".clerk.impossible")) == not paper.is_possible()
   if not paper.is_possible() {
-    blamed = obstacles_in(lines[0])
-    check_blame(paper, blamed)
+    blamed = obstacles_in(paper, lines[0])
+    is_too_much = not paper.blank().is_possible()
+    check_blame(if is_too_much { paper.blank() } else { paper }, blamed)
+    who = if is_too_much { "No party can" } else { "This party is impossible: it can’t" }
     twice = if blamed.size == 1 { "twice" } else { "twice each" }
-    expect lines[0]
-      == "This party is impossible: it can’t cover {obstacle_words(blamed, "and")} {twice}."
+    expect lines[0] == "{who} cover {obstacle_words(blamed, "and")} {twice}."
     expect tab.texts(css(".blamed .title")).sorted() == blamed.map(it => it.title()).sorted()
-    check_advice(session, lines[1])
+    check_advice(session, lines[1], is_too_much)
     return
   }
 
@@ -124,13 +140,19 @@ pub fn check_verdict(session: Session) {
 }
 
 // Each way out is taken in the model: whole, which has to work, and less any part, which mustn't.
-fn check_advice(session: Session, advice: Str) {
+fn check_advice(session: Session, advice: Str, is_too_much: Bool) {
   (tab, paper) = (session.tab, session.paper)
-  to_drop = obstacles_in(advice)
+  to_drop = obstacles_in(paper, advice)
   easier = Paper { ..paper, tonight: paper.tonight.filter(it => not to_drop.has(it)) }
   expect easier.is_possible()
   for spared in to_drop {
     expect paper.tonight.has(spared) and not easier.with_obstacle(spared).is_possible()
+  }
+
+  if is_too_much {
+    expect advice == "Your choices are untouched. You could drop {obstacle_words(to_drop, "and")}."
+    expect tab.count(css(".circled")) == 0
+    return
   }
 
   var circled = List<(Int, Text)>(), emptier = copy paper
@@ -145,6 +167,12 @@ fn check_advice(session: Session, advice: Str) {
   expect emptier.is_possible()
   for (seat, spared) in circled { expect not emptier.with_tick(seat, spared).is_possible() }
 
+  // A character's two skills are in the order chosen, which the model can't see after filling in.
+  circled.sort_by(((seat, title)) => {
+    said_at = advice.bytes.find_bytes("{session.name(seat)}’s {title}") else 0
+    (seat, not is_calling(title), said_at)
+  })
+
   to_untick = joined(circled.map(((seat, title)) => "{session.name(seat)}’s {title}"), "and")
   expect advice
     == "Your choices are untouched. "
@@ -158,9 +186,11 @@ fn check_blame(paper: Paper, blamed: [Obstacle]) {
   for spared in blamed { expect only_those.without_obstacle(spared).is_possible() }
 }
 
-// The obstacles that a sentence names, in its order.
-fn obstacles_in(sentence: Str) -> List<Obstacle> {
+// The obstacles that a sentence names, which have to be in the order ticked.
+fn obstacles_in(paper: Paper, sentence: Str) -> List<Obstacle> {
   places =
-    guild_obstacles.filter_map(it => (try sentence.bytes.find_bytes(it.title().lower_ascii()), it))
-  places.sorted_by(place => place.0).map(place => place.1)
+    paper.listed().filter_map(it => (try sentence.bytes.find_bytes(obstacle_words([it], "")), it))
+  named = places.sorted_by(place => place.0).map(place => place.1)
+  expect named == paper.turns.filter(it => named.has(it))
+  named
 }

@@ -1,8 +1,8 @@
 // Takes each step that a game master can, both on the page and in the model.
 import random
 import test_tabs { BrowserTab, css, wait }
-import ../rules/guild { Obstacle, guild_obstacles }
-import ./plain { Paper, names_for, titles }
+import ../rules/guild { Obstacle, OwnObstacle, Skill }
+import ./plain { Paper, names_for, remedies, titles }
 
 pub data Session {
   tab: BrowserTab,
@@ -24,7 +24,7 @@ pub fn Session.take_a_step(edit self, edit dice: random.Rng) {
     0..=11 if not open.is_empty() => @press_option(seat, open[dice.below(open.size)])
     12..=16 if not ticks.is_empty() => @press_option(seat, ticks[dice.below(ticks.size)])
     17 => @press_option(seat, titles[dice.below(titles.size)])
-    18..=22 => @press_obstacle(guild_obstacles[dice.below(10)])
+    18..=22 => @press_obstacle(@paper.listed()[dice.below(10 + @paper.own.size)])
     23..=25 => @press_absent(seat)
     26 | 27 if not @earlier.is_empty() => @undo()
     28..=31 if not @later.is_empty() => @redo()
@@ -53,6 +53,36 @@ pub fn Session.press_obstacle(edit self, obstacle: Obstacle) {
   } else {
     @change_to(@paper.with_obstacle(obstacle))
   }
+}
+
+// Adds, edits or removes one of the game master's obstacles. Most get few skills, to be hard.
+pub fn Session.change_own(edit self, name: Str, edit dice: random.Rng) {
+  skills = List.filled_by([1, 1, 2, 3][dice.below(4)], _ => Skill.all[dice.below(10)])
+  written = Obstacle.own(OwnObstacle { id: 0, name, skills })
+  at = dice.below(6)
+  if at >= @paper.own.size {
+    @tab.click("Add an obstacle")
+    @fill_form(written, "Add")
+    @change_to(Paper { ..@paper, own: @paper.own + [written] }.with_obstacle(written))
+    return
+  }
+
+  chosen = copy @paper.own[at]
+  if dice.below(3) == 0 {
+    @tab.click("Remove {chosen.title()}")
+    @change_to(@paper.replacing(chosen, []))
+  } else {
+    @tab.click("Edit {chosen.title()}")
+    for title in remedies(chosen) { @tab.click(title) }
+    @fill_form(written, "Save")
+    @change_to(@paper.replacing(chosen, [written]))
+  }
+}
+
+fn Session.fill_form(self, obstacle: Obstacle, button: Str) {
+  @tab.type("Name", obstacle.title())
+  for title in remedies(obstacle) { @tab.click(title) }
+  @tab.click(button)
 }
 
 pub fn Session.press_absent(edit self, seat: Int) {
@@ -89,7 +119,7 @@ pub fn Session.fill_blanks(edit self) {
 
 fn Session.erase_party(edit self) {
   @tab.click("Erase party")
-  @change_to(Paper { tonight: @paper.tonight })
+  @change_to(@paper.blank())
 }
 
 fn Session.reload(edit self) {
