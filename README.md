@@ -9,7 +9,7 @@ A guild's registration sheet, for a game master who needs five characters who ca
 
 You can rename the characters, undo a change to the obstacles or the party, and print a handout. The sheet is saved in your browser, and outlasts a crash. There's no server.
 
-The page is written in Stet, whose pages are experimental. It has been tried only in Chromium. These need Node 22.15 or later, and some tests need Chromium. The script in test/ needs Python too.
+The page is written in Stet, whose pages are experimental. It has been tried only in Chromium. These need Node 22.15 or later, and some tests need Chromium. The scripts in test/ need Python too.
 
     stet run --watch    # serves it at http://127.0.0.1:8080
     stet test --scripts
@@ -36,14 +36,15 @@ Where the brief is silent, the page decides like this:
 - Several people can be absent at once. An absence never opens or closes an option.
 - A ready party is **short-handed** while a ticked obstacle has nobody present to handle it. The clerk's note then turns amber, and names everyone absent and every such obstacle, in the sheet's order. If every ticked obstacle still has someone, it stays green and names the absent. With no obstacle ticked, or a party that isn't ready, it doesn't mention absences.
 - Characters whose names are exactly the same after trimming, stock names included, go by their columns' numbers everywhere: "Odo (1)" and "Odo (2)". If that would still leave two the same, all five do. Numbers aren't saved. Names that only look alike, such as two that differ by a capital or by a doubled space inside, aren't numbered.
-- An obstacle's name is counted in characters as a reader sees them, so an accented letter or an emoji is one. Names that differ only in how an accent was typed are the same name.
-- An obstacle's skills are given in the sheet's order, and not in the order ticked. An edit keeps the obstacle's turn in the order ticked too, and one that changes nothing gives Undo no step.
+- An obstacle's name is counted in characters as a reader sees them, so an accented letter or an emoji is one. Names that differ only in how an accent was typed are the same name, and ones that differ by a doubled space inside aren't.
+- An obstacle's skills are given in the sheet's order. An edit keeps the obstacle's turn in the order ticked, as well as its place, and one that changes nothing gives Undo no step.
 - The line under a skill isn't a sentence, so it lists your obstacles without quotes, in the sheet's order.
+- With six of your own, "Six is the most. Remove one first." takes the place of the button's label.
 - A click outside the obstacle's form counts as Cancel.
 - If another tab removes the obstacle that you're editing, or adds a sixth while you're adding one, the form says so when you save, ahead of any other mistake, and changes nothing. A new obstacle with the removed one's name is a different obstacle. If the other tab only edits it, your later edit wins.
 - Tabs share one sheet, and a change in one clears the others' Undo. If what's saved can't be read, the page says so and starts a new sheet, or goes back to one that an earlier version of the page saved.
 
-The six callings, ten skills and ten obstacles were invented for this page.
+The six callings, ten skills and the guild's ten obstacles were invented for this page.
 
 ## The owner's decisions
 
@@ -52,16 +53,20 @@ The six callings, ten skills and ten obstacles were invented for this page.
 
 ## What's proved
 
-These hold for every sheet. They're about the answers that the rules give, and stop before those are worded or drawn.
+These hold for every sheet, with your own obstacles counted like the guild's. They're about the answers that the rules give, and stop before those are worded or drawn.
 
 - An unticked option is open exactly when the sheet could be completed with it.
 - Where an option is closed because the character has two skills, its reason offers one of them to untick exactly when unticking that one alone would open the option.
 - The reason that's found for a closed option is true of that option. If it blames obstacles, there's at least one, they're ticked, they can't all be covered twice with that option, and without any one of them the rest could be.
-- The verdict is "impossible" exactly when the sheet can't be completed. The obstacles that it blames meet the same conditions.
+- The verdict is "no party can cover" exactly when no five characters are ready for the ticked obstacles, and "impossible" exactly when some are, but this sheet can't be completed. The obstacles that it blames meet the same conditions, for any party and for this one in turn. That they're in the order ticked is only tested.
+- When no party can cover the obstacles, no choice is picked out to untick, either in the advice or in a third skill's reason.
+- An obstacle is "too much for any party" exactly when some party could cover what's ticked, and none could with it. It "would make the party impossible" exactly when it would, and some other party could still cope.
 - The verdict is "ready" exactly when the party is, and someone present handles each ticked obstacle. Any other ready party is "short-handed", and the verdict lists just the ticked obstacles that are left to nobody, in the sheet's order.
-- Each way out of an impossible party works. Dropping all the obstacles in the advice mends it, and so does unticking all the choices. Doing only some of either list doesn't. There may be a shorter way out.
-- Ticking or unticking an obstacle changes nothing else. A choice is made if it's open and refused if it's closed, and replaces nothing but that character's calling. Unticking a choice removes only that one. Erasing blanks the party and keeps the obstacles. No other method of the sheet, apart from filling in, can make or lose a choice or change an obstacle, even one that's added later.
-- Filling in the blanks keeps every choice, and gives a ready party whenever there is one. For a blank party there always is, whatever is ticked.
+- Each way out of an impossible party works. Dropping all the obstacles in the advice mends it, and so does unticking all the choices, if some party could cover the obstacles. Doing only some of either list doesn't. There may be a shorter way out.
+- Adding, editing or removing an obstacle changes no character, and no other obstacle or its tick. A new one is last and ticked, an edited one keeps its place and its tick, and a removed one is gone. Each has the trimmed name and the skills that were entered.
+- An add or an edit is accepted exactly when its name and skills pass the checks, and there's room for it, or it's still on the sheet. Otherwise nothing changes. Which mistake is reported is only tested, and so is how Stet's library trims, counts and compares names.
+- Ticking or unticking an obstacle changes nothing else, and never brings back one that was removed. A choice is made if it's open and refused if it's closed, and replaces nothing but that character's calling. Unticking a choice removes only that one. Erasing blanks the party and keeps the obstacles. No other method of the sheet, apart from filling in, can make or lose a choice or change an obstacle, even one that's added later.
+- Filling in the blanks keeps every choice, and gives a ready party whenever there is one. For a blank party there always is, if only the guild's obstacles are ticked.
 - In a ready party, whichever one character is missing, someone else handles each ticked obstacle.
 - The roll call has each ticked obstacle once, with exactly those who handle it, split into present and absent, and nobody counted twice.
 - No two characters go by the same name. Namesakes always get their columns' numbers, no name changes in any other way, and five different names are left alone. Trimming, and when the other characters are numbered too, are only tested.
@@ -72,12 +77,14 @@ The proofs rest on the guild's tables, and on the definitions of "ready" and of 
 
 **The controls** are partly covered, by claims that assume Stet's experimental model of a page.
 
-- It's proved that an option's handler, given an open option, always asks the sheet to make that choice, and given a ticked one, to take it back. The desk passes on each request to tick an obstacle, fill in or erase too.
-- The compiler checks who may ask for each change: an option's handler to tick or untick a choice, an obstacle's box to change an obstacle, the clerk's tools to fill in, erase, undo or redo, a character's column to rename it, and the roll call to mark an absence. Nothing else writes to storage. No claim stops the desk from saving some other sheet while it handles such a request. See [app.stet](site/src/app.stet).
+- It's proved that an option's handler, given an open option, always asks the sheet to make that choice, and given a ticked one, to take it back. The desk passes on each request to tick, add, edit or remove an obstacle, fill in or erase too.
+- The compiler checks who may ask for each change: an option's handler to tick or untick a choice, an obstacle's box to tick it, the form to add or edit one, its own row to remove it, the clerk's tools to fill in, erase, undo or redo, a character's column to rename it, and the roll call to mark an absence. Nothing else writes to storage. No claim stops the desk from saving some other sheet while it handles such a request. See [app.stet](site/src/app.stet).
 
 ## What's checked at run time
 
-A saved sheet is checked whenever it's read. It has to have five characters who keep the guild's rules, and no obstacle twice. The saved names and absences have to be for five people.
+A saved sheet is checked whenever it's read. It has to have five characters who keep the guild's rules, no obstacle twice, and at most six of your own, each with a name and one to three skills. Their names' length and uniqueness are checked only as they're entered. The saved names and absences have to be for five people. Each new obstacle gets a random id, which is checked to differ from the others'.
+
+A version of the page from before own obstacles can't read a sheet on which one is ticked, and drops unticked ones when it saves.
 
 ## What's only tested
 
@@ -85,18 +92,19 @@ A saved sheet is checked whenever it's read. It has to have five characters who 
 - That each control waits to be pressed, passes the right option or obstacle, and makes no second change, and that the changed sheet is the one that's saved and shown.
 - Undo and Redo, reloading, a killed browser, sheets that an earlier version saved, renaming, full or damaged storage, printing, fitting a phone and keeping the focus in sight.
 - That the page gives the verdict the right absences, and that none opens or closes an option. The rule for options is never told who is absent.
+- That no press takes over half a second. [quick_presses.py](test/quick_presses.py) plays the four hardest sheets that a random search found, whose slowest press takes about a quarter of a second of processor time. It hasn't been timed on a phone.
 - Several tabs, including one that hasn't yet heard of another's change.
 
-[model.tests](site/src/model.tests) compares the page with a plain model that shares only the guild's tables with it. Six seeded sessions of 30 steps tick and untick options and obstacles, mark absences, undo, redo, fill in, erase, reload and wait, and keep renaming the characters. After each step the model checks all 80 options, the verdict, the advice, the obstacles' notes, the roll call and one character's reasons. It also checks the clerk's note on three ready sheets, under all 32 sets of absences.
+[model.tests](site/src/model.tests) compares the page with a plain model that shares only the guild's tables with it. Six seeded sessions of 30 steps tick and untick options and obstacles, mark absences, undo, redo, fill in, erase, reload and wait, and keep renaming the characters. Four more, of 24 steps, also add, edit and remove obstacles. After each step the model checks all 80 options, the verdict, the advice, the obstacles' notes, the roll call and one character's reasons. It also checks the clerk's note on three ready sheets, under all 32 sets of absences.
 
 ## The code
 
 | In site/src | |
 |-|-|
-| rules/ | The rules and their claims, with no state or views. Start at party.stet. The search is in cover.stet |
+| rules/ | The rules and their claims, with no state or views. Start at party.stet. The search is in cover.stet, and the checks on a new obstacle in writing_in.stet |
 | desk.stet, roster.stet | The state: the sheet and its history, and the names and absences |
 | wording.stet | The reasons and other shared sentences |
 | views/ | Each part of the sheet, with its styles |
 | model/ | For tests only: the plain model, the steps of a session, and the checks that follow each |
 
-The page uses Stet's look, icons, tooltips, toasts and extra/undo. It leaves out extra/data_table, since the five columns are a form and there are no rows to sort or filter, and widgets/dialog, since erasing can be undone.
+The page uses Stet's look, icons, tooltips, toasts, dialog and extra/undo. It leaves out extra/data_table, since the five columns are a form and there are no rows to sort or filter, and the combobox's MultiSelect, since the ten skills fit in the form as tick boxes, like those on the sheet, with nothing to search for.
