@@ -3,7 +3,7 @@
 A guild's registration sheet, for a game master who needs five characters who can finish tonight's adventure whichever player stays home.
 
 1. Tick tonight's obstacles. If the guild's ten lack one, press **Add an obstacle** and write in your own.
-2. Give each character a calling and two skills, in any order. Options are struck out as they close, each with its reason, and in red if it's for the sake of the rest of the party. Point at one or press it to read more. Press a ticked option to take it back.
+2. Give each character a calling and two skills, in any order. Options are struck out as they close, each with its reason, and in red if it's for the sake of the rest of the party. Point at one or press it to read more. Press a ticked option to take it back. For an understudy, press **Copy to…** at the foot of a character's column.
 3. Or stop at any point, and press **Fill in the blanks**.
 4. In the roll call, mark someone absent to see who covers for them and what rests on one person.
 
@@ -26,6 +26,9 @@ A party is **ready** when every character has a calling and two different skills
 - The page says that **no party can cover** the ticked obstacles exactly when none could. It then advises only dropping obstacles, and never unticking a calling or a skill. While some party could cover them, an unticked obstacle that would end that says "Too much for any party".
 - You can keep six obstacles of your own, ticked or not, and they count like the guild's. Each has one to three skills, any one of which handles it, and a trimmed name of 1 to 30 characters that no other obstacle has, whatever the capitals.
 - Adding, editing or removing one never changes a character or another obstacle. Each is one step for Undo, and is accepted even if it makes the party impossible. A new one joins the end of the list, ticked, and an edit keeps its place and its tick. Erase party keeps them all.
+- A character is **blank** when it has no calling and no skill, whatever its name, and absent or not. A copy goes to the first blank character from the left, who gets exactly the calling and skills that the original has at the press. Nothing else changes, and no name or absence is copied. It's one step for Undo.
+- A blank character's button is off, and says "Nothing to copy yet". When nobody is blank, all five are off, and say "No blank character left".
+- A copy is a set of choices, so it too is open exactly when the sheet could be completed with it. It's never made in part.
 
 Where the brief is silent, the page decides like this:
 
@@ -33,6 +36,8 @@ Where the brief is silent, the page decides like this:
 - Another calling is judged with the character's skills kept.
 - A third skill is closed, since the page won't pick which to drop. Its full reason says which skill would open it if that alone were unticked: either, just one, or neither. If it isn't taught, or can't go with one of the two, that's the reason instead.
 - While the party is impossible, the only open options are changes of calling that mend it. Unticking always works.
+- A closed copy's button is off and struck out, but still says "Copy to Odo". Its reason is under it, as an option's is, and pointing at it or pressing it gives more. While the party is impossible, every copy is closed.
+- A screen reader hears the owner's name first, as in "Wren: Copy to Odo".
 - Several people can be absent at once. An absence never opens or closes an option.
 - A ready party is **short-handed** while a ticked obstacle has nobody present to handle it. The clerk's note then turns amber, and names everyone absent and every such obstacle, in the sheet's order. If every ticked obstacle still has someone, it stays green and names the absent. With no obstacle ticked, or a party that isn't ready, it doesn't mention absences.
 - Characters whose names are exactly the same after trimming, stock names included, go by their columns' numbers everywhere: "Odo (1)" and "Odo (2)". If that would still leave two the same, all five do. Numbers aren't saved. Names that only look alike, such as two that differ by a capital or by a doubled space inside, aren't numbered.
@@ -42,6 +47,7 @@ Where the brief is silent, the page decides like this:
 - With six of your own, "Six is the most. Remove one first." takes the place of the button's label.
 - A click outside the obstacle's form counts as Cancel.
 - If another tab removes the obstacle that you're editing, or adds a sixth while you're adding one, the form says so when you save, ahead of any other mistake, and changes nothing. A new obstacle with the removed one's name is a different obstacle. If the other tab only edits it, your later edit wins.
+- A copy is made on the sheet as it was last saved. So if this tab hasn't yet heard that another filled in Odo, "Copy to Odo" leaves him alone, and goes to whoever is the first blank now.
 - Tabs share one sheet, and a change in one clears the others' Undo. If what's saved can't be read, the page says so and starts a new sheet, or goes back to one that an earlier version of the page saved.
 
 The six callings, ten skills and the guild's ten obstacles were invented for this page.
