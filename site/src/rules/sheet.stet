@@ -1,6 +1,7 @@
 // The registration sheet. Only the methods here can change it, and each says what it leaves alone.
 import json { Json }
 import ./completion { can_complete }
+import ./copying { copy_status_of, first_blank, is_blank, with_copy }
 import ./filling { filled_in }
 import ./guild { Obstacle, Obstacles, OwnObstacle, Skill, guild_obstacles, most_own }
 import ./party {
@@ -36,7 +37,7 @@ pub type Sheet {
   // No other method loses a choice, not even one that's added later.
   claim every method except [choose, erase, erase_party] { keeps_all(@party, old @party) }
   // Nor does any other make a choice, or change an obstacle.
-  claim every method except [choose, erase, erase_party, fill_blanks] {
+  claim every method except [choose, erase, erase_party, fill_blanks, copy_character] {
     identical(@party, old @party)
   }
   claim every method except [set_obstacle, add_own, edit_own, remove_own] {
@@ -189,6 +190,29 @@ pub fn Sheet.erase(edit self, seat: Seat, choice: Choice) {
   }
 
   @party = without_choice(@party, seat, choice)
+}
+
+// The first blank character becomes just like this one, if the party can be completed around that.
+pub fn Sheet.copy_character(edit self, from: Seat) {
+  claim terminates
+  claim never panics except ["deep recursion"]
+  spec before = old @party
+  claim if first_blank(before) is some(to)
+      and not is_blank(before[from])
+      and is_completable(with_copy(before, from, to), @obstacles) {
+    identical(@party, with_copy(before, from, to))
+  } else {
+    identical(@party, before)
+  }
+
+  // Nobody's work is written over, and a copy never spoils a party that could have been completed.
+  claim every seat: Seat {
+    is_blank(before[seat]) or identical(@party[seat], before[seat])
+  }
+
+  claim if is_completable(before, @obstacles) { is_completable(@party, @obstacles) }
+
+  if copy_status_of(@party, @ticked(), from) is :open(to) { @party = with_copy(@party, from, to) }
 }
 
 // The clerk only ever writes in the blanks.

@@ -25,6 +25,18 @@ test "erasing a calling leaves the skills" {
   expect sheet.party[1] == Character { skills: [:ropework] }
 }
 
+test "copies are made until one would strand the party" {
+  var sheet = Sheet()
+  sheet.copy_character(2)
+  expect sheet == Sheet()
+
+  sheet.choose(2, :calling(:hedge_doctor))
+  sheet.choose(2, :skill(:droving))
+  for _ in 0..4 { sheet.copy_character(2) }
+  doctor = Character { calling: :hedge_doctor, skills: [:droving] }
+  expect sheet.party == [doctor, doctor, doctor, Character {}, Character {}]
+}
+
 test "a saved sheet is read only if it has five lawful characters and no repeats" {
   expect read_sheet(`{"obstacles":["door"],"party":[{},{},{},{},{}]}`) is not none
   damaged = each(
