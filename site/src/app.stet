@@ -6,6 +6,7 @@ import ./rules/sheet { Sheet }
 import ./views/bylaws { Bylaws }
 import ./views/characters { Characters }
 import ./views/clerk { Clerk }
+import ./views/copy_button
 import ./views/obstacle_form
 import ./views/obstacles { Obstacles }
 import ./views/option
@@ -20,6 +21,7 @@ claim never uses Sheet.edit_own except [obstacle_form.ObstacleForm]
 claim never uses Sheet.remove_own except [obstacles.OwnTools]
 claim never uses Sheet.choose except [option.press]
 claim never uses Sheet.erase except [option.press]
+claim never uses Sheet.copy_character except [copy_button.press]
 claim never uses Sheet.fill_blanks except [clerk.Tools]
 claim never uses Sheet.erase_party except [clerk.Tools]
 claim never uses desk.step_back except [clerk.Tools]
@@ -35,6 +37,7 @@ claim never uses Storage.set except [
   desk.remove_own,
   desk.choose,
   desk.erase,
+  desk.copy_character,
   desk.fill_blanks,
   desk.erase_party,
   desk.step_back,

@@ -82,6 +82,12 @@ pub fn erase(seat: Seat, choice: Choice) {
   change(it => it.erase(seat, choice))
 }
 
+pub fn copy_character(from: Seat) {
+  claim Sheet.copy_character(_, from) called
+
+  change(it => it.copy_character(from))
+}
+
 pub fn erase_party() {
   claim Sheet.erase_party called
 

@@ -1,7 +1,9 @@
 // The sheet's sentences.
+import ./rules/copying { CopyStatus }
 import ./rules/guild { Calling, Obstacle, Skill }
+import ./rules/names { Names }
 import ./rules/options { Reason }
-import ./rules/party { Choice }
+import ./rules/party { Choice, Seat }
 import ./rules/sheet { Sheet }
 import ./rules/writing_in { Refusal }
 
@@ -48,12 +50,25 @@ pub fn short_reason(reason: Reason, choice: Choice) -> Text {
     :not_taught(calling, _) => "Not a {calling.title}’s skill"
     :clashes_with(held, _) => "Clashes with {held.title}"
     :never_taught_with(held) => "Not taught with {held.title}"
-    :leaves_short([:own(one)]) => "Leaves “{one.name}” short"
-    :leaves_short([one]) => "Leaves the {one.word()} short"
-    :leaves_short([one, other]) => "Leaves {in_brief(one)} or {in_brief(other)} short"
-    :leaves_short(several) => "Leaves {in_brief(several[0])} or {several.size - 1} others short"
-    :party_is_impossible => "The party is impossible"
+    :leaves_short(blamed) => shortage_in_brief(blamed)
+    :party_is_impossible => impossible_in_brief
   }
+}
+
+const impossible_in_brief = "The party is impossible"
+const impossible_in_full = "The party can’t be completed as it stands, and this wouldn’t mend it."
+
+fn shortage_in_brief(blamed: [Obstacle]) -> Text {
+  match blamed {
+    [:own(one)] => "Leaves “{one.name}” short"
+    [one] => "Leaves the {one.word()} short"
+    [one, other] => "Leaves {in_brief(one)} or {in_brief(other)} short"
+    else => "Leaves {in_brief(blamed[0])} or {blamed.size - 1} others short"
+  }
+}
+
+fn shortage_in_full(blamed: [Obstacle]) -> Text {
+  "{obstacle_series(blamed, "or")} would have fewer than two characters, however the rest were filled in."
 }
 
 pub table motto_of(calling: Calling) -> Str {
@@ -77,8 +92,34 @@ pub fn full_reason(reason: Reason, choice: Choice, name: Str) -> Text {
       "A {calling.title} isn’t taught {skill.title}, only {skill_series(calling.skills, "and")}."
     :clashes_with(held, clash) => "{title} clashes with {held.title}. {clash.why}"
     :never_taught_with(held) => "No calling teaches both {held.title} and {title}."
-    :leaves_short(blamed) => "With {title} for {name}, {obstacle_series(blamed, "or")} would have fewer than two characters, however the rest were filled in."
-    :party_is_impossible => "The party can’t be completed as it stands, and this wouldn’t mend it."
+    :leaves_short(blamed) => "With {title} for {name}, {shortage_in_full(blamed)}"
+    :party_is_impossible => impossible_in_full
+  }
+}
+
+pub fn copy_label(status: CopyStatus, names: Names) -> Text {
+  match status {
+    :nothing_to_copy => "Nothing to copy yet"
+    :nobody_is_blank => "No blank character left"
+    :open(to) | :leaves_short(to, _) | :party_is_impossible(to) => "Copy to {names[to]}"
+  }
+}
+
+// Why a copy is closed, where its label doesn't say.
+pub fn short_copy_reason(status: CopyStatus) -> Text? {
+  match status {
+    :leaves_short(_, blamed) => shortage_in_brief(blamed)
+    :party_is_impossible(_) => impossible_in_brief
+    else => none
+  }
+}
+
+pub fn full_copy_reason(status: CopyStatus, from: Seat, names: Names) -> Text? {
+  match status {
+    :leaves_short(to, blamed) =>
+      "With {names[from]} copied to {names[to]}, {shortage_in_full(blamed)}"
+    :party_is_impossible(_) => impossible_in_full
+    else => none
   }
 }
 

@@ -3,6 +3,7 @@ import ../roster
 import ../rules/guild { Calling, Skill }
 import ../rules/names { number_of }
 import ../rules/party { Seat, party_size }
+import ./copy_button { CopyButton }
 import ./marks { AbsentStamp, Arms }
 import ./option { Option }
 
@@ -51,6 +52,7 @@ view Column(seat: Seat) {
     <div class="options">
       for skill in Skill.all { <Option seat={seat} choice={:skill(skill)}/> }
     </div>
+    <CopyButton seat={seat}/>
   </div>
 }
 

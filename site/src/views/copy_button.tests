@@ -1,0 +1,135 @@
+import test_tabs { BrowserTab, css, open_tab }
+import ../steps { chosen, note, pick, pick_three_doctors, verdict }
+
+with test_tabs
+
+const latchwright = "Latchwright, Lockpicking, Quillcraft"
+
+fn labels(tab: BrowserTab) -> List<Text> { tab.texts(css(".copy button")) }
+
+fn copy_wren_to_odo(tab: BrowserTab) {
+  pick(tab, "Wren", ["Latchwright", "Lockpicking", "Quillcraft"])
+  tab.click("Wren: Copy to Odo")
+}
+
+test "a new sheet has nothing to copy" {
+  tab = open_tab("/")
+  expect labels(tab) == List<Text>.filled(5, "Nothing to copy yet")
+  expect tab.count(css(".copy [aria-disabled=true]")) == 5
+  tab.press_in("Wren: Nothing to copy yet", "enter")
+  expect tab.is_disabled("Undo") and tab.count(css(".toast")) == 0
+}
+
+test "one press gives the only lockpicker an understudy" {
+  tab = open_tab("/")
+  copy_wren_to_odo(tab)
+  expect chosen(tab) == [latchwright, latchwright, "", "", ""]
+  expect note(tab, "door") == "Wren and Odo" and note(tab, "language") == "Wren and Odo"
+  expect verdict(tab)[1] == "9 choices to go, with 2 of 3 obstacles covered twice."
+  expect labels(tab)
+    == List<Text>.filled(2, "Copy to Isolde") + List<Text>.filled(3, "Nothing to copy yet")
+  expect tab.is_focused("Wren: Copy to Isolde")
+}
+
+test "a copy is one step to undo, is saved, and is separate from its original" {
+  tab = open_tab("/")
+  copy_wren_to_odo(tab)
+  tab.click("Undo")
+  expect chosen(tab) == [latchwright, "", "", "", ""]
+  tab.click("Redo")
+  expect chosen(tab) == [latchwright, latchwright, "", "", ""]
+  tab.reload()
+  expect chosen(tab) == [latchwright, latchwright, "", "", ""]
+  pick(tab, "Odo", ["Quillcraft"])
+  expect chosen(tab) == [latchwright, "Latchwright, Lockpicking", "", "", ""]
+}
+
+test "an unfinished character is copied as far as it goes, even to the left" {
+  tab = open_tab("/")
+  pick(tab, "Bram", ["Ropework"])
+  tab.click("Bram: Copy to Wren")
+  expect chosen(tab) == ["Ropework", "", "", "Ropework", ""]
+  expect note(tab, "river") == "Wren and Bram"
+}
+
+test "a blank character keeps its name and its absence" {
+  tab = open_tab("/")
+  pick(tab, "Wren", ["Fen Pilot"])
+  pick(tab, "Odo", ["Roofrunner"])
+  tab.type("Name of character 3", "Meg")
+  tab.click("Mark Meg absent")
+  tab.click("Wren: Copy to Meg")
+  expect chosen(tab) == ["Fen Pilot", "Roofrunner", "Fen Pilot", "", ""]
+  expect tab.value("Name of character 3") == "Meg" and tab.is_visible("Meg is absent.")
+}
+
+test "namesakes go by their numbers, and the original's absence isn't copied" {
+  tab = open_tab("/")
+  pick(tab, "Wren", ["Fen Pilot"])
+  tab.click("Mark Wren absent")
+  tab.type("Name of character 1", "Odo")
+  tab.click("Odo (1): Copy to Odo (2)")
+  expect chosen(tab) == ["Fen Pilot", "Fen Pilot", "", "", ""]
+  expect tab.is_visible("Odo (1) is absent.")
+}
+
+test "the last copy turns every button off, keeps the focus, and the handout has none" {
+  tab = open_tab("/")
+  pick(tab, "Wren", ["Latchwright", "Lockpicking", "Quillcraft"])
+  pick(tab, "Odo", ["Roofrunner", "Lockpicking", "Ropework"])
+  pick(tab, "Isolde", ["Barrow Clerk", "Grave Manners", "Soft Tread"])
+  pick(tab, "Bram", ["Fen Pilot", "Ropework", "Wayfinding"])
+  tab.press_in("Odo: Copy to Tamsin", each("enter", "space"))
+  expect chosen(tab)[4] == "Roofrunner, Lockpicking, Ropework"
+  expect verdict(tab)[0] == "Registered and ready."
+  expect labels(tab) == List<Text>.filled(5, "No blank character left")
+  expect tab.count(css(".copy [aria-disabled=true]")) == 5
+  expect tab.is_focused("Odo: No blank character left")
+
+  tab.set_printing(true)
+  expect labels(tab) == []
+}
+
+test "a copy that would strand the party is closed, and says why" {
+  tab = open_tab("/")
+  pick_three_doctors(tab)
+  expect labels(tab)[0] == "Copy to Bram" and tab.is_disabled("Wren: Copy to Bram")
+  expect note(tab, "0-copy") == "Leaves the door short"
+  tab.press_in("Wren: Copy to Bram", "enter")
+  expect tab.has_text(
+    css(".toast"),
+    "With Wren copied to Bram, the sealed door would have fewer than two characters, "
+      + "however the rest were filled in.",
+  )
+  expect chosen(tab) == ["Hedge Doctor", "Hedge Doctor", "Hedge Doctor", "", ""]
+
+  tab.click("Sealed door")
+  expect note(tab, "0-copy") == ""
+  tab.click("Wren: Copy to Bram")
+  expect chosen(tab)[3] == "Hedge Doctor"
+}
+
+test "nobody can be copied while the party is impossible" {
+  tab = open_tab("/")
+  tab.click("Sealed door")
+  pick_three_doctors(tab)
+  pick(tab, "Bram", ["Droving"])
+  tab.click("Sealed door")
+  tab.press_in("Bram: Copy to Tamsin", "enter")
+  expect note(tab, "3-copy") == "The party is impossible" and chosen(tab)[4] == ""
+  expect tab.has_text(css(".toast"), "The party can’t be completed as it stands")
+}
+
+test "a copy is made on the sheet as another tab left it, even if this one hasn't heard" {
+  tab = open_tab("/")
+  pick(tab, "Wren", ["Fen Pilot"])
+  doctor = `{"calling":"hedge_doctor"}`
+  (party, wanted) = each(
+    (doctor + `,{"skills":["ropework"]},{},{},{}`, "Hedge Doctor|Ropework|Hedge Doctor||"),
+    (`{},{},{},{},` + doctor, "||||Hedge Doctor"),
+    ([doctor, `{}`, `{}`, doctor, doctor].join(","), "Hedge Doctor|||Hedge Doctor|Hedge Doctor"),
+  )
+  tab.store(:unsent, "sheet", `{"obstacles":["door"],"party":[` + party + `]}`, is_heard: false)
+  tab.click("Wren: Copy to Odo")
+  expect chosen(tab).join("|") == wanted
+}
