@@ -96,6 +96,29 @@ test "the page agrees with the model as the game master writes in her own obstac
   }
 }
 
+// Returns each line that was seen on or under a copy button.
+fn cast_understudies(seed: Int) -> List<Text> {
+  var session = Session { tab: open_tab("/", browser: "understudies {seed}") }
+  var dice = random.new(seed), lines = List<Text>()
+  for obstacle in guild_obstacles[3..[3, 6, 10][seed]] { session.press_obstacle(obstacle) }
+  for turn in 0..24 {
+    if turn % 2 == 0 { session.take_a_step(edit dice) } else { session.press_copy(dice.below(5)) }
+    check_page(session, turn % 5)
+    lines.append(session.tab.texts(css(".copy > *")))
+  }
+
+  lines
+}
+
+test "the page agrees with the model as characters are copied" {
+  set_time_limit(600s)
+  var lines = List<Text>()
+  for seed in 0..3 { lines.append(cast_understudies(seed)) }
+  for wanted in ["Nothing to copy", "Copy to", "Leaves", "No blank"] {
+    expect lines.any(line => line.starts_with(wanted))
+  }
+}
+
 test "the clerk agrees with the model about a ready party, whoever is absent" {
   set_time_limit(120s)
   var session = Session { tab: open_tab("/") }

@@ -95,6 +95,12 @@ pub fn Paper.without_tick(self, seat: Int, title: Str) -> Paper {
   changed
 }
 
+pub fn Paper.first_blank(self) -> Int? { @party.find([]) }
+
+pub fn Paper.with_copy(self, from: Int, to: Int) -> Paper {
+  Paper { ..self, party: List.filled_by(5, seat => @party[if seat == to { from } else { seat }]) }
+}
+
 pub fn Paper.with_obstacle(self, obstacle: Obstacle) -> Paper {
   tonight = @listed().filter(it => it == obstacle or @tonight.has(it))
   Paper { ..self, tonight, turns: @turns + [obstacle] }

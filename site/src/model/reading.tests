@@ -2,7 +2,7 @@
 import test_tabs { css }
 import ../steps { chosen, keys_lost_in_a_crash, open_options }
 import ./attendance { check_obstacle_notes, check_roll_call }
-import ./reasons { check_reasons, check_verdict }
+import ./reasons { check_copy_button, check_reasons, check_verdict }
 import ./session { Session }
 
 // Reasons are slow to read, so this reads only one character's.
@@ -11,6 +11,7 @@ pub fn check_page(session: Session, seat: Int) {
   check_tools(session)
   check_verdict(session)
   check_reasons(session, seat)
+  for from in 0..5 { check_copy_button(session, from) }
   check_obstacle_notes(session)
   check_roll_call(session)
   expect keys_lost_in_a_crash(session.tab) == []

@@ -2,7 +2,7 @@
 // one the page gave, and has the model judge that.
 import test_tabs { css }
 import ../rules/guild { Calling, Clash, Obstacle, Skill }
-import ../steps { verdict }
+import ../steps { note, verdict }
 import ./attendance { registered_verdict }
 import ./plain { Paper, is_calling, joined, obstacle_words, remedies, titles }
 import ./session { Session }
@@ -39,16 +39,19 @@ fn true_reasons(session: Session, seat: Int, title: Str, blamed: [Obstacle]) -> 
   paper = session.paper
   broken = broken_rules(session, seat, title)
   if not broken.is_empty() { return broken }
+  [party_reason(paper, paper.with_tick(seat, title), "{title} for {session.name(seat)}", blamed)]
+}
+
+// Why a change that breaks none of the guild's rules is closed, in short and in full.
+fn party_reason(paper: Paper, tried: Paper, change: Str, blamed: [Obstacle]) -> (Text, Text) {
   if not paper.is_possible() {
-    return [
-      (
-        "The party is impossible",
-        "The party can’t be completed as it stands, and this wouldn’t mend it.",
-      ),
-    ]
+    return (
+      "The party is impossible",
+      "The party can’t be completed as it stands, and this wouldn’t mend it.",
+    )
   }
 
-  check_blame(paper.with_tick(seat, title), blamed)
+  check_blame(tried, blamed)
   names = blamed.map(it => if it is :own(own) { "“{own.name}”" } else { it.word() })
   which = match blamed.size {
     1 if blamed[0] is :own(_) => names[0]
@@ -57,9 +60,29 @@ fn true_reasons(session: Session, seat: Int, title: Str, blamed: [Obstacle]) -> 
     else => "{names[0]} or {blamed.size - 1} others"
   }
 
-  in_full = "With {title} for {session.name(seat)}, {obstacle_words(blamed, "or")} "
+  in_full = "With {change}, {obstacle_words(blamed, "or")} "
     + "would have fewer than two characters, however the rest were filled in."
-  [("Leaves {which} short", in_full)]
+  ("Leaves {which} short", in_full)
+}
+
+pub fn check_copy_button(session: Session, from: Int) {
+  (tab, paper) = (session.tab, session.paper)
+  button = css("#character-{from} .copy button")
+  in_full = tab.attribute(button, "data-tip") else ""
+  var label = "No blank character left", is_open = false, reason: (Text, Text) = ("", "")
+  if paper.party[from].is_empty() {
+    label = "Nothing to copy yet"
+  } else if paper.first_blank() is some(to) {
+    label = "Copy to {session.name(to)}"
+    tried = paper.with_copy(from, to)
+    is_open = tried.is_possible()
+    change = "{session.name(from)} copied to {session.name(to)}"
+    if not is_open { reason = party_reason(paper, tried, change, obstacles_in(paper, in_full)) }
+  }
+
+  expect tab.texts(button) == [label] and tab.is_enabled(button) == is_open
+  expect tab.attribute(button, "aria-label") == "{session.name(from)}: {label}"
+  expect (note(tab, "{from}-copy"), in_full) == reason
 }
 
 fn broken_rules(session: Session, seat: Int, title: Str) -> List<(Text, Text)> {

@@ -46,6 +46,13 @@ pub fn Session.press_option(edit self, seat: Int, title: Str) {
   }
 }
 
+pub fn Session.press_copy(edit self, seat: Int) {
+  @tab.press_in(css("#character-{seat} .copy button"), "enter")
+  to = @paper.first_blank() else return
+  copied = @paper.with_copy(seat, to)
+  if not @paper.party[seat].is_empty() and copied.is_possible() { @change_to(copied) }
+}
+
 pub fn Session.press_obstacle(edit self, obstacle: Obstacle) {
   @tab.click(obstacle.title())
   if @paper.tonight.has(obstacle) {
