@@ -15,6 +15,9 @@ pub type CopyStatus =
 pub fn is_blank(character: Character) -> Bool {
   claim result == every choice: Choice { not character.has(choice) }
 
+  // These name the boxes that could be ticked.
+  prove if character.calling is some(calling) { character.has(:calling(calling)) }
+  prove character.skills.is_empty() or character.has(:skill(character.skills[0]))
   character.calling is none and character.skills.is_empty()
 }
 
