@@ -27,6 +27,8 @@ SHEETS = [
     ),
 ]
 
+OPEN_COPY = ".copy button:not([aria-disabled=true])"
+
 
 def seconds_worked(tab):
     metrics = tab.send("Performance.getMetrics")["metrics"]
@@ -64,11 +66,14 @@ def play(tab, own, order, choices):
         press(tab, "dialog .primary")
         press(tab, ".obstacle", 10 + at)
 
-    # The clerk fills in each sheet that she can, and then has to start again.
+    # The clerk fills in each sheet that she can, and a character is copied. Both are undone.
     for place in order:
         press(tab, ".obstacle", place)
         if not tab.evaluate('document.querySelector(".fill").disabled'):
             press(tab, ".fill")
+            press(tab, "[aria-label=Undo]")
+        if tab.evaluate(f"document.querySelector({json.dumps(OPEN_COPY)}) != null"):
+            press(tab, OPEN_COPY)
             press(tab, "[aria-label=Undo]")
 
     tab.expect('document.querySelectorAll(".obstacle[aria-checked=true]").length', 16)

@@ -1,8 +1,8 @@
 // The names, the obstacles and the clerk's note stay put while the sheet scrolls. These tests check
 // that they never get in the way.
-import test_tabs { BoundingBox, BrowserTab, css, open_tab, wait }
+import test_tabs { BoundingBox, BrowserTab, css, open_blank_tab, open_tab, wait }
 import ./rules/guild { Obstacle, guild_obstacles }
-import ./steps { add_own, pick, pick_two_lockpickers }
+import ./steps { add_own, note, pick, pick_two_lockpickers }
 
 with test_tabs
 
@@ -166,4 +166,23 @@ test "long obstacle names keep the rows level, and are whole in a full reason an
   expect tab.has_text(css("#note-3-lockpicking"), List.filled_by(6, widest_name).join(", "))
   expect not tab.overflows_horizontally(css("html, header, p, small, .option, .obstacle, .cover"))
   expect not tab.is_visible("Edit {widest_name(0)}")
+}
+
+test "a copy button takes a tap, and has room for the widest name and reason" {
+  set_time_limit(120s)
+  tab = open_blank_tab()
+  tab.add_touch_screen()
+  tab.visit("/")
+  tab.resize(320, 640)
+  tab.click("Sealed door")
+  add_own(tab, widest_name(0), ["Lockpicking"])
+  tab.type("Name of character 4", "W".repeat(20))
+  pick(tab, "Wren", ["Hedge Doctor"])
+  expect tab.bounding_box("Wren: Copy to Odo").height >= 44.0
+  for name in ["Odo", "Isolde"] { tab.tap("Wren: Copy to {name}") }
+  expect note(tab, "0-copy") == "Leaves “{widest_name(0)}” short"
+  for width in [320, 1000, 1280] {
+    tab.resize(width, 640)
+    expect not tab.overflows_horizontally(css("html, .character, .copy, .copy > *"))
+  }
 }
