@@ -71,20 +71,22 @@ These hold for every sheet, with your own obstacles counted like the guild's. Th
 - Each way out of an impossible party works. Dropping all the obstacles in the advice mends it, and so does unticking all the choices, if some party could cover the obstacles. Doing only some of either list doesn't. There may be a shorter way out.
 - Adding, editing or removing an obstacle changes no character, and no other obstacle or its tick. A new one is last and ticked, an edited one keeps its place and its tick, and a removed one is gone. Each has the trimmed name and the skills that were entered.
 - An add or an edit is accepted exactly when its name and skills pass the checks, and there's room for it, or it's still on the sheet. Otherwise nothing changes. Which mistake is reported is only tested, and so is how Stet's library trims, counts and compares names.
-- Ticking or unticking an obstacle changes nothing else, and never brings back one that was removed. A choice is made if it's open and refused if it's closed, and replaces nothing but that character's calling. Unticking a choice removes only that one. Erasing blanks the party and keeps the obstacles. No other method of the sheet, apart from filling in, can make or lose a choice or change an obstacle, even one that's added later.
+- Ticking or unticking an obstacle changes nothing else, and never brings back one that was removed. A choice is made if it's open and refused if it's closed, and replaces nothing but that character's calling. Unticking a choice removes only that one. Erasing blanks the party and keeps the obstacles. No other method of the sheet, apart from filling in and copying, can make or lose a choice or change an obstacle, even one that's added later.
+- A copy is made exactly when the original isn't blank, someone is, and the sheet could be completed with it. The first blank character then has exactly the original's calling and skills, and no other character and no obstacle changes. Otherwise nothing changes. So a copy never writes over a choice, or makes a party impossible.
+- A copy is offered in just those cases, and for that same character. The reason why one isn't is true, and any obstacles that it blames meet the same conditions as an option's.
 - Filling in the blanks keeps every choice, and gives a ready party whenever there is one. For a blank party there always is, if only the guild's obstacles are ticked.
 - In a ready party, whichever one character is missing, someone else handles each ticked obstacle.
 - The roll call has each ticked obstacle once, with exactly those who handle it, split into present and absent, and nobody counted twice.
 - No two characters go by the same name. Namesakes always get their columns' numbers, no name changes in any other way, and five different names are left alone. Trimming, and when the other characters are numbered too, are only tested.
 - No character on a sheet breaks the guild's rules, and the text that's written for any sheet reads back as that sheet, even if its party is impossible. That the browser stores and returns the text is only tested.
-- Working out the options, the verdict, the advice and the roll call always ends, and so do ticking, unticking and filling in. None can panic, unless memory or the stack runs out. How long they take isn't proved.
+- Working out the options, the verdict, the advice and the roll call always ends, and so do ticking, unticking, copying and filling in. None can panic, unless memory or the stack runs out. How long they take isn't proved.
 
 The proofs rest on the guild's tables, and on the definitions of "ready" and of keeping a choice, in [guild.stet](site/src/rules/guild.stet) and [party.stet](site/src/rules/party.stet). Those two definitions are proved to agree with a second wording, so a slip in one shows. Whether they say what the brief means is for a reader to judge.
 
 **The controls** are partly covered, by claims that assume Stet's experimental model of a page.
 
-- It's proved that an option's handler, given an open option, always asks the sheet to make that choice, and given a ticked one, to take it back. The desk passes on each request to tick, add, edit or remove an obstacle, fill in or erase too.
-- The compiler checks who may ask for each change: an option's handler to tick or untick a choice, an obstacle's box to tick it, the form to add or edit one, its own row to remove it, the clerk's tools to fill in, erase, undo or redo, a character's column to rename it, and the roll call to mark an absence. Nothing else writes to storage. No claim stops the desk from saving some other sheet while it handles such a request. See [app.stet](site/src/app.stet).
+- It's proved that an option's handler, given an open option, always asks the sheet to make that choice, and given a ticked one, to take it back. A copy button's handler, given an open copy, always asks for it. The desk passes on each request to tick, add, edit or remove an obstacle, copy, fill in or erase too.
+- The compiler checks who may ask for each change: an option's handler to tick or untick a choice, a copy button's to copy, an obstacle's box to tick it, the form to add or edit one, its own row to remove it, the clerk's tools to fill in, erase, undo or redo, a character's column to rename it, and the roll call to mark an absence. So a copy changes no name or absence. Nothing else writes to storage. No claim stops the desk from saving some other sheet while it handles such a request. See [app.stet](site/src/app.stet).
 
 ## What's checked at run time
 
@@ -95,13 +97,13 @@ A version of the page from before own obstacles can't read a sheet on which one 
 ## What's only tested
 
 - All that's drawn and worded, including that the page shows the whole of each reason and of the advice.
-- That each control waits to be pressed, passes the right option or obstacle, and makes no second change, and that the changed sheet is the one that's saved and shown.
+- That each control waits to be pressed, passes the right option, obstacle or character, and makes no second change, and that the changed sheet is the one that's saved and shown.
 - Undo and Redo, reloading, a killed browser, sheets that an earlier version saved, renaming, full or damaged storage, printing, fitting a phone and keeping the focus in sight.
 - That the page gives the verdict the right absences, and that none opens or closes an option. The rule for options is never told who is absent.
 - That no press takes over half a second. [quick_presses.py](test/quick_presses.py) plays the four hardest sheets that a random search found, whose slowest press takes about a quarter of a second of processor time. It hasn't been timed on a phone.
 - Several tabs, including one that hasn't yet heard of another's change.
 
-[model.tests](site/src/model.tests) compares the page with a plain model that shares only the guild's tables with it. Six seeded sessions of 30 steps tick and untick options and obstacles, mark absences, undo, redo, fill in, erase, reload and wait, and keep renaming the characters. Four more, of 24 steps, also add, edit and remove obstacles. After each step the model checks all 80 options, the verdict, the advice, the obstacles' notes, the roll call and one character's reasons. It also checks the clerk's note on three ready sheets, under all 32 sets of absences.
+[model.tests](site/src/model.tests) compares the page with a plain model that shares only the guild's tables with it. Six seeded sessions of 30 steps tick and untick options and obstacles, mark absences, undo, redo, fill in, erase, reload and wait, and keep renaming the characters. Four more, of 24 steps, also add, edit and remove obstacles, and in another three, every other step presses a copy button. After each step the model checks all 80 options, the five copy buttons, the verdict, the advice, the obstacles' notes, the roll call and one character's reasons. It also checks the clerk's note on three ready sheets, under all 32 sets of absences.
 
 ## The code
 
