@@ -77,7 +77,9 @@ pub fn check_copy_button(session: Session, from: Int) {
     tried = paper.with_copy(from, to)
     is_open = tried.is_possible()
     change = "{session.name(from)} copied to {session.name(to)}"
-    if not is_open { reason = party_reason(paper, tried, change, obstacles_in(paper, in_full)) }
+    if not is_open {
+      reason = party_reason(paper, tried, change, obstacles_in(paper, in_full))
+    }
   }
 
   expect tab.texts(button) == [label] and tab.is_enabled(button) == is_open
