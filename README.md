@@ -59,34 +59,50 @@ The six callings, ten skills and the guild's ten obstacles were invented for thi
 
 ## What's proved
 
-These hold for every sheet, with your own obstacles counted like the guild's. They're about the answers that the rules give, and stop before those are worded or drawn.
+These hold for every sheet, with your own obstacles counted like the guild's. They're about the answers that the rules give, and the changes that the rules make. Wording, drawing, saving, Undo and Redo are only tested, and so is the order in which obstacles are blamed, or offered for dropping.
+
+**Options**
 
 - An unticked option is open exactly when the sheet could be completed with it.
-- Where an option is closed because the character has two skills, its reason offers one of them to untick exactly when unticking that one alone would open the option.
-- The reason that's found for a closed option is true of that option. If it blames obstacles, there's at least one, they're ticked, they can't all be covered twice with that option, and without any one of them the rest could be.
-- The verdict is "no party can cover" exactly when no five characters are ready for the ticked obstacles, and "impossible" exactly when some are, but this sheet can't be completed. The obstacles that it blames meet the same conditions, for any party and for this one in turn. That they're in the order ticked is only tested.
-- When no party can cover the obstacles, no choice is picked out to untick, either in the advice or in a third skill's reason.
-- An obstacle is "too much for any party" exactly when some party could cover what's ticked, and none could with it. It "would make the party impossible" exactly when it would, and some other party could still cope.
-- The verdict is "ready" exactly when the party is, and someone present handles each ticked obstacle. Any other ready party is "short-handed", and the verdict lists just the ticked obstacles that are left to nobody, in the sheet's order.
-- Each way out of an impossible party works. Dropping all the obstacles in the advice mends it, and so does unticking all the choices, if some party could cover the obstacles. Doing only some of either list doesn't. There may be a shorter way out.
-- Adding, editing or removing an obstacle changes no character, and no other obstacle or its tick. A new one is last and ticked, an edited one keeps its place and its tick, and a removed one is gone. Each has the trimmed name and the skills that were entered.
-- An add or an edit is accepted exactly when its name and skills pass the checks, and there's room for it, or it's still on the sheet. Otherwise nothing changes. Which mistake is reported is only tested, and so is how Stet's library trims, counts and compares names.
-- Ticking or unticking an obstacle changes nothing else, and never brings back one that was removed. A choice is made if it's open and refused if it's closed, and replaces nothing but that character's calling. Unticking a choice removes only that one. Erasing blanks the party and keeps the obstacles. No other method of the sheet, apart from filling in and copying, can make or lose a choice or change an obstacle, even one that's added later.
-- A copy is made exactly when the original isn't blank, someone is, and the sheet could be completed with it. The first blank character then has exactly the original's calling and skills, and no other character and no obstacle changes. Otherwise nothing changes. So a copy never writes over a choice, or makes a party impossible.
-- A copy is offered in just those cases, and for that same character. The reason why one isn't is true, and any obstacles that it blames meet the same conditions as an option's.
-- Filling in the blanks keeps every choice, and gives a ready party whenever there is one. For a blank party there always is, if only the guild's obstacles are ticked.
-- In a ready party, whichever one character is missing, someone else handles each ticked obstacle.
-- The roll call has each ticked obstacle once, with exactly those who handle it, split into present and absent, and nobody counted twice.
-- No two characters go by the same name. Namesakes always get their columns' numbers, no name changes in any other way, and five different names are left alone. Trimming, and when the other characters are numbered too, are only tested.
-- No character on a sheet breaks the guild's rules, and the text that's written for any sheet reads back as that sheet, even if its party is impossible. That the browser stores and returns the text is only tested.
-- Working out the options, the verdict, the advice and the roll call always ends, and so do ticking, unticking, copying and filling in. None can panic, unless memory or the stack runs out. How long they take isn't proved.
+- The reason for a closed option is true. If it blames obstacles, it blames **just enough**: one or more ticked ones that can't all be covered twice, though without any one of them the rest could be.
+- When an option is closed because the character has two skills, its reason offers one to untick exactly when unticking that one alone would open the option.
 
-The proofs rest on the guild's tables, and on the definitions of "ready" and of keeping a choice, in [guild.stet](site/src/rules/guild.stet) and [party.stet](site/src/rules/party.stet). Those two definitions are proved to agree with a second wording, so a slip in one shows. Whether they say what the brief means is for a reader to judge.
+**The clerk's verdict and advice**
+
+- The verdict is "ready" exactly when the party is, and someone present handles each ticked obstacle. Any other ready party is "short-handed", and the verdict lists just the ticked obstacles that are left to nobody, in the sheet's order.
+- It's "no party can cover" exactly when no five characters are ready for the ticked obstacles. It's "impossible" exactly when some five are, but this sheet can't be completed. Both blame just enough obstacles.
+- Each way out of an impossible party works. Dropping all the obstacles in the advice mends it, and so does unticking all the choices, where it offers any. Doing only part of either doesn't. There may be a shorter way out.
+- When no party can cover the obstacles, you're never told to untick a choice, either in the advice or in a third skill's reason.
+- An obstacle is "too much for any party" exactly when some party could cover what's ticked, and none could with it too. It "would make the party impossible" exactly when it would, and some other party could still cope.
+
+**Changing the sheet**
+
+- A choice is made if it's open and refused if it's closed, and replaces nothing but that character's calling. Unticking a choice removes only that one.
+- Ticking or unticking an obstacle changes no character and no other tick, and never brings back one that was removed.
+- Adding, editing or removing an obstacle changes no character, and no other obstacle or its tick. A new one is last and ticked, an edited one keeps its place and its tick, and a removed one is gone. Each has the trimmed name and the skills that were entered.
+- An add or an edit is accepted exactly when its name and skills pass the checks, and there's room for the new one, or the edited one is still there. Otherwise nothing changes. Which mistake is reported is only tested.
+- A copy is offered, and made, exactly when the original isn't blank, someone else is, and the sheet could be completed with the copy. Otherwise nothing changes, and the reason is true, as an option's is.
+- A copy gives the first blank character exactly the original's calling and skills, and changes no other character's choices and no obstacle. That it leaves names and absences alone is only tested.
+- Filling in the blanks keeps every choice, and gives a ready party whenever there is one. For a blank party there always is, if only the guild's obstacles are ticked.
+- Erase party blanks the party and keeps the obstacles.
+- The rules have no other way to make or lose a choice, or to change an obstacle.
+- No character ever breaks the guild's rules. The text that's written to save a sheet reads back as that sheet, even if its party is impossible.
+
+**Absences and names**
+
+- In a ready party, whichever one character is missing, someone else handles each ticked obstacle.
+- The roll call has each ticked obstacle once, with exactly those who handle it, split into present and absent, and nobody counted twice. Picking out from that which obstacles rest on one person is only tested.
+- No two characters go by exactly the same name, though two names may look alike. Namesakes always get their columns' numbers, no name changes in any other way, and five different names are left alone. When the other characters are numbered too is only tested.
+
+Working out the options, the verdict, the advice and the roll call always ends, and so do ticking, unticking, copying and filling in. None can crash, unless memory or the stack runs out. How long they take isn't proved.
+
+The proofs rest on the guild's tables, and on the definitions of "ready" and of keeping a choice, in [guild.stet](site/src/rules/guild.stet) and [party.stet](site/src/rules/party.stet). Those two definitions are proved to agree with a second wording, so a slip in one shows. Whether they say what the brief means is for a reader to judge. Stet's library trims names, and counts and compares an obstacle's, and that's only tested.
 
 **The controls** are partly covered, by claims that assume Stet's experimental model of a page.
 
-- It's proved that an option's handler, given an open option, always asks the sheet to make that choice, and given a ticked one, to take it back. A copy button's handler, given an open copy, always asks for it. The desk passes on each request to tick, add, edit or remove an obstacle, copy, fill in or erase too.
-- The compiler checks who may ask for each change: an option's handler to tick or untick a choice, a copy button's to copy, an obstacle's box to tick it, the form to add or edit one, its own row to remove it, the clerk's tools to fill in, erase, undo or redo, a character's column to rename it, and the roll call to mark an absence. So a copy changes no name or absence. Nothing else writes to storage. No claim stops the desk from saving some other sheet while it handles such a request. See [app.stet](site/src/app.stet).
+- The code that answers a press always asks the rules to choose an open option, take back a ticked one, or make an open copy. A request to change an obstacle, fill in or erase always reaches the rules too. That each button runs the right code is only tested.
+- The compiler checks that only an option asks to tick or untick a choice, and only a copy button to copy. Only an obstacle's box ticks it, the form adds or edits it, and its row removes it. Only the clerk's tools fill in, erase, undo or redo, and only the roll call marks an absence. A rename has to come from a character's column, but that includes its options and its copy button. See [app.stet](site/src/app.stet).
+- Nothing but those requests writes to storage. What they write isn't proved: a slip there could save the wrong sheet, or write over the names and absences.
 
 ## What's checked at run time
 
@@ -96,7 +112,7 @@ A version of the page from before own obstacles can't read a sheet on which one 
 
 ## What's only tested
 
-- All that's drawn and worded, including that the page shows the whole of each reason and of the advice.
+- All that's drawn and worded, including that the page shows the whole of each reason and of the advice. [REVIEWS.md](REVIEWS.md) has a known bug with right-to-left names.
 - That each control waits to be pressed, passes the right option, obstacle or character, and makes no second change, and that the changed sheet is the one that's saved and shown.
 - Undo and Redo, reloading, a killed browser, sheets that an earlier version saved, renaming, full or damaged storage, printing, fitting a phone and keeping the focus in sight.
 - That the page gives the verdict the right absences, and that none opens or closes an option. The rule for options is never told who is absent.
