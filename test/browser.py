@@ -7,6 +7,7 @@ import shutil
 import signal
 import subprocess
 import sys
+import tempfile
 import threading
 import time
 
@@ -50,6 +51,35 @@ class Tab:
             assert time.monotonic() < deadline, f"expected {wanted}, but found {found}"
             time.sleep(0.1)
 
+    def call(self, function, *arguments):
+        """Calls a JavaScript function in the page, and fails if that throws."""
+        expression = f"({function})(...{json.dumps(arguments)})"
+        reply = self.send(
+            "Runtime.evaluate", expression=expression, returnByValue=True, awaitPromise=True
+        )
+        assert "result" in reply and "exceptionDetails" not in reply, (arguments, reply)
+        return reply["result"].get("value")
+
+    def press(self, *selectors):
+        for selector in selectors:
+            self.call(
+                """selector => {
+                  document.querySelector(selector).click();
+                  return new Promise(done => setTimeout(done));
+                }""",
+                selector,
+            )
+
+    def type(self, selector, text):
+        self.call("selector => document.querySelector(selector).select()", selector)
+        self.send("Input.insertText", text=text)
+
+    def resize(self, width, height):
+        self.send(
+            "Emulation.setDeviceMetricsOverride",
+            width=width, height=height, deviceScaleFactor=1, mobile=False,
+        )
+
 
 @contextlib.contextmanager
 def tab_that_is_killed(profile, address):
@@ -67,6 +97,14 @@ def tab_that_is_killed(profile, address):
     finally:
         os.killpg(browser.pid, signal.SIGKILL)
         browser.wait()
+
+
+@contextlib.contextmanager
+def new_sheet(address):
+    with tempfile.TemporaryDirectory(ignore_cleanup_errors=True) as profile:
+        with tab_that_is_killed(profile, address) as tab:
+            tab.resize(1400, 950)
+            yield tab
 
 
 def skip_without_chromium():
