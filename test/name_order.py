@@ -3,8 +3,12 @@
 
 A page test reads text in the order written, so this asks Chromium where each letter is drawn.
 """
+import random
+import re
+
 from browser import new_sheet, serve_site, skip_without_chromium
 from controls import copy_button, member, name_box, option
+from tour import tour
 
 DANA, YOSSI, LAYLA, OMAR = "דנה", "יוסי", "ليلى", "عمر"
 
@@ -24,6 +28,74 @@ READ = r"""element => {
   element.style.whiteSpace = "";
   return [letters, letters.toSorted((a, b) => a.x - b.x)].map(it => it.map(it => it.letter).join(""));
 }"""
+
+# Reads some text that has a paragraph to itself, and says which way that runs.
+READ_ALONE = f"""(text, dir) => {{
+  const paragraph = document.createElement("p");
+  document.body.append(Object.assign(paragraph, {{ dir, textContent: text }}));
+  const found = [...({READ})(paragraph), getComputedStyle(paragraph).direction];
+  paragraph.remove();
+  return found;
+}}"""
+
+# Reads each line and each tooltip that has more than English in it.
+READ_PAGE = f"""() => {{
+  const is_inline = it => getComputedStyle(it).display == "inline";
+  const block_of = it => is_inline(it) ? block_of(it.parentElement) : it;
+  const is_foreign = text => /[^ -~“”’]/.test(text);
+  const all = [...document.body.querySelectorAll("*")].filter(it => it.checkVisibility());
+  const texts = all.flatMap(it => [...it.childNodes]).filter(it => it instanceof Text);
+  const lines = texts.filter(it => is_foreign(it.data)).map(it => block_of(it.parentElement));
+  const tips = all.map(it => it.dataset.tip ?? "").filter(is_foreign);
+  return [
+    ...[...new Set(lines)].map({READ}),
+    ...[...new Set(tips)].map(tip => ({READ_ALONE})(tip, "ltr").slice(0, 2)),
+  ];
+}}"""
+
+READ_BOXES = """() => [...document.querySelectorAll("input")]
+  .map(box => [box.value, getComputedStyle(box).direction])"""
+
+# Each name is built round a word of its own, by which it's found in a line.
+WORDS = [DANA, YOSSI, LAYLA, OMAR, "שער", "جسر", "Zoë", "٤٢"]
+TRIMMINGS = ["", "", "!", " 2", "7 ", " (x)", "Al ", " בן", "؟", "\u200f", "\u200e"]
+
+# Pasted text may start a direction that it never ends, or end one that it never started.
+STRAYS = "\u202a\u202b\u202c\u202d\u202e\u2066\u2067\u2068\u2069\u2029\x85\x1c"
+
+
+def odd_names(seed):
+    dice = random.Random(seed)
+    names = []
+    for word in dice.sample(WORDS, len(WORDS)):
+        stray = dice.choice(STRAYS) if dice.random() < 0.6 else ""
+        before, after = dice.choice(TRIMMINGS), dice.choice(TRIMMINGS)
+        names.append(dice.choice([f"{before}{stray}{word}", f"{word}{stray} של"]).strip() + after)
+
+    # Every other sheet has namesakes.
+    names[4] = names[4 - seed % 2]
+    return [name.strip() for name in names]
+
+
+def check_every_line(address, names):
+    """From the left, a line is as written, except that each name is drawn as it would be alone."""
+    with new_sheet(address) as tab:
+        on_one_line = (re.sub("[\u2029\x85\x1c]", " ", name) for name in names)
+        alone = dict(tab.call(READ_ALONE, name, "auto")[:2] for name in on_one_line)
+        any_name = re.compile("|".join(map(re.escape, sorted(alone, key=len, reverse=True))))
+        seen = set()
+        for sight in tour(tab, names[:5], names[5:]):
+            for media in ["print", "screen"]:
+                tab.send("Emulation.setEmulatedMedia", media=media)
+                for written, drawn in tab.call(READ_PAGE):
+                    wanted = any_name.sub(lambda found: alone[found[0]], written)
+                    assert drawn == wanted, f"{sight}: {ascii(drawn)} isn't {ascii(wanted)}"
+                    seen.update(any_name.findall(written))
+
+            for name, direction in tab.call(READ_BOXES):
+                assert direction == tab.call(READ_ALONE, name, "auto")[2], f"{sight}: {ascii(name)}"
+
+        assert seen == set(alone)
 
 
 def check_line_under_door(address, first, second, wanted):
@@ -46,6 +118,8 @@ def main():
 
     wanted = f"{DANA[::-1]} (1), {DANA[::-1]} (2) (absent) and Isolde"
     check_line_under_door(address, DANA, DANA, wanted)
+    for seed in range(12):
+        check_every_line(address, odd_names(seed))
 
 
 main()

@@ -1,0 +1,42 @@
+"""Takes a new sheet through each kind of thing that the page can show, for scripts that look at it."""
+from controls import copy_button, member, name_box, option
+
+
+def write_in(tab, name, skill):
+    tab.press("#add-obstacle", f"#own-{skill}")
+    tab.type("#own-name", name)
+    tab.press("dialog .primary")
+
+
+def tour(tab, names=(), obstacles=("Toll bridge", "Vault lock", "Old wall")):
+    """Yields the name of each sight, once the page shows it."""
+
+    def sight(name, selector):
+        tab.expect(f"document.querySelector('{selector}') != null", True)
+        return name
+
+    for seat, name in enumerate(names):
+        tab.type(name_box(seat), name)
+    for name in obstacles[:2]:
+        write_in(tab, name, "lockpicking")
+
+    tab.press(".own-tools button", "#own-lockpicking", "dialog .primary")
+    yield sight("the form, with a mistake", "#own-refusal:not(:empty)")
+    tab.press("#own-ropework")
+    yield sight("the form, with a tick", "dialog [aria-checked=true]")
+    tab.press("dialog footer button")
+
+    tab.press(*(option(0, it) for it in ["hedge_doctor", "droving", "grave_manners"]))
+    tab.press(copy_button(0), copy_button(0))
+    yield sight("options and copies that are closed", ".copy.for-the-party")
+    tab.press(copy_button(0))
+    yield sight("a closed copy's whole reason", ".toast")
+    tab.press(".toast button")
+
+    tab.press(*(option(3, it) for it in ["latchwright", "lockpicking", "quillcraft"]))
+    tab.press(copy_button(3), member(0), member(3))
+    yield sight("a ready party with two absent", ".clerk.ready")
+    tab.press(member(4))
+    yield sight("a short-handed party", ".clerk.short-handed")
+    write_in(tab, obstacles[2], "wallbreaking")
+    yield sight("an impossible party", ".circled")
