@@ -41,6 +41,7 @@ Where the brief is silent, the page decides like this:
 - Several people can be absent at once. An absence never opens or closes an option.
 - A ready party is **short-handed** while a ticked obstacle has nobody present to handle it. The clerk's note then turns amber, and names everyone absent and every such obstacle, in the sheet's order. If every ticked obstacle still has someone, it stays green and names the absent. With no obstacle ticked, or a party that isn't ready, it doesn't mention absences.
 - Characters whose names are exactly the same after trimming, stock names included, go by their columns' numbers everywhere: "Odo (1)" and "Odo (2)". If that would still leave two the same, all five do. Numbers aren't saved. Names that only look alike, such as two that differ by a capital or by a doubled space inside, aren't numbered.
+- A name that you typed, a character's or an obstacle's, reads in the direction of its first letter, and moves nothing around it. "(absent)" and a namesake's number follow it on the right, whatever the alphabet.
 - An obstacle's name is counted in characters as a reader sees them, so an accented letter or an emoji is one. Names that differ only in how an accent was typed are the same name, and ones that differ by a doubled space inside aren't.
 - An obstacle's skills are given in the sheet's order. An edit keeps the obstacle's turn in the order ticked, as well as its place, and one that changes nothing gives Undo no step.
 - The line under a skill isn't a sentence, so it lists your obstacles without quotes, in the sheet's order.
@@ -112,7 +113,8 @@ A version of the page from before own obstacles can't read a sheet on which one 
 
 ## What's only tested
 
-- All that's drawn and worded, including that the page shows the whole of each reason and of the advice. [REVIEWS.md](REVIEWS.md) has a known bug with right-to-left names.
+- All that's drawn and worded, including that the page shows the whole of each reason and of the advice.
+- That a name reads in its own direction and moves nothing. [name_order.py](test/name_order.py) looks at where each letter is drawn, on screen and on paper, with twelve sheets of odd names.
 - That each control waits to be pressed, passes the right option, obstacle or character, and makes no second change, and that the changed sheet is the one that's saved and shown.
 - Undo and Redo, reloading, a killed browser, sheets that an earlier version saved, renaming, full or damaged storage, printing, fitting a phone and keeping the focus in sight.
 - That the page gives the verdict the right absences, and that none opens or closes an option. The rule for options is never told who is absent.
@@ -128,6 +130,7 @@ A version of the page from before own obstacles can't read a sheet on which one 
 | rules/ | The rules and their claims, with no state or views. Start at party.stet. The search is in cover.stet, and the checks on a new obstacle in writing_in.stet |
 | desk.stet, roster.stet | The state: the sheet and its history, and the names and absences |
 | wording.stet | The reasons and other shared sentences |
+| direction.stet | `isolated`, which any typed name goes through before it's drawn |
 | views/ | Each part of the sheet, with its styles |
 | model/ | For tests only: the plain model, the steps of a session, and the checks that follow each |
 

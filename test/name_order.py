@@ -12,12 +12,19 @@ from tour import tour
 
 DANA, YOSSI, LAYLA, OMAR = "דנה", "יוסי", "ليلى", "عمر"
 
-# Gives an element's visible characters as they're written, and as they're drawn from the left.
+BLOCK_OF = """function block_of(element) {
+  return getComputedStyle(element).display == "inline" ? block_of(element.parentElement) : element;
+}"""
+
+# Gives a line's visible characters as they're written, and as they're drawn from the left.
 READ = r"""element => {
+  """ + BLOCK_OF + r"""
   const letters = [], range = new Range();
   const walker = document.createTreeWalker(element, NodeFilter.SHOW_TEXT);
   element.style.whiteSpace = "nowrap";
   while (walker.nextNode()) {
+    const parent = walker.currentNode.parentElement;
+    if (!parent.checkVisibility() || block_of(parent) != element) continue;
     for (const found of walker.currentNode.data.matchAll(/[\p{L}\p{N}\p{P}\p{S}]/gu)) {
       range.setStart(walker.currentNode, found.index);
       range.setEnd(walker.currentNode, found.index + found[0].length);
@@ -40,8 +47,7 @@ READ_ALONE = f"""(text, dir) => {{
 
 # Reads each line and each tooltip that has more than English in it.
 READ_PAGE = f"""() => {{
-  const is_inline = it => getComputedStyle(it).display == "inline";
-  const block_of = it => is_inline(it) ? block_of(it.parentElement) : it;
+  {BLOCK_OF}
   const is_foreign = text => /[^ -~“”’]/.test(text);
   const all = [...document.body.querySelectorAll("*")].filter(it => it.checkVisibility());
   const texts = all.flatMap(it => [...it.childNodes]).filter(it => it instanceof Text);
@@ -77,11 +83,14 @@ def odd_names(seed):
     return [name.strip() for name in names]
 
 
+def as_one_run(name):
+    return re.sub("[\u2029\x85\x1c]", " ", re.sub("[\u2066-\u2069]", "", name))
+
+
 def check_every_line(address, names):
     """From the left, a line is as written, except that each name is drawn as it would be alone."""
     with new_sheet(address) as tab:
-        on_one_line = (re.sub("[\u2029\x85\x1c]", " ", name) for name in names)
-        alone = dict(tab.call(READ_ALONE, name, "auto")[:2] for name in on_one_line)
+        alone = dict(tab.call(READ_ALONE, as_one_run(name), "auto")[:2] for name in names)
         any_name = re.compile("|".join(map(re.escape, sorted(alone, key=len, reverse=True))))
         seen = set()
         for sight in tour(tab, names[:5], names[5:]):

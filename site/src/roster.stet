@@ -3,7 +3,8 @@
 import json { Json }
 import storage
 import unicode
-import ./rules/names { told_apart }
+import ./direction { isolated }
+import ./rules/names { Names, number_of, told_apart }
 import ./rules/party { Seat, party_size }
 import ./wording
 
@@ -27,7 +28,14 @@ live plain_names = List.filled_by(party_size, seat => {
   if typed.is_empty() { "{stock_names[seat]}" } else { "{typed}" }
 })
 
-pub live names = told_apart(@plain_names)
+// These are for a screen reader's labels.
+pub live spoken_names = told_apart(@plain_names)
+
+// These are the same names, for drawing. A number follows its name whichever way that reads.
+pub live names: Names = List.filled_by(party_size, seat => {
+  name = isolated(@plain_names[seat])
+  if is_numbered(seat) { "{name} {number_of(seat)}" } else { name }
+})
 
 pub live absent = List
   .filled_by(party_size, seat => Seat(seat))
@@ -39,6 +47,6 @@ pub fn set_absent(seat: Seat, is_absent: Bool) {
   @saved.change(it => it.members[seat].is_absent = is_absent)
 }
 
-pub fn is_numbered(seat: Seat) -> Bool { @names[seat] != @plain_names[seat] }
+pub fn is_numbered(seat: Seat) -> Bool { @spoken_names[seat] != @plain_names[seat] }
 
 pub fn name_series(seats: [Seat]) -> Text { wording.series(seats.map(seat => @names[seat]), "and") }

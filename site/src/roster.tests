@@ -73,3 +73,15 @@ test "five absent namesakes with the widest name, facing every obstacle, fit the
   tab.resize(718, 1000)
   expect not tab.overflows_horizontally(css("html, header, p, .obstacle, .cover"))
 }
+
+test "right-to-left names are numbered by the same rule, and labels have just what was typed" {
+  tab = open_tab("/")
+  for at, name in ["דנה", "דנה", "דנה (1)"] { tab.type("Name of character {at + 1}", name) }
+  expect tab.texts(css(".number")) == ["(1)", "(2)", "(3)", "(4)", "(5)"]
+  for label in ["Droving for דנה (1)", "דנה (1): Copy to דנה (2)", "Mark דנה (2) absent"] {
+    tab.click(label)
+  }
+
+  expect tab.texts(css("#note-river"))
+    == ["\u{2068}דנה\u{2069} (1) and \u{2068}דנה\u{2069} (2) (absent)"]
+}

@@ -1,4 +1,5 @@
 // The sheet's sentences.
+import ./direction { isolated }
 import ./rules/copying { CopyStatus }
 import ./rules/guild { Calling, Obstacle, Skill }
 import ./rules/names { Names }
@@ -35,7 +36,11 @@ pub fn obstacle_series(obstacles: [Obstacle], conjunction: Str) -> Text {
 }
 
 fn in_full(obstacle: Obstacle) -> Text {
-  if obstacle is :own(own) { "“{own.name}”" } else { "the {obstacle.title().lower_ascii()}" }
+  if obstacle is :own(own) {
+    "“{isolated(own.name)}”"
+  } else {
+    "the {obstacle.title().lower_ascii()}"
+  }
 }
 
 fn in_brief(obstacle: Obstacle) -> Text {
@@ -60,7 +65,7 @@ const impossible_in_full = "The party can’t be completed as it stands, and thi
 
 fn shortage_in_brief(blamed: [Obstacle]) -> Text {
   match blamed {
-    [:own(one)] => "Leaves “{one.name}” short"
+    [:own(_)] => "Leaves {in_full(blamed[0])} short"
     [one] => "Leaves the {one.word()} short"
     [one, other] => "Leaves {in_brief(one)} or {in_brief(other)} short"
     else => "Leaves {in_brief(blamed[0])} or {blamed.size - 1} others short"

@@ -31,6 +31,7 @@ input {
   color: var(--pen);
   font-size: 1.35rem;
   font-style: italic;
+  text-align: left;
   text-overflow: ellipsis;
 }
 

@@ -22,12 +22,13 @@ pub view Characters() {
 view Column(seat: Seat) {
   live character = desk.sheet.party[seat]
 
-  <div class="character" id="character-{seat}" role="group" aria-label={roster.names[seat]}>
+  <div class="character" id="character-{seat}" role="group" aria-label={roster.spoken_names[seat]}>
     <header>
       <Arms calling={@character.calling}/>
       <input
         aria-label="Name of character {seat + 1}"
         placeholder={roster.stock_names[seat]}
+        dir="auto"
         maxlength="20"
         autocomplete="off"
         spellcheck="false"

@@ -9,7 +9,6 @@ import ../wording
 // The button is never `disabled`, since it would lose the focus when its own press turned it off.
 pub view CopyButton(seat: Seat) {
   live status = copy_status_of(desk.sheet.party, desk.sheet.ticked(), seat)
-  live label = wording.copy_label(@status, roster.names)
   live reason = wording.short_copy_reason(@status)
   live explanation = wording.full_copy_reason(@status, seat, roster.names)
 
@@ -20,12 +19,12 @@ pub view CopyButton(seat: Seat) {
   >
     <button
       aria-disabled={@status is not :open(_)}
-      aria-label="{roster.names[seat]}: {@label}"
+      aria-label="{roster.spoken_names[seat]}: {wording.copy_label(@status, roster.spoken_names)}"
       aria-describedby="note-{seat}-copy"
       data-tip={@explanation}
       on.click={press(seat, @status, @explanation)}
     >
-      {@label}
+      {wording.copy_label(@status, roster.names)}
     </button>
     <small id="note-{seat}-copy">{@reason else ""}</small>
   </div>

@@ -27,6 +27,7 @@ input {
   font-style: italic;
   font-weight: 400;
   letter-spacing: 0;
+  text-align: left;
 }
 
 [role="alert"] { min-height: 1.3em; color: var(--red-ink); font-weight: 700; line-height: 1.3; }

@@ -44,7 +44,13 @@ pub view ObstacleForm(edited: OwnObstacle?, on.close) {
       </header>
       <label>
         "Name"
-        <input id="own-name" autocomplete="off" aria-describedby="own-refusal" value={edit @name}/>
+        <input
+          id="own-name"
+          dir="auto"
+          autocomplete="off"
+          aria-describedby="own-refusal"
+          value={edit @name}
+        />
       </label>
       <p id="own-refusal" role="alert">
         if @refusal is some(why) { "{wording.refusal(why)}" }

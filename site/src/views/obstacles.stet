@@ -1,5 +1,6 @@
 import icons { Icon }
 import ../desk
+import ../direction { isolated }
 import ../roster
 import ../rules/attendance { who_handles }
 import ../rules/guild { Obstacle, OwnObstacle, most_own }
@@ -98,7 +99,7 @@ view ObstacleBox(obstacle: Obstacle) {
     on.click={desk.set_obstacle(obstacle, not @is_ticked)}
   >
     <TickBox is_ticked={@is_ticked}/>
-    <span class="title"><ObstacleIcon obstacle={obstacle}/>{obstacle.title()}</span>
+    <span class="title"><ObstacleIcon obstacle={obstacle}/>{isolated(obstacle.title())}</span>
     if @is_ticked {
       <span class="pips" id="pips-{obstacle.word()}">
         for hand in 0..2 {

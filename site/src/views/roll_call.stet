@@ -1,4 +1,5 @@
 import ../desk
+import ../direction { isolated }
 import ../roster
 import ../rules/attendance { Cover, covers_of }
 import ../rules/guild { Obstacle, Skill }
@@ -31,7 +32,7 @@ view Member(seat: Seat) {
   <button
     class="member plain"
     aria-pressed={@is_absent}
-    aria-label="Mark {roster.names[seat]} absent"
+    aria-label="Mark {roster.spoken_names[seat]} absent"
     on.click={roster.set_absent(seat, not @is_absent)}
   >
     <span class="portrait"><Arms calling={@character.calling}/></span>
@@ -85,7 +86,7 @@ view CoverCard(cover: Cover) {
     id="cover-{cover.obstacle.word()}"
   >
     <header>
-      <h3><ObstacleIcon obstacle={cover.obstacle}/>{cover.obstacle.title()}</h3>
+      <h3><ObstacleIcon obstacle={cover.obstacle}/>{isolated(cover.obstacle.title())}</h3>
       <span class="depth">{depth_of(cover.present.size)}</span>
     </header>
     <p>{sentence_for(cover)}</p>
