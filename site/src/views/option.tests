@@ -1,4 +1,4 @@
-import test_tabs { BrowserTab, css, open_tab, wait }
+import test_tabs { BrowserTab, css, open_tab, role, wait }
 import ../steps { add_own, chosen, note, open_options, pick, pick_two_lockpickers }
 
 with test_tabs
@@ -75,4 +75,26 @@ test "a skill lists an own obstacle after the guild's two, while that's ticked" 
   expect note(tab, "0-wayfinding") == "cliff, maze"
   expect tab.attribute("Quillcraft for Wren", "data-tip")
     == "Quillcraft handles the dead language, the wakeful sentry and “Old deed”."
+}
+
+test "the first click chooses an option that a neighbor's tooltip lies over" {
+  (skill, from, to, seat) = each(("Droving", "Tamsin", "Bram", 3), ("Ropework", "Wren", "Odo", 1))
+  tab = open_tab("/")
+  tab.resize(1400, 950)
+  (start, end) = (tab.bounding_box("{skill} for {from}"), tab.bounding_box("{skill} for {to}"))
+  tab.hover("{skill} for {from}")
+  wait(1s)
+  expect tab.bounding_box(role(:tooltip)).overlaps(end)
+
+  // The move is one jump, or takes 0.4 seconds.
+  moves = each(1, 8)
+  for move in 1..=moves {
+    x = start.x + (end.x - start.x) * F64(move) / F64(moves) + end.width / 2.0
+    tab.point_at(css("html"), x, end.y + end.height / 2.0)
+    if moves > 1 { wait(50ms) }
+  }
+
+  tab.pointer_down()
+  tab.pointer_up()
+  expect chosen(tab) == List.filled_by(5, at => if at == seat { "{skill}" } else { "" })
 }
