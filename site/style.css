@@ -46,6 +46,9 @@ h2, h3, p { margin: 0; }
 .toasts { --toasts-inset: 1rem 1rem auto auto; }
 .toast, .floating-panel { overflow-wrap: anywhere; }
 
+/* A tooltip lies over other controls, and a click there is meant for them. */
+.floating-panel { pointer-events: none; }
+
 /* Each part of the form has a numbered heading, with a line of instructions. */
 .part-heading {
   display: flex;
