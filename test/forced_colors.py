@@ -5,6 +5,7 @@ A page test can't force colors, so this has Chromium do it, and looks at the pix
 """
 from browser import new_sheet, serve_site, skip_without_chromium
 from controls import copy_button, member, option
+from tour import tour
 
 # This is WCAG's least contrast for text.
 PLAIN = 4.5
@@ -28,6 +29,44 @@ DECODE = """async png => {
     Array.from({ length: width }, (_, x) => +luminance(4 * (y * width + x)).toFixed(3)));
 }"""
 
+# A class that comes or goes on an element is how the page shows a state.
+WATCH_FOR_STATES = """() => {
+  window.states = new Set();
+  new MutationObserver(changes => {
+    for (const { target, oldValue } of changes) {
+      const before = new Set(oldValue?.split(" "));
+      for (const state of before.symmetricDifference(new Set(target.classList))) states.add(state);
+    }
+  }).observe(document.body, { subtree: true, attributeFilter: ["class"], attributeOldValue: true });
+}"""
+
+# Lists each thing that draws words or lines, and each state that's shown, with a selector for it.
+# Things are of one kind if they, and all that they're in, have the same tags, classes and states.
+LIST_MARKS = """() => {
+  const up = it => it == document.body ? [] : [...up(it.parentElement), it];
+  const place = it => `:nth-child(${[...it.parentElement.children].indexOf(it) + 1})`;
+  const sort = it => [it.tagName, ...it.classList, it.ariaChecked, it.ariaPressed, it.disabled];
+  const has_words = it => [...it.childNodes].some(it => it instanceof Text && it.data.trim());
+  const top = document.querySelector("dialog") ?? document.body;
+  return [...top.querySelectorAll("*")].filter(it => it.checkVisibility()).flatMap(it => {
+    const selector = ["body", ...up(it).map(place)].join(" > ");
+    const kind = its => its.map(it => sort(it).filter(Boolean).join(".")).join(" ");
+    const is_drawn = has_words(it) || it.matches("svg, .tick-box *, .pip, input");
+    const shown = [...it.classList].filter(name => states.has(name));
+    return [
+      ...(is_drawn ? [[kind(up(it).slice(-3)), selector, null]] : []),
+      ...shown.map(state => [`${state} on ${kind([it])}`, selector, state]),
+    ];
+  });
+}"""
+
+# Takes away a state, or else the whole element. A second call puts it back.
+TOGGLE = """(selector, state) => {
+  const element = document.querySelector(selector);
+  if (state) element.classList.toggle(state);
+  else element.style.visibility = element.style.visibility ? "" : "hidden";
+}"""
+
 
 def set_theme(tab, theme):
     features = {"prefers-reduced-motion": "reduce"}
@@ -37,10 +76,11 @@ def set_theme(tab, theme):
         "Emulation.setEmulatedMedia",
         features=[{"name": name, "value": value} for name, value in features.items()],
     )
+    tab.expect('matchMedia("(forced-colors: active)").matches', theme is not None)
+    tab.call("async () => { for (const _ of [1, 2]) await new Promise(requestAnimationFrame) }")
 
 
-def picture(tab, selector):
-    clip = tab.call(BRING_INTO_SIGHT, selector)
+def picture(tab, clip):
     return tab.call(DECODE, tab.send("Page.captureScreenshot", clip=clip)["data"])
 
 
@@ -48,10 +88,14 @@ def contrast(one, other):
     return (max(one, other) + 0.05) / (min(one, other) + 0.05)
 
 
-def ink_of(tab, theme, selector):
+def ink_in(rows, theme):
     """Whether each pixel stands out from the theme's background."""
     background = {"light": 1, "dark": 0}[theme]
-    return [[contrast(it, background) >= PLAIN for it in row] for row in picture(tab, selector)]
+    return [[contrast(it, background) >= PLAIN for it in row] for row in rows]
+
+
+def ink_of(tab, theme, selector):
+    return ink_in(picture(tab, tab.call(BRING_INTO_SIGHT, selector)), theme)
 
 
 def is_struck_out(tab, theme, selector):
@@ -98,12 +142,49 @@ def check_closed_copy(address, theme):
         tab.expect(lines, ["Copy to Bram", "Leaves the door short"])
 
 
+def without_and_with(tab, selector, state):
+    """The mark's own picture is second, since until it's redrawn it may keep a color that it had."""
+    clip = tab.call(BRING_INTO_SIGHT, selector)
+    for _ in range(2):
+        tab.call(TOGGLE, selector, state)
+        yield picture(tab, clip)
+
+
+def is_lost(tab, theme, selector, state):
+    """Whether a mark shows in the usual colors, but adds no ink to speak of in the theme."""
+    bare, marked = (ink_in(rows, theme) for rows in without_and_with(tab, selector, state))
+    if sum(map(sum, marked)) - sum(map(sum, bare)) >= 4:
+        return False
+
+    set_theme(tab, None)
+    bare, marked = without_and_with(tab, selector, state)
+    set_theme(tab, theme)
+    return marked != bare
+
+
+def check_every_mark(address, theme):
+    with new_sheet(address) as tab:
+        set_theme(tab, theme)
+        tab.call(WATCH_FOR_STATES)
+        seen, faint = set(), []
+        for _ in tour(tab):
+            for kind, selector, state in tab.call(LIST_MARKS):
+                if kind not in seen and is_lost(tab, theme, selector, state):
+                    faint.append(kind)
+                seen.add(kind)
+
+        assert not faint, f"{theme}: these are hard to see:\n" + "\n".join(faint)
+        for state in ["closed", "for-the-party", "circled", "blamed", "one-too-many", "filled"]:
+            assert any(kind.startswith(f"{state} on ") for kind in seen), state
+
+
 def main():
     skip_without_chromium()
     address = serve_site()
     for theme in ["light", "dark"]:
         check_lockpickers(address, theme)
         check_closed_copy(address, theme)
+        check_every_mark(address, theme)
 
 
 main()

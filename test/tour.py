@@ -17,8 +17,10 @@ def tour(tab, names=(), obstacles=("Toll bridge", "Vault lock", "Old wall")):
 
     for seat, name in enumerate(names):
         tab.type(name_box(seat), name)
-    for name in obstacles[:2]:
-        write_in(tab, name, "lockpicking")
+    for name, skill in zip(obstacles, ["lockpicking", "lockpicking", "wallbreaking"]):
+        write_in(tab, name, skill)
+    last_obstacle = ".obstacles li:last-child .obstacle"
+    tab.press(last_obstacle)
 
     tab.press(".own-tools button", "#own-lockpicking", "dialog .primary")
     yield sight("the form, with a mistake", "#own-refusal:not(:empty)")
@@ -38,5 +40,5 @@ def tour(tab, names=(), obstacles=("Toll bridge", "Vault lock", "Old wall")):
     yield sight("a ready party with two absent", ".clerk.ready")
     tab.press(member(4))
     yield sight("a short-handed party", ".clerk.short-handed")
-    write_in(tab, obstacles[2], "wallbreaking")
+    tab.press(last_obstacle)
     yield sight("an impossible party", ".circled")
