@@ -71,6 +71,10 @@ h3 {
   .printed-name { display: none; }
 }
 
+@media (forced-colors: active) {
+  input:not(:focus)::placeholder { color: FieldText; }
+}
+
 @media print {
   .character { display: grid; grid-row: span 5; grid-template: subgrid / minmax(0, 1fr); }
   .character > header { flex-wrap: wrap; align-content: start; }

@@ -71,6 +71,13 @@ button:disabled { opacity: 0.4; }
   .fill { margin-inline-start: auto; }
 }
 
+@media (forced-colors: active) {
+  .clerk.short-handed { border-top: 6px dashed; }
+  .clerk.impossible { border-top: 6px solid; }
+  .ready .seal { border: 3px solid; }
+  button:disabled { border: 1px dashed; color: GrayText; opacity: 1; }
+}
+
 @media print {
   .clerk, .clerk.ready, .clerk.short-handed, .clerk.impossible { position: static; max-height: none; background: none; box-shadow: none; }
   strong, p { color: var(--ink); }

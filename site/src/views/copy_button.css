@@ -26,6 +26,10 @@ small:empty { display: none; }
   button { min-height: 2.75rem; }
 }
 
+@media (forced-colors: active) {
+  .for-the-party small { font-weight: 700; }
+}
+
 @media print {
   .copy { display: none; }
 }

@@ -43,3 +43,9 @@
 }
 
 @keyframes thump { from { scale: 2.2; opacity: 0; } }
+
+@media (forced-colors: active) {
+  .tick-box rect { stroke-dasharray: var(--box-dashes, none); opacity: 1; }
+  .tick-box path { stroke: currentColor; }
+  .shield path { fill: none; stroke: currentColor; stroke-width: 4; }
+}

@@ -60,6 +60,12 @@ small { grid-column: 2 / -1; overflow-wrap: anywhere; color: var(--faded-ink); f
   .obstacle { height: 100%; align-content: start; }
 }
 
+@media (forced-colors: active) {
+  .pip.filled { border-color: currentColor; background: ButtonText; }
+  .one-too-many small { font-weight: 700; }
+  .obstacle.blamed { border: 4px solid; border-radius: 0.9rem; }
+}
+
 @media print {
   .rule, .pips, .own-tools, .add, li:has([aria-checked="false"]) { display: none; }
 }

@@ -50,6 +50,14 @@ b { color: var(--green-ink); font-weight: 700; }
 .for-the-party, .for-the-party:hover { background: #9c2a1c12; }
 .for-the-party, .for-the-party small { color: var(--red-ink); }
 
+@media (forced-colors: active) {
+  .closed { --box-dashes: 2; }
+  .closed .title { text-decoration: line-through; }
+  .for-the-party small { font-weight: 700; }
+  .circled { position: relative; }
+  .circled::after { content: ""; position: absolute; inset: 0; border: 3px solid; border-radius: inherit; }
+}
+
 /* The printed sheet is for the table, so it has only what was chosen. */
 @media print {
   .option:not(.chosen) { display: none; }

@@ -60,6 +60,14 @@ h3 { display: flex; align-items: center; gap: 0.4rem; font-size: 1.03rem; }
   small, .mark { font-size: 0.72rem; }
 }
 
+@media (forced-colors: active) {
+  .member[aria-pressed="true"] { forced-color-adjust: auto; }
+  .member[aria-pressed="true"] :is(.portrait, .who) { filter: none; opacity: 1; }
+  .stranded { font-weight: 700; }
+  .cover.thin { border: 3px dashed; }
+  .cover.bare { border: 3px solid; }
+}
+
 @media print {
   .members, .part-heading p { display: none; }
   .cover { break-inside: avoid; }
