@@ -32,6 +32,9 @@ def tour(tab, names=(), obstacles=("Toll bridge", "Vault lock", "Old wall")):
     tab.press(copy_button(0), copy_button(0))
     yield sight("options and copies that are closed", ".copy.for-the-party")
     tab.press(copy_button(0))
+
+    # A toast stays for as long as it has the focus.
+    tab.call('() => document.querySelector(".toast button").focus()')
     yield sight("a closed copy's whole reason", ".toast")
     tab.press(".toast button")
 
