@@ -39,6 +39,7 @@ Where the brief is silent, the page decides like this:
 - A closed copy's button is off and struck out, but still says "Copy to Odo". Its reason is under it, as an option's is, and pointing at it or pressing it gives more. While the party is impossible, every copy is closed.
 - A click goes through a tooltip, to whatever is under it. So the pointer can't rest on a tooltip, or select its words.
 - In a high-contrast theme, every mark is in the theme's colors. A closed option is struck out, and its box is dashed. Red warnings are bold, a blamed obstacle is ringed like a choice to untick, and an amber or red card or note has a thick edge, dashed for amber.
+- Text grows in step with the browser's font size, on the handout too. The sheet then takes the layout of a narrower window, so at 24 px the characters are one under another until the window is 1,488 px wide. A clerk's note that's too long for its room scrolls, with its buttons at the end.
 - A screen reader hears the owner's name first, as in "Wren: Copy to Odo".
 - Several people can be absent at once. An absence never opens or closes an option.
 - A ready party is **short-handed** while a ticked obstacle has nobody present to handle it. The clerk's note then turns amber, and names everyone absent and every such obstacle, in the sheet's order. If every ticked obstacle still has someone, it stays green and names the absent. With no obstacle ticked, or a party that isn't ready, it doesn't mention absences.
@@ -119,6 +120,7 @@ A version of the page from before own obstacles can't read a sheet on which one 
 - That a name reads in its own direction and moves nothing. [name_order.py](test/name_order.py) looks at where each letter is drawn, on screen and on paper, with twelve sheets of odd names.
 - That a tooltip never takes a click, in [tooltips.py](test/tooltips.py).
 - That a high-contrast theme loses no mark. [forced_colors.py](test/forced_colors.py) looks at the pixels, in Chromium's light and dark themes. It hasn't been tried on Windows.
+- That text grows with the font size and still fits. [font_size.py](test/font_size.py) tries 20 and 24 px, in windows from 320 to 1,920 px wide.
 - That each control waits to be pressed, passes the right option, obstacle or character, and makes no second change, and that the changed sheet is the one that's saved and shown.
 - Undo and Redo, reloading, a killed browser, sheets that an earlier version saved, renaming, full or damaged storage, printing, fitting a phone and keeping the focus in sight.
 - That the page gives the verdict the right absences, and that none opens or closes an option. The rule for options is never told who is absent.

@@ -2,11 +2,14 @@
 
 @palette { color: #8f2a1e; gray: warm }
 
+/* Sizes are in rem, to follow the browser's font size. But a rule that makes text smaller on a phone
+   gives the window's width in px, or a larger font would turn it on and undo the growth. */
+
 /* The page is a sheet of paper on a green table, in the dark too. */
 :root {
   --font-sans: "Iowan Old Style", "Palatino Linotype", Palatino, "Liberation Serif", Georgia, serif;
   --font-heading: var(--font-sans);
-  --font-size: 16px;
+  --font-size: 1rem;
   --radius: 3px;
 
   --table: #1b2e28;

@@ -21,7 +21,9 @@
 }
 
 hgroup { display: block; flex: 1 1 14rem; }
-h1 { font-size: clamp(1.5rem, 4vw, 2.2rem); line-height: 1.1; letter-spacing: 0; }
+
+/* The window's width doesn't follow the font size, so the title adds what the font has gained. */
+h1 { font-size: clamp(1.5rem, 4vw + 2 * (1rem - 16px), 2.2rem); line-height: 1.1; letter-spacing: 0; }
 hgroup p { margin: 0; color: var(--faded-ink); font-style: italic; line-height: 1.35; }
 
 hgroup .guild {
@@ -33,7 +35,7 @@ hgroup .guild {
   text-transform: uppercase;
 }
 
-nav { display: flex; align-items: center; gap: 1.2rem; }
+nav { display: flex; flex-wrap: wrap; align-items: center; gap: 0.4rem 1.2rem; }
 nav button { border: 1px solid var(--rule); background: var(--paper-light); }
 nav a { color: var(--red-ink); }
 
@@ -54,6 +56,9 @@ nav a { color: var(--red-ink); }
   .sheet { --margin: 0.75rem; width: 100%; margin: 0; padding-top: 1rem; }
   .sheet::before { content: none; }
   .masthead img { width: 3rem; }
+}
+
+@media (width < 640px) {
   hgroup .guild { font-size: 0.62rem; letter-spacing: 0.06em; }
 }
 

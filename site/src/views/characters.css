@@ -61,7 +61,7 @@ h3 {
 @media screen and (width < 62rem) {
   .characters { grid-template-columns: minmax(0, 1fr); gap: 1rem; border: 0; }
   .character { border-width: 1px; }
-  .options { grid-template-columns: repeat(auto-fill, minmax(min(12rem, 45%), 1fr)); grid-auto-rows: minmax(2.75rem, auto); }
+  .options { grid-template-columns: repeat(auto-fill, minmax(clamp(8.5rem, 45%, 12rem), 1fr)); grid-auto-rows: minmax(2.75rem, auto); }
 }
 
 /* A field cuts a long name short, and on paper there's no way to see the rest. */

@@ -65,10 +65,13 @@ button:disabled { opacity: 0.4; }
 
 @media (width < 40rem) {
   .seal { display: none; }
-  strong { font-size: 0.98rem; }
-  p { font-size: 0.86rem; }
   .tools { width: 100%; }
   .fill { margin-inline-start: auto; }
+}
+
+@media (width < 640px) {
+  strong { font-size: 0.98rem; }
+  p { font-size: 0.86rem; }
 }
 
 @media (forced-colors: active) {

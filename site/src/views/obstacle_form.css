@@ -31,7 +31,7 @@ input {
 }
 
 [role="alert"] { min-height: 1.3em; color: var(--red-ink); font-weight: 700; line-height: 1.3; }
-fieldset { display: grid; grid-template-columns: repeat(2, minmax(0, 1fr)); gap: 0; margin: 0; padding: 0; border: 0; }
+fieldset { display: grid; grid-template-columns: repeat(auto-fit, minmax(max(7.5rem, 40%), 1fr)); gap: 0; margin: 0; padding: 0; border: 0; }
 
 .skill {
   display: flex;

@@ -56,7 +56,7 @@ small { grid-column: 2 / -1; overflow-wrap: anywhere; color: var(--faded-ink); f
 .pip.filled { border: 1px solid var(--green-ink); background: var(--green-ink); }
 
 @media (width < 79rem) {
-  ul { display: grid; grid-template-columns: repeat(auto-fill, minmax(13.5rem, 1fr)); column-gap: 0.5rem; }
+  ul { display: grid; grid-template-columns: repeat(auto-fill, minmax(min(13.5rem, 100%), 1fr)); column-gap: 0.5rem; }
   .obstacle { height: 100%; align-content: start; }
 }
 

@@ -8,15 +8,16 @@
   border-radius: 0;
   color: var(--ink);
   line-height: 1.15;
+  overflow-wrap: anywhere;
   text-align: start;
   cursor: pointer;
   transition: color 0.3s, background-color 0.2s;
 }
 
-/* The line through a closed option is a background, so that it can be drawn from left to right. */
+/* The line through a closed option is a background, so that it can be drawn from left to right.
+   The title is inline, so that if it wraps, each line gets one. */
 .title {
-  justify-self: start;
-  background: linear-gradient(currentColor, currentColor) no-repeat 0 58% / 0 1px;
+  background: linear-gradient(currentColor, currentColor) no-repeat 0 63% / 0 1px;
   transition: background-size 0.35s ease-out;
 }
 
@@ -25,7 +26,6 @@ small {
   grid-column: 2;
   color: var(--faded-ink);
   font: italic 0.77rem / 1.15 "Times New Roman", "Liberation Serif", serif;
-  overflow-wrap: anywhere;
 }
 
 /* One line keeps the columns' rows level. The padding is for the lean of the last letter. */

@@ -46,7 +46,7 @@ pub view Option(seat: Seat, choice: Choice) {
     on.click={press(seat, choice, @status, @explanation)}
   >
     <TickBox is_ticked={@status is :chosen}/>
-    <span class="title">{@title}</span>
+    <span><span class="title">{@title}</span></span>
     <small id={@note_id}>
       match (@status, choice) {
         (:closed(reason), _) => "{wording.short_reason(reason, choice)}"

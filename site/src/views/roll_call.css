@@ -1,4 +1,4 @@
-.members { display: grid; grid-template-columns: repeat(5, minmax(0, 1fr)); gap: 0.6rem; margin-top: 0.8rem; }
+.members { display: grid; grid-template-columns: repeat(auto-fit, minmax(6.2rem, 1fr)); gap: 0.6rem; margin-top: 0.8rem; }
 
 .member {
   --arms-size: 1.8rem;
@@ -53,8 +53,9 @@ h3 { display: flex; align-items: center; gap: 0.4rem; font-size: 1.03rem; }
 .hand i { color: var(--pen); }
 .hand s { color: var(--faded-ink); font-style: italic; }
 
-@media screen and (width < 40rem) {
-  .members { gap: 0.25rem; }
+@media screen and (width < 640px) {
+  /* Five just fit the narrowest phone at the usual font size. A larger one gets wider cards, which wrap. */
+  .members { grid-template-columns: repeat(auto-fit, minmax(calc(3.25rem + 4 * max(0px, 1rem - 16px)), 1fr)); gap: 0.25rem; }
   .member { --arms-size: 1.15rem; --stamp-size: 0.55rem; grid-template-rows: auto 1fr auto; padding-inline: 0.1rem; }
   .name { font-size: 1rem; }
   small, .mark { font-size: 0.72rem; }
