@@ -38,6 +38,23 @@ test "what an earlier version saved is still there, and later changes build on i
   expect chosen(tab) == ["", "", "", "", ""]
 }
 
+test "a sheet that was saved with a nameless obstacle opens whole, and that can be given a name" {
+  nameless = `{"id":7,"name":"\u200b","skills":["ropework"]}`
+  tab = open_tab("/")
+  text = only_odo.replace(`["door"]`, `["door",{"own":` + nameless + `}],"own":[` + nameless + `]`)
+  tab.store(:unsent, "sheet", text)
+  tab.reload()
+  pick(tab, "Bram", ["Ropework"])
+  tab.reload()
+  expect chosen(tab) == ["", "Ropework", "", "Ropework", ""] and tab.count(css(".toast")) == 0
+  expect tab.texts(css("#note-own-7")) == ["Odo and Bram"]
+
+  tab.click(css(".own-tools button", text: "Edit"))
+  tab.type("Name", "Moat")
+  tab.click("Save")
+  expect tab.is_checked("Moat")
+}
+
 test "filling in and erasing the party are each one step to undo" {
   tab = open_tab("/")
   expect tab.is_disabled("Undo") and tab.is_disabled("Erase party")

@@ -85,3 +85,23 @@ test "right-to-left names are numbered by the same rule, and labels have just wh
   expect tab.texts(css("#note-river"))
     == ["\u{2068}דנה\u{2069} (1) and \u{2068}דנה\u{2069} (2) (absent)"]
 }
+
+test "a character whose name has nothing visible in it goes by the stock name" {
+  tab = open_tab("/")
+  tab.type("Name of character 1", "\u{200b}")
+  tab.click(css("[aria-describedby=note-0-lockpicking]"))
+  expect tab.texts(css("#note-door")) == ["Only Wren"]
+  expect tab.texts(css(".member .name")) == stock_names
+
+  // The box shows the stock name only while it's empty.
+  expect tab.value("Name of character 1") == ""
+  tab.reload()
+  expect tab.value("Name of character 1") == ""
+}
+
+test "a name may be typed with an invisible character first" {
+  tab = open_tab("/")
+  tab.type("Name of character 1", "\u{200e} Meg")
+  tab.click("Sealed door")
+  expect tab.value("Name of character 1") == "\u{200e} Meg"
+}

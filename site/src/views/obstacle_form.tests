@@ -106,3 +106,17 @@ test "six is the most, even if the sixth came from another tab" {
   other.click("Add")
   expect tab.count(css("dialog")) == 0 and other.texts(message) == [full] and listed(tab).size == 16
 }
+
+test "a name with nothing visible in it counts as empty" {
+  tab = open_tab("/")
+  tab.click("Add an obstacle")
+  tab.click("Ropework")
+  tab.type("Name", each("\u{200b}", "\u{2060}", "\u{200f}", " \u{200b}\u{200d} "))
+  tab.click("Add")
+  expect tab.texts(message) == ["Give the obstacle a name."] and listed(tab).size == 10
+
+  // This emoji has a joiner inside it.
+  tab.type("Name", "👩\u{200d}🚀")
+  tab.click("Add")
+  expect listed(tab)[10..] == ["\u{2068}👩\u{200d}🚀\u{2069}: Ropework"]
+}
