@@ -2,9 +2,8 @@
 // or closes an option.
 import json { Json }
 import storage
-import unicode
 import ./direction { isolated }
-import ./rules/names { Names, number_of, told_apart }
+import ./rules/names { Names, name_or_stock, number_of, told_apart }
 import ./rules/party { Seat, party_size }
 import ./wording
 
@@ -23,10 +22,8 @@ pub live is_unreadable =
 
 pub live typed_names: List<Text> = @saved.value.members.map(member => member.name)
 
-live plain_names = List.filled_by(party_size, seat => {
-  typed = unicode.trim(@typed_names[seat])
-  if typed.is_empty() { "{stock_names[seat]}" } else { "{typed}" }
-})
+live plain_names =
+  List.filled_by(party_size, seat => name_or_stock(@typed_names[seat], stock_names[seat]))
 
 // These are for a screen reader's labels.
 pub live spoken_names = told_apart(@plain_names)

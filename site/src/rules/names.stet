@@ -1,7 +1,20 @@
 // The names that the characters go by.
+import unicode
 import ./party { Seat, party_size }
+import ./visible { has_something_visible }
 
 pub type Names = List<Text> where it.size == party_size
+
+// What a character is called, given what's in its name box.
+pub fn name_or_stock(typed: Str, stock: Str) -> Text {
+  // Nobody is left nameless, and no name that can be seen is thrown away.
+  claim if has_something_visible(stock) { has_something_visible(result) }
+  claim if has_something_visible(unicode.trim(typed)) { result == unicode.trim(typed) }
+  claim result == unicode.trim(typed) or result == stock
+
+  name = unicode.trim(typed)
+  if name.is_empty() { stock } else { name }
+}
 
 pub fn number_of(seat: Seat) -> Text { "({seat + 1})" }
 

@@ -1,6 +1,7 @@
 // The checks on an obstacle that the game master writes in.
 import unicode
 import ./guild { Obstacle, OwnObstacle, Skill, most_skills }
+import ./visible { has_something_visible }
 
 pub const longest_name = 30
 
@@ -16,6 +17,9 @@ pub fn written_in(id: Int, typed: Str, ticked: [Skill], others: [Obstacle]) -> O
 
   claim succeeds == is_acceptable(typed, ticked, others)
 
+  // No obstacle is written in that would be a nameless row.
+  claim if succeeds { has_something_visible(result.name) }
+
   name = unicode.trim(typed)
   skills = Skill.all.filter(skill => ticked.has(skill))
   if name.is_empty() { fail Refusal.no_name }
@@ -27,7 +31,7 @@ pub fn written_in(id: Int, typed: Str, ticked: [Skill], others: [Obstacle]) -> O
 
 pub spec fn is_acceptable(typed: Str, ticked: [Skill], others: [Obstacle]) -> Bool {
   name = unicode.trim(typed)
-  not name.is_empty()
+  has_something_visible(name)
     and unicode.grapheme_count(name) <= 30
     and (every other in others { not are_alike(other.title(), name) })
     and 1 <= Skill.all.count(skill => ticked.has(skill)) <= 3
