@@ -44,6 +44,8 @@ Where the brief is silent, the page decides like this:
 - Several people can be absent at once. An absence never opens or closes an option.
 - A ready party is **short-handed** while a ticked obstacle has nobody present to handle it. The clerk's note then turns amber, and names everyone absent and every such obstacle, in the sheet's order. If every ticked obstacle still has someone, it stays green and names the absent. With no obstacle ticked, or a party that isn't ready, it doesn't mention absences.
 - Characters whose names are exactly the same after trimming, stock names included, go by their columns' numbers everywhere: "Odo (1)" and "Odo (2)". If that would still leave two the same, all five do. Numbers aren't saved. Names that only look alike, such as two that differ by a capital or by a doubled space inside, aren't numbered.
+- A name with nothing visible in it counts as empty: an obstacle is refused, and a character goes by the stock name, which shows once you leave the box. **Invisible** means spaces, control characters and Unicode's "default ignorable" ones, such as zero-width spaces, joiners and direction marks. Anything else counts as visible, even if it's drawn blank, as the empty Braille cell U+2800 is. A name with anything visible keeps its invisible characters, apart from the trimming.
+- A nameless obstacle that was already saved stays as it is, and needs a name if you edit it.
 - A name that you typed, a character's or an obstacle's, reads in the direction of its first letter, and moves nothing around it. "(absent)" and a namesake's number follow it on the right, whatever the alphabet.
 - An obstacle's name is counted in characters as a reader sees them, so an accented letter or an emoji is one. Names that differ only in how an accent was typed are the same name, and ones that differ by a doubled space inside aren't.
 - An obstacle's skills are given in the sheet's order. An edit keeps the obstacle's turn in the order ticked, as well as its place, and one that changes nothing gives Undo no step.
@@ -96,6 +98,7 @@ These hold for every sheet, with your own obstacles counted like the guild's. Th
 
 - In a ready party, whichever one character is missing, someone else handles each ticked obstacle.
 - The roll call has each ticked obstacle once, with exactly those who handle it, split into present and absent, and nobody counted twice. Picking out from that which obstacles rest on one person is only tested.
+- A character goes by what was typed, trimmed, if any of that is visible, and otherwise by the stock name. No obstacle is added or edited without something visible in its name. Which characters are invisible is only tested.
 - No two characters go by exactly the same name, though two names may look alike. Namesakes always get their columns' numbers, no name changes in any other way, and five different names are left alone. When the other characters are numbered too is only tested.
 
 Working out the options, the verdict, the advice and the roll call always ends, and so do ticking, unticking, copying and filling in. None can crash, unless memory or the stack runs out. How long they take isn't proved.
@@ -110,7 +113,7 @@ The proofs rest on the guild's tables, and on the definitions of "ready" and of 
 
 ## What's checked at run time
 
-A saved sheet is checked whenever it's read. It has to have five characters who keep the guild's rules, no obstacle twice, and at most six of your own, each with a name and one to three skills. Their names' length and uniqueness are checked only as they're entered. The saved names and absences have to be for five people. Each new obstacle gets a random id, which is checked to differ from the others'.
+A saved sheet is checked whenever it's read. It has to have five characters who keep the guild's rules, no obstacle twice, and at most six of your own, each with a name and one to three skills. Their names' length, uniqueness and visibility are checked only as they're entered. The saved names and absences have to be for five people. Each new obstacle gets a random id, which is checked to differ from the others'.
 
 A version of the page from before own obstacles can't read a sheet on which one is ticked, and drops unticked ones when it saves.
 

@@ -147,7 +147,7 @@ pub fn Paper.hands_for(self, obstacle: Obstacle) -> List<Int> {
 
 // What the characters go by, given what's in their name boxes.
 pub fn names_for(typed: [Text]) -> List<Text> {
-  bare = List.filled_by(5, at => if typed[at].is_blank() {
+  bare = List.filled_by(5, at => if typed[at].replace("\u{200b}", "").is_blank() {
     "{stock_names[at]}"
   } else {
     "{typed[at].trim()}"

@@ -13,7 +13,7 @@ pub fn name_or_stock(typed: Str, stock: Str) -> Text {
   claim result == unicode.trim(typed) or result == stock
 
   name = unicode.trim(typed)
-  if name.is_empty() { stock } else { name }
+  if has_something_visible(name) { name } else { stock }
 }
 
 pub fn number_of(seat: Seat) -> Text { "({seat + 1})" }

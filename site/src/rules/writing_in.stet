@@ -22,7 +22,7 @@ pub fn written_in(id: Int, typed: Str, ticked: [Skill], others: [Obstacle]) -> O
 
   name = unicode.trim(typed)
   skills = Skill.all.filter(skill => ticked.has(skill))
-  if name.is_empty() { fail Refusal.no_name }
+  if not has_something_visible(name) { fail Refusal.no_name }
   if unicode.grapheme_count(name) > longest_name { fail Refusal.name_is_long }
   if others.any(other => are_alike(other.title(), name)) { fail Refusal.name_is_taken }
   if not 1 <= skills.size <= most_skills { fail Refusal.skill_count }

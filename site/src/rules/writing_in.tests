@@ -9,7 +9,7 @@ expect entered("\u{a0}Toll  Bridge ", [:wayfinding, :quillcraft])
   == OwnObstacle { id: 1, name: "Toll  Bridge", skills: [:quillcraft, :wayfinding] }
 
 test "the first mistake is the one that's reported" {
-  expect entered(each("", "   ", "\u{3000}"), []) fails Refusal.no_name
+  expect entered(each("", "   ", "\u{3000}", "\u{200b}".repeat(31)), []) fails Refusal.no_name
   expect entered("a".repeat(31), []) fails Refusal.name_is_long
   expect entered(each("sealed DOOR", " éCLUSE", "E\u{301}cluse"), []) fails Refusal.name_is_taken
   expect entered("Moat", Skill.all[..each(0, 4)]) fails Refusal.skill_count

@@ -3,6 +3,7 @@ import ../roster
 import ../rules/guild { Calling, Skill }
 import ../rules/names { number_of }
 import ../rules/party { Seat, party_size }
+import ../rules/visible { has_something_visible }
 import ./copy_button { CopyButton }
 import ./marks { AbsentStamp, Arms }
 import ./option { Option }
@@ -20,7 +21,12 @@ pub view Characters() {
 }
 
 view Column(seat: Seat) {
+  var is_typing = false
   live character = desk.sheet.party[seat]
+
+  // The stock name shows only in an empty box. But a name may start with a space as it's typed.
+  live typed = roster.typed_names[seat]
+  live in_box: Text = if @is_typing or has_something_visible(@typed) { @typed } else { "" }
 
   <div class="character" id="character-{seat}" role="group" aria-label={roster.spoken_names[seat]}>
     <header>
@@ -32,8 +38,12 @@ view Column(seat: Seat) {
         maxlength="20"
         autocomplete="off"
         spellcheck="false"
-        value={roster.typed_names[seat]}
-        on.input={roster.rename(seat, value)}
+        value={@in_box}
+        on.input={
+          @is_typing = true
+          roster.rename(seat, value)
+        }
+        on.blur={@is_typing = false}
       />
       <p class="printed-name">{roster.names[seat]}</p>
       if roster.is_numbered(seat) or roster.absent.has(seat) {
