@@ -7,7 +7,7 @@ A guild's registration sheet, for a game master who needs five characters who ca
 3. Or stop at any point, and press **Fill in the blanks**.
 4. In the roll call, mark someone absent to see who covers for them and what rests on one person.
 
-You can rename the characters, undo a change to the obstacles or the party, and print a handout. The sheet is saved in your browser, and outlasts a crash. There's no server.
+You can rename the characters, undo a change to the obstacles or the party, and print a handout. The sheet is saved in your browser, and outlasts a crash. The page needs no server of its own, but has to be served at the top of a web site.
 
 The page is written in Stet, whose pages are experimental. It has been tried only in Chromium. These need Node 22.15 or later, and some tests need Chromium. The scripts in test/ need Python too.
 
@@ -43,18 +43,18 @@ Where the brief is silent, the page decides like this:
 - A screen reader hears the owner's name first, as in "Wren: Copy to Odo".
 - Several people can be absent at once. An absence never opens or closes an option.
 - A ready party is **short-handed** while a ticked obstacle has nobody present to handle it. The clerk's note then turns amber, and names everyone absent and every such obstacle, in the sheet's order. If every ticked obstacle still has someone, it stays green and names the absent. With no obstacle ticked, or a party that isn't ready, it doesn't mention absences.
-- Characters whose names are exactly the same after trimming, stock names included, go by their columns' numbers everywhere: "Odo (1)" and "Odo (2)". If that would still leave two the same, all five do. Numbers aren't saved. Names that only look alike, such as two that differ by a capital or by a doubled space inside, aren't numbered.
+- Characters whose names are exactly the same after trimming, stock names included, go by their columns' numbers everywhere: "Odo (1)" and "Odo (2)". If that would still leave two the same, all five do. Numbers aren't saved.
 - A name with nothing visible in it counts as empty: an obstacle is refused, and a character goes by the stock name, which shows once you leave the box. **Invisible** means spaces, control characters and Unicode's "default ignorable" ones, such as zero-width spaces, joiners and direction marks. Anything else counts as visible, even if it's drawn blank, as the empty Braille cell U+2800 is. A name with anything visible keeps its invisible characters, apart from the trimming.
 - A nameless obstacle that was already saved stays as it is, and needs a name if you edit it.
 - A name that you typed, a character's or an obstacle's, reads in the direction of its first letter, and moves nothing around it. "(absent)" and a namesake's number follow it on the right, whatever the alphabet.
-- An obstacle's name is counted in characters as a reader sees them, so an accented letter or an emoji is one. Names that differ only in how an accent was typed are the same name, and ones that differ by a doubled space inside aren't.
+- An obstacle's name is counted in characters as a reader sees them, so an accented letter or an emoji is one. Names that differ only in how an accent was typed are the same name.
 - An obstacle's skills are given in the sheet's order. An edit keeps the obstacle's turn in the order ticked, as well as its place, and one that changes nothing gives Undo no step.
 - The line under a skill isn't a sentence, so it lists your obstacles without quotes, in the sheet's order.
 - With six of your own, "Six is the most. Remove one first." takes the place of the button's label.
 - A click outside the obstacle's form counts as Cancel.
-- If another tab removes the obstacle that you're editing, or adds a sixth while you're adding one, the form says so when you save, ahead of any other mistake, and changes nothing. A new obstacle with the removed one's name is a different obstacle. If the other tab only edits it, your later edit wins.
+- If another tab removes the obstacle that you're editing, or adds a sixth while you're adding one, the form says so when you save, ahead of any other mistake, and changes nothing. A new obstacle with the removed one's name is a different obstacle.
 - A copy is made on the sheet as it was last saved. So if this tab hasn't yet heard that another filled in Odo, "Copy to Odo" leaves him alone, and goes to whoever is the first blank now.
-- Tabs share one sheet, and a change in one clears the others' Undo. If what's saved can't be read, the page says so and starts a new sheet, or goes back to one that an earlier version of the page saved.
+- Tabs share one sheet, and a change to its obstacles or party in one clears the others' Undo. If what's saved can't be read, the page says so and starts a new sheet, or goes back to one that an earlier version of the page saved.
 
 The six callings, ten skills and the guild's ten obstacles were invented for this page.
 
@@ -62,6 +62,12 @@ The six callings, ten skills and the guild's ten obstacles were invented for thi
 
 - **Erase party doesn't ask first,** since erasing and filling in again is how one tries another party, and Undo is beside it. But Undo lasts only until the tab is reloaded or closed, or another tab changes the sheet. Then the party is gone.
 - **Between tabs, the later save wins.** So a change can be lost if two tabs save within a few milliseconds, or if one couldn't save, which it says, and another then does.
+- **A copy is closed where the party couldn't be completed with it,** as an option is.
+- **When two tabs edit one obstacle, the later edit wins whole,** both its name and its skills.
+- **Going back to an older version of the page isn't supported.** One from before own obstacles can't read a sheet on which one is ticked, and drops unticked ones when it saves.
+- **Visible names that only look alike count as different,** such as two that differ by a doubled space or an invisible character inside. Such characters aren't numbered, nor are two whose names differ by a capital, and such an obstacle is accepted.
+- **A character's name stops at 20 characters.** A longer one that's pasted is cut short. The browser does the counting, and takes most emoji as two or more.
+- **The page has to be served at the top of a web site,** though it needs no server of its own. It doesn't run from a file, or from a site's folder.
 
 ## What's proved
 
@@ -114,8 +120,6 @@ The proofs rest on the guild's tables, and on the definitions of "ready" and of 
 ## What's checked at run time
 
 A saved sheet is checked whenever it's read. It has to have five characters who keep the guild's rules, no obstacle twice, and at most six of your own, each with a name and one to three skills. Their names' length, uniqueness and visibility are checked only as they're entered. The saved names and absences have to be for five people. Each new obstacle gets a random id, which is checked to differ from the others'.
-
-A version of the page from before own obstacles can't read a sheet on which one is ticked, and drops unticked ones when it saves.
 
 ## What's only tested
 
