@@ -30,7 +30,16 @@ test "the page opens just the options that the model does, and keeps every choic
 }
 
 // These often match a stock name, each other, or a name that has been given its number.
-const awkward_names: List<Text> = ["", " \u{200b}", "Odo", " Odo ", "odo", "Wren", "Odo (1)", "Odo (2)"]
+const awkward_names: List<Text> = [
+  "",
+  " \u{200b}",
+  "Odo",
+  " Odo ",
+  "odo",
+  "Wren",
+  "Odo (1)",
+  "Odo (2)",
+]
 
 // Ticks about half of the other obstacles, and then does whatever the dice say. Someone is renamed
 // on every third turn.
