@@ -1,6 +1,8 @@
 import test_tabs { css, open_tab, wait }
-import ./rules/guild { Obstacle, guild_obstacles }
-import ./steps { chosen, note, open_options, pick, pick_all_rounders, pick_three_doctors, verdict }
+import ./steps {
+  chosen, make_impossible_party, note, open_options, pick, pick_all_rounders, pick_three_doctors,
+  pick_three_doctors_and_a_drover, tick_the_other_obstacles, untick_starting_obstacles, verdict,
+}
 
 with test_tabs
 
@@ -96,7 +98,7 @@ test "each obstacle shows who handles it, and the clerk counts what's left" {
   expect tab.count(css("#pips-river .filled")) == 2 and tab.count(css("#pips-door .filled")) == 0
   expect verdict(tab)[1] == "11 choices to go, with 1 of 3 obstacles covered twice."
 
-  for obstacle in ["Sealed door", "Flooded river", "Dead language"] { tab.click(obstacle) }
+  untick_starting_obstacles(tab)
   expect verdict(tab)[1] == "11 choices to go, with no obstacles ticked yet."
 }
 
@@ -117,9 +119,7 @@ test "a party is registered only while its last choice is made" {
 
 test "an obstacle that makes the party impossible says so, and leaves the sheet alone" {
   tab = open_tab("/")
-  tab.click("Sealed door")
-  pick_three_doctors(tab)
-  pick(tab, "Bram", ["Droving"])
+  pick_three_doctors_and_a_drover(tab)
   before = chosen(tab)
   expect note(tab, "door") == "Would make the party impossible"
 
@@ -187,10 +187,7 @@ test "advice with several parts names them all, and works once the last is follo
 
 test "a change of calling that mends an impossible party is open, and can be chosen" {
   tab = open_tab("/")
-  tab.click("Sealed door")
-  pick_three_doctors(tab)
-  pick(tab, "Bram", ["Droving"])
-  tab.click("Sealed door")
+  make_impossible_party(tab)
   expect verdict(tab)[0].starts_with("This party is impossible")
   expect open_options(tab, 1) == ["Latchwright", "Roofrunner", "Well Digger"]
 
@@ -223,7 +220,7 @@ test "the sheet fits every width of window, even with a long name" {
 
 test "a party can be chosen for all ten obstacles at once" {
   tab = open_tab("/")
-  for obstacle in guild_obstacles[3..] { tab.click(obstacle.title()) }
+  tick_the_other_obstacles(tab)
   pick_all_rounders(tab)
   expect verdict(tab)[0] == "Registered and ready." and tab.count(css(".pip.filled")) == 20
 }

@@ -1,5 +1,5 @@
 import test_tabs { TabStorageArea, css, open_blank_tab, open_tab, wait }
-import ./steps { chosen, pick, pick_three_doctors, verdict }
+import ./steps { chosen, make_impossible_party, pick, verdict }
 
 with test_tabs
 
@@ -7,10 +7,7 @@ const only_odo = `{"obstacles":["door"],"party":[{},{"skills":["ropework"]},{},{
 
 test "the sheet, the names and the absences outlast a reload, even when the party is impossible" {
   tab = open_tab("/")
-  tab.click("Sealed door")
-  pick_three_doctors(tab)
-  pick(tab, "Bram", ["Droving"])
-  tab.click("Sealed door")
+  make_impossible_party(tab)
   tab.type("Name of character 4", "Meg")
   tab.click("Mark Meg absent")
   tab.reload()

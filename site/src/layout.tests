@@ -2,7 +2,9 @@
 // that they never get in the way.
 import test_tabs { BoundingBox, BrowserTab, css, open_blank_tab, open_tab, wait }
 import ./rules/guild { Obstacle, guild_obstacles }
-import ./steps { add_own, note, pick, pick_two_lockpickers }
+import ./steps {
+  add_own, note, pick, pick_three_doctors, pick_two_lockpickers, untick_starting_obstacles,
+}
 
 with test_tabs
 
@@ -44,7 +46,7 @@ const long_names: List<Text> = [
 // Five of a kind, facing every obstacle, get about the longest advice that there is.
 fn open_hopeless_sheet() -> BrowserTab {
   tab = open_tab("/")
-  for obstacle in guild_obstacles[..3] { tab.click(obstacle.title()) }
+  untick_starting_obstacles(tab)
   for seat, name in long_names {
     tab.type("Name of character {seat + 1}", name)
     pick(tab, name, ["Fen Pilot", "Ropework", "Wayfinding"])
@@ -151,7 +153,7 @@ test "long obstacle names keep the rows level, and are whole in a full reason an
   set_time_limit(180s)
   tab = open_tab("/")
   add_six_of_the_widest(tab, () => {})
-  for name in ["Wren", "Odo", "Isolde"] { pick(tab, name, ["Hedge Doctor"]) }
+  pick_three_doctors(tab)
   tab.resize(1280, 800)
   expect tab.bounding_box("Wayfinding for Wren").y == tab.bounding_box("Wayfinding for Bram").y
 

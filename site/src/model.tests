@@ -5,7 +5,7 @@ import ./model/reading { check_page }
 import ./model/reasons { check_verdict }
 import ./model/session { Session }
 import ./rules/guild { Obstacle, guild_obstacles }
-import ./steps { keys_lost_in_a_crash, verdict }
+import ./steps { keys_lost_in_a_crash, starting_obstacles, verdict }
 
 with test_tabs
 
@@ -131,7 +131,7 @@ test "the page agrees with the model as characters are copied" {
 test "the clerk agrees with the model about a ready party, whoever is absent" {
   set_time_limit(120s)
   var session = Session { tab: open_tab("/") }
-  for obstacle in guild_obstacles[..3] { session.press_obstacle(obstacle) }
+  for obstacle in starting_obstacles { session.press_obstacle(obstacle) }
 
   // The note has to follow the sheet's order, and not the order of ticking.
   for obstacle in reverse guild_obstacles[..each(0, 3, 10)] { session.press_obstacle(obstacle) }

@@ -1,6 +1,5 @@
 import test_tabs { css, open_tab, role }
-import ./rules/guild { Obstacle, guild_obstacles }
-import ./steps { pick_two_lockpickers }
+import ./steps { pick_two_lockpickers, tick_the_other_obstacles }
 
 with test_tabs
 
@@ -56,7 +55,7 @@ test "a screen reader and the handout get each number once" {
 test "five absent namesakes with the widest name, facing every obstacle, fit the screen and paper" {
   set_time_limit(120s)
   tab = open_tab("/")
-  for obstacle in guild_obstacles[3..] { tab.click(obstacle.title()) }
+  tick_the_other_obstacles(tab)
   tab.click("Fill in the blanks")
   for seat, name in stock_names {
     tab.click("Mark {name} absent")

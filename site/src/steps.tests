@@ -1,5 +1,18 @@
 // Steps that several page tests take.
 import test_tabs { BrowserTab, TabStorageArea, css }
+import ./rules/guild { Obstacle, guild_obstacles }
+
+// These are ticked on a new sheet.
+pub const starting_obstacles: List<Obstacle> = [:door, :river, :language]
+
+pub fn untick_starting_obstacles(tab: BrowserTab) {
+  for obstacle in starting_obstacles { tab.click(obstacle.title()) }
+}
+
+// With the starting obstacles, that makes all ten of the guild's.
+pub fn tick_the_other_obstacles(tab: BrowserTab) {
+  for obstacle in guild_obstacles[starting_obstacles.size..] { tab.click(obstacle.title()) }
+}
 
 pub fn pick(tab: BrowserTab, name: Str, options: [Str]) {
   for option in options { tab.click("{option} for {name}") }
@@ -8,6 +21,18 @@ pub fn pick(tab: BrowserTab, name: Str, options: [Str]) {
 // These three can't open the sealed door, so the other two have to.
 pub fn pick_three_doctors(tab: BrowserTab) {
   for name in ["Wren", "Odo", "Isolde"] { pick(tab, name, ["Hedge Doctor"]) }
+}
+
+// Only Tamsin is left to open the sealed door, so that has to be unticked first.
+pub fn pick_three_doctors_and_a_drover(tab: BrowserTab) {
+  tab.click("Sealed door")
+  pick_three_doctors(tab)
+  pick(tab, "Bram", ["Droving"])
+}
+
+pub fn make_impossible_party(tab: BrowserTab) {
+  pick_three_doctors_and_a_drover(tab)
+  tab.click("Sealed door")
 }
 
 // Wren and Odo have the door, Odo and Bram the river, and Wren and Isolde the language.
@@ -21,11 +46,15 @@ pub fn pick_all_rounders(tab: BrowserTab) {
 
 // The same people have those three obstacles, but only Tamsin could treat the marsh fever.
 pub fn pick_two_lockpickers(tab: BrowserTab) {
+  pick_two_lockpickers_without_tamsin(tab)
+  pick(tab, "Tamsin", ["Hedge Doctor", "Herb Lore", "Salt Warding"])
+}
+
+pub fn pick_two_lockpickers_without_tamsin(tab: BrowserTab) {
   pick(tab, "Wren", ["Latchwright", "Lockpicking", "Quillcraft"])
   pick(tab, "Odo", ["Roofrunner", "Lockpicking", "Ropework"])
   pick(tab, "Isolde", ["Barrow Clerk", "Grave Manners", "Soft Tread"])
   pick(tab, "Bram", ["Fen Pilot", "Ropework", "Wayfinding"])
-  pick(tab, "Tamsin", ["Hedge Doctor", "Herb Lore", "Salt Warding"])
 }
 
 pub fn add_own(tab: BrowserTab, name: Str, skills: [Str]) {

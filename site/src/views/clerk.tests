@@ -1,5 +1,8 @@
 import test_tabs { BrowserTab, css, open_tab }
-import ../steps { add_own, chosen, listed, note, open_options, pick, pick_two_lockpickers, verdict }
+import ../steps {
+  add_own, chosen, listed, note, open_options, pick, pick_two_lockpickers,
+  untick_starting_obstacles, verdict,
+}
 
 with test_tabs
 
@@ -70,7 +73,7 @@ fn add_vault_and_arch(tab: BrowserTab) {
 
 test "an obstacle that's too much for any party says so, before and after it's ticked" {
   tab = open_tab("/")
-  for obstacle in ["Sealed door", "Flooded river", "Dead language"] { tab.click(obstacle) }
+  untick_starting_obstacles(tab)
   add_vault_and_arch(tab)
   expect verdict(tab)[0] == "This party can still be completed."
   expect listed(tab).filter_map(it => it.strip_suffix(": Too much for any party"))

@@ -1,5 +1,8 @@
 import test_tabs { BrowserTab, css, open_tab }
-import ../steps { chosen, note, pick, pick_three_doctors, verdict }
+import ../steps {
+  chosen, make_impossible_party, note, pick, pick_three_doctors,
+  pick_two_lockpickers_without_tamsin, verdict,
+}
 
 with test_tabs
 
@@ -75,10 +78,7 @@ test "namesakes go by their numbers, and the original's absence isn't copied" {
 
 test "the last copy turns every button off, keeps the focus, and the handout has none" {
   tab = open_tab("/")
-  pick(tab, "Wren", ["Latchwright", "Lockpicking", "Quillcraft"])
-  pick(tab, "Odo", ["Roofrunner", "Lockpicking", "Ropework"])
-  pick(tab, "Isolde", ["Barrow Clerk", "Grave Manners", "Soft Tread"])
-  pick(tab, "Bram", ["Fen Pilot", "Ropework", "Wayfinding"])
+  pick_two_lockpickers_without_tamsin(tab)
   tab.press_in("Odo: Copy to Tamsin", each("enter", "space"))
   expect chosen(tab)[4] == "Roofrunner, Lockpicking, Ropework"
   expect verdict(tab)[0] == "Registered and ready."
@@ -111,10 +111,7 @@ test "a copy that would strand the party is closed, and says why" {
 
 test "nobody can be copied while the party is impossible" {
   tab = open_tab("/")
-  tab.click("Sealed door")
-  pick_three_doctors(tab)
-  pick(tab, "Bram", ["Droving"])
-  tab.click("Sealed door")
+  make_impossible_party(tab)
   tab.press_in("Bram: Copy to Tamsin", "enter")
   expect note(tab, "3-copy") == "The party is impossible" and chosen(tab)[4] == ""
   expect tab.has_text(css(".toast"), "The party can’t be completed as it stands")

@@ -1,5 +1,7 @@
 import test_tabs { css, open_tab }
-import ../steps { add_own, chosen, listed, note, open_options, pick, pick_two_lockpickers, verdict }
+import ../steps {
+  add_own, chosen, listed, note, open_options, pick_three_doctors, pick_two_lockpickers, verdict,
+}
 
 with test_tabs
 
@@ -28,7 +30,7 @@ test "an obstacle that's added is last in the list, ticked, and counts like the 
 test "an own obstacle closes options, and the clerk fills in for it" {
   tab = open_tab("/")
   for obstacle in ["Flooded river", "Dead language"] { tab.click(obstacle) }
-  for name in ["Wren", "Odo", "Isolde"] { pick(tab, name, ["Hedge Doctor"]) }
+  pick_three_doctors(tab)
   expect open_options(tab, 3).has("Well Digger")
   add_own(tab, "Vault lock", ["Lockpicking"])
   expect note(tab, "3-well_digger") == "Leaves “Vault lock” short"

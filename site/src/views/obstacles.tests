@@ -1,7 +1,7 @@
 import test_tabs { css, open_tab }
-import ../rules/guild { guild_obstacles }
 import ../steps {
-  add_own, chosen, edit_own, listed, open_options, pick, pick_two_lockpickers, verdict,
+  add_own, chosen, edit_own, listed, open_options, pick, pick_two_lockpickers,
+  tick_the_other_obstacles, verdict,
 }
 
 with test_tabs
@@ -113,7 +113,7 @@ test "own obstacles are kept on the page when they can't be saved" {
 test "sixteen obstacles can all be met, until an edit asks too much" {
   set_time_limit(120s)
   tab = open_tab("/")
-  for obstacle in guild_obstacles[3..] { tab.click(obstacle.title()) }
+  tick_the_other_obstacles(tab)
   pick(tab, "Wren", ["Droving"])
   expect open_options(tab, 1).has("Droving")
   add_own(tab, "Toll gate", ["Droving", "Quillcraft"])

@@ -1,5 +1,5 @@
 import test_tabs { css, open_tab }
-import ../steps { chosen, note, open_options, pick, pick_all_rounders }
+import ../steps { chosen, note, open_options, pick, pick_all_rounders, untick_starting_obstacles }
 
 with test_tabs
 
@@ -59,7 +59,7 @@ test "the roll can be called on a half-filled sheet, and changes nothing on it" 
 
 test "with no obstacles there's nothing to cover" {
   tab = open_tab("/")
-  for obstacle in ["Sealed door", "Flooded river", "Dead language"] { tab.click(obstacle) }
+  untick_starting_obstacles(tab)
   expect tab.is_visible("No obstacles are ticked, so there’s nothing to cover.")
   expect tab.count(css(".cover")) == 0
 }
