@@ -1,5 +1,5 @@
-// The names, the obstacles and the clerk's note stay put while the sheet scrolls. These tests check
-// that they never get in the way.
+// The sheet fits every window. The names, the obstacles and the clerk's note stay put while it
+// scrolls, and never get in the way.
 import test_tabs { BoundingBox, BrowserTab, css, open_blank_tab, open_tab, wait }
 import ./rules/guild { Obstacle, guild_obstacles }
 import ./steps {
@@ -7,6 +7,17 @@ import ./steps {
 }
 
 with test_tabs
+
+test "the sheet fits every width of window, even with a long name" {
+  tab = open_tab("/")
+  tab.type("Name of character 1", "W".repeat(20))
+  tab.click("Fill in the blanks")
+  tab.click("Mark {"W".repeat(20)} absent")
+  for width in [320, 390, 768, 1024, 1280] {
+    tab.resize(width, 800)
+    expect not tab.overflows_horizontally(css("html"))
+  }
+}
 
 test "typing a name doesn't scroll the sheet" {
   tab = open_tab("/")

@@ -1,7 +1,15 @@
 import test_tabs { css, open_tab, role }
-import ./steps { pick_two_lockpickers, tick_the_other_obstacles }
+import ./steps { pick, pick_two_lockpickers, tick_the_other_obstacles }
 
 with test_tabs
+
+test "a character can be renamed, and a blank name goes back to the stock one" {
+  tab = open_tab("/")
+  tab.type("Name of character 2", " Old Meg ")
+  pick(tab, "Old Meg", ["Droving"])
+  tab.type("Name of character 2", each(" ", "\u{a0}", "\u{3000}"))
+  expect tab.is_checked("Droving for Odo")
+}
 
 test "two characters with the same name are numbered until their names differ" {
   tab = open_tab("/")

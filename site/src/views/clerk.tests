@@ -1,13 +1,100 @@
 import test_tabs { BrowserTab, css, open_tab }
 import ../steps {
-  add_own, chosen, listed, note, open_options, pick, pick_two_lockpickers,
-  untick_starting_obstacles, verdict,
+  add_own, chosen, listed, note, open_options, pick, pick_all_rounders, pick_three_doctors,
+  pick_three_doctors_and_a_drover, pick_two_lockpickers, untick_starting_obstacles, verdict,
 }
 
 with test_tabs
 
 const ready = "Registered and ready."
 const short_handed = "Registered, but short-handed tonight."
+
+test "a party is registered only while its last choice is made" {
+  tab = open_tab("/")
+  pick_all_rounders(tab)
+  expect verdict(tab)[0] == "Registered and ready."
+  pick(tab, "Wren", ["Latchwright"])
+  expect verdict(tab)[1] == "1 choice to go, with 3 of 3 obstacles covered twice."
+}
+
+test "an obstacle that makes the party impossible says so, and leaves the sheet alone" {
+  tab = open_tab("/")
+  pick_three_doctors_and_a_drover(tab)
+  before = chosen(tab)
+  expect note(tab, "door") == "Would make the party impossible"
+
+  tab.click("Sealed door")
+  expect tab.is_checked("Sealed door") and chosen(tab) == before
+  expect verdict(tab)[0] == "This party is impossible: it can’t cover the sealed door twice."
+  expect tab.texts(css(".blamed .title")) == ["Sealed door"]
+  expect open_options(tab, 4).is_empty()
+  expect note(tab, "4-lockpicking") == "The party is impossible"
+
+  tab.click("Sealed door")
+  expect verdict(tab)[0] == "This party can still be completed." and chosen(tab) == before
+}
+
+test "an obstacle that would fit alone may not fit beside another" {
+  tab = open_tab("/")
+  for name in ["Wren", "Odo", "Isolde"] { pick(tab, name, ["Ropework", "Wayfinding"]) }
+  expect note(tab, "fever") == "Would make the party impossible"
+  expect note(tab, "traps") == "Lockpicking or Soft Tread"
+
+  tab.click("Dead language")
+  tab.click("Marsh fever")
+  expect verdict(tab)[0]
+    == "This party is impossible: it can’t cover the sealed door and the marsh fever twice each."
+  expect tab.texts(css(".blamed .title")) == ["Sealed door", "Marsh fever"]
+}
+
+test "the clerk's advice mends an impossible party" {
+  tab = open_tab("/")
+  pick_all_rounders(tab)
+  pick(tab, "Tamsin", ["Herb Lore", "Ropework"])
+  tab.click("Marsh fever")
+  expect verdict(tab)[1]
+    == "Your choices are untouched. You could drop the marsh fever, or untick Tamsin’s Ropework."
+  expect tab.attribute(css(".circled"), "aria-label") == "Ropework for Tamsin"
+  pick(tab, "Tamsin", ["Ropework", "Herb Lore"])
+  expect tab.count(css(".circled")) == 0
+  expect verdict(tab)[0] == "Registered and ready."
+}
+
+test "advice with several parts names them all, and works once the last is followed" {
+  tab = open_tab("/")
+  pick(tab, "Wren", ["Latchwright", "Lockpicking", "Quillcraft"])
+  pick(tab, "Odo", ["Well Digger", "Wallbreaking", "Grave Manners"])
+  pick(tab, "Isolde", ["Roofrunner", "Lockpicking", "Soft Tread"])
+  for name in ["Bram", "Tamsin"] { pick(tab, name, ["Fen Pilot", "Ropework", "Wayfinding"]) }
+  for obstacle in ["Marsh fever", "Sheer cliff", "Hungry beast"] { tab.click(obstacle) }
+  expect verdict(tab)[1]
+    == "Your choices are untouched. "
+      + "You could drop the marsh fever and the hungry beast, "
+      + "or untick Bram’s Wayfinding and Tamsin’s Wayfinding."
+  expect List.filled_by(5, seat => tab.texts(css("#character-{seat} .circled .title")).join(", "))
+    == ["", "", "", "Wayfinding", "Wayfinding"]
+
+  advice: [Str; 2] =
+    each(["Marsh fever", "Hungry beast"], ["Wayfinding for Bram", "Wayfinding for Tamsin"])
+  for part in advice {
+    expect verdict(tab)[0].starts_with("This party is impossible")
+    tab.click(part)
+  }
+
+  expect not verdict(tab)[0].starts_with("This party is impossible")
+  expect tab.count(css(".circled")) == 0
+}
+
+test "the clerk fills in the blanks around what's been chosen" {
+  tab = open_tab("/")
+  pick_three_doctors(tab)
+  pick(tab, "Tamsin", ["Wayfinding"])
+  tab.click("Fill in the blanks")
+  expect verdict(tab)[0] == "Registered and ready." and tab.is_disabled("Fill in the blanks")
+  expect chosen(tab)[..3].all(line => line.starts_with("Hedge Doctor, "))
+  expect tab.is_checked("Wayfinding for Tamsin")
+  expect note(tab, "door") == "Bram and Tamsin"
+}
 
 test "the note warns when absences leave an obstacle to nobody, after a reload and on paper too" {
   tab = open_tab("/")

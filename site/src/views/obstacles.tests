@@ -1,12 +1,55 @@
 import test_tabs { css, open_tab }
 import ../steps {
-  add_own, chosen, edit_own, listed, open_options, pick, pick_two_lockpickers,
-  tick_the_other_obstacles, verdict,
+  add_own, chosen, edit_own, listed, note, open_options, pick, pick_all_rounders,
+  pick_two_lockpickers, tick_the_other_obstacles, untick_starting_obstacles, verdict,
 }
 
 with test_tabs
 
 const message = css("#own-refusal")
+
+test "obstacles are ticked and unticked" {
+  tab = open_tab("/")
+  ticked = css(".obstacle[aria-checked=true] .title")
+  expect tab.texts(ticked) == ["Sealed door", "Flooded river", "Dead language"]
+  tab.click("Flooded river")
+  tab.click("Marsh fever")
+  expect tab.texts(ticked) == ["Sealed door", "Dead language", "Marsh fever"]
+  expect tab.texts(css("#note-river")) == ["Droving or Ropework"]
+}
+
+test "each obstacle shows who handles it, and the clerk counts what's left" {
+  tab = open_tab("/")
+  pick(tab, "Odo", ["Fen Pilot", "Droving", "Ropework"])
+  expect note(tab, "river") == "Only Odo"
+  expect tab.count(css("#pips-river .filled")) == 1
+  expect verdict(tab) == [
+    "This party can still be completed.",
+    "12 choices to go, with 0 of 3 obstacles covered twice.",
+  ]
+
+  pick(tab, "Tamsin", ["Ropework"])
+  expect note(tab, "river") == "Odo and Tamsin"
+  expect tab.count(css("#pips-river .filled")) == 2 and tab.count(css("#pips-door .filled")) == 0
+  expect verdict(tab)[1] == "11 choices to go, with 1 of 3 obstacles covered twice."
+
+  untick_starting_obstacles(tab)
+  expect verdict(tab)[1] == "11 choices to go, with no obstacles ticked yet."
+}
+
+test "an obstacle with three characters counts as covered" {
+  tab = open_tab("/")
+  for name in ["Wren", "Odo", "Bram"] { pick(tab, name, ["Droving"]) }
+  expect note(tab, "river") == "Wren, Odo and Bram"
+  expect verdict(tab)[1] == "12 choices to go, with 1 of 3 obstacles covered twice."
+}
+
+test "a party can be chosen for all ten obstacles at once" {
+  tab = open_tab("/")
+  tick_the_other_obstacles(tab)
+  pick_all_rounders(tab)
+  expect verdict(tab)[0] == "Registered and ready." and tab.count(css(".pip.filled")) == 20
+}
 
 test "an add, an edit and a removal are each one step to undo, and leave the party alone" {
   tab = open_tab("/")

@@ -1,5 +1,8 @@
 import test_tabs { BrowserTab, css, open_tab, role, wait }
-import ../steps { add_own, chosen, note, open_options, pick, pick_two_lockpickers }
+import ../steps {
+  add_own, chosen, make_impossible_party, note, open_options, pick, pick_three_doctors,
+  pick_two_lockpickers, verdict,
+}
 
 with test_tabs
 
@@ -8,6 +11,76 @@ fn reason_for(tab: BrowserTab, option: Str) -> Text {
   wait(1m)  // The last reason has to go first.
   tab.press_in(option, "enter")
   tab.texts(css(".toast")).join("|").replace(" ×", "")
+}
+
+test "a character's own choices close options, each with its reason" {
+  tab = open_tab("/")
+  expect open_options(tab, 0).size == 16
+  pick(tab, "Wren", ["Lockpicking"])
+  expect note(tab, "0-fen_pilot") == "Doesn’t teach Lockpicking"
+  expect note(tab, "0-wallbreaking") == "Clashes with Lockpicking"
+  expect note(tab, "0-droving") == "Not taught with Lockpicking"
+
+  pick(tab, "Wren", ["Latchwright"])
+  expect open_options(tab, 0) == ["Roofrunner", "Quillcraft", "Ropework"]
+  expect note(tab, "0-soft_tread") == "Not a Latchwright’s skill"
+  expect tab.texts(css("#character-0 .tally")) == ["1 of 1", "1 of 2"]
+
+  pick(tab, "Wren", ["Ropework"])
+  expect note(tab, "0-quillcraft") == "Already has two skills"
+  expect note(tab, "0-ropework") == "river, cliff"
+  expect tab.texts(css("#note-0-ropework b")) == ["river"]
+}
+
+test "options close elsewhere on the sheet, and open again when a choice is taken back" {
+  tab = open_tab("/")
+  pick_three_doctors(tab)
+  expect open_options(tab, 4) == [
+    "Latchwright", "Roofrunner", "Well Digger", "Grave Manners", "Lockpicking", "Quillcraft",
+    "Ropework", "Soft Tread", "Wallbreaking", "Wayfinding",
+  ]
+  expect note(tab, "4-fen_pilot") == "Leaves the door short"
+
+  pick(tab, "Odo", ["Hedge Doctor"])
+  expect open_options(tab, 4).size == 16
+  expect chosen(tab) == ["Hedge Doctor", "", "Hedge Doctor", "", ""]
+}
+
+test "changing or erasing a calling keeps the skills" {
+  tab = open_tab("/")
+  pick(tab, "Bram", ["Fen Pilot", "Ropework", "Wayfinding", "Roofrunner"])
+  expect chosen(tab)[3] == "Roofrunner, Ropework, Wayfinding"
+  expect tab.attribute(css("#character-3 .arms"), "data-calling") == "roofrunner"
+  pick(tab, "Bram", ["Roofrunner"])
+  expect chosen(tab)[3] == "Ropework, Wayfinding"
+}
+
+test "pressing a closed option explains it, and chooses nothing" {
+  tab = open_tab("/")
+  pick(tab, "Wren", ["Droving"])
+  tab.point_at("Herb Lore for Wren", 20, 10)
+  tab.pointer_down()
+  tab.pointer_up()
+  expect tab.has_text(css(".toast"), "Herb Lore clashes with Droving. The herd eats the herbs.")
+  expect chosen(tab)[0] == "Droving"
+}
+
+test "pointing at a calling shows what it teaches" {
+  tab = open_tab("/")
+  tab.hover("Fen Pilot for Odo")
+  wait(1s)
+  expect tab.is_visible("A Fen Pilot is taught Droving, Herb Lore, Ropework and Wayfinding.")
+}
+
+test "a change of calling that mends an impossible party is open, and can be chosen" {
+  tab = open_tab("/")
+  make_impossible_party(tab)
+  expect verdict(tab)[0].starts_with("This party is impossible")
+  expect open_options(tab, 1) == ["Latchwright", "Roofrunner", "Well Digger"]
+
+  pick(tab, "Odo", ["Well Digger"])
+  expect chosen(tab) == ["Hedge Doctor", "Well Digger", "Hedge Doctor", "Droving", ""]
+  expect verdict(tab)[0] == "This party can still be completed."
 }
 
 test "a third skill's reason says which skill to untick, or that neither would do" {
