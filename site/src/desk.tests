@@ -93,6 +93,18 @@ test "two tabs share the sheet, and neither can undo the other's work" {
   expect chosen(first) == ["Droving", "", "", "", ""]
 }
 
+test "a rename or an absence in another tab leaves Undo on, and isn't undone" {
+  (first, second) = (open_tab("/"), open_tab("/"))
+  pick(first, "Wren", ["Droving"])
+  second.type("Name of character 2", "Meg")
+  second.click("Mark Bram absent")
+  first.click("Undo")
+  for tab in [first, second] {
+    expect chosen(tab) == ["", "", "", "", ""]
+    expect tab.value("Name of character 2") == "Meg" and tab.is_visible("Bram is absent.")
+  }
+}
+
 test "the page still works when what's saved is damaged" {
   tab = open_tab("/")
   area: TabStorageArea = each(:unsent, :local)

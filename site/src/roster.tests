@@ -1,5 +1,5 @@
 import test_tabs { css, open_tab, role }
-import ./steps { pick, pick_two_lockpickers, tick_the_other_obstacles }
+import ./steps { add_own, listed, pick, pick_two_lockpickers, tick_the_other_obstacles }
 
 with test_tabs
 
@@ -9,6 +9,24 @@ test "a character can be renamed, and a blank name goes back to the stock one" {
   pick(tab, "Old Meg", ["Droving"])
   tab.type("Name of character 2", each(" ", "\u{a0}", "\u{3000}"))
   expect tab.is_checked("Droving for Odo")
+}
+
+test "a pasted name stops at 20 characters" {
+  tab = open_tab("/")
+  tab.paste("Name of character 5", "Tamsin of the Long Marshes")
+  expect tab.texts(css(".member .name"))[4] == "Tamsin of the Long M"
+}
+
+test "names that differ by a doubled space are different, for characters and for obstacles" {
+  tab = open_tab("/")
+  tab.type("Name of character 1", "Old Tom")
+  tab.type("Name of character 2", "Old  Tom")
+  expect tab.count(css(".number")) == 0
+  expect tab.texts(css(".member .name")) == ["Old Tom", "Old Tom", "Isolde", "Bram", "Tamsin"]
+
+  add_own(tab, "Sealed  door", ["Ropework"])
+  expect listed(tab)[10..] == ["Sealed door: Ropework"]
+  expect tab.is_checked(css(".obstacles li:last-child .obstacle"))
 }
 
 test "two characters with the same name are numbered until their names differ" {

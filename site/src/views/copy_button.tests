@@ -1,7 +1,7 @@
-import test_tabs { BrowserTab, css, open_tab }
+import test_tabs { BrowserTab, css, open_tab, wait }
 import ../steps {
-  chosen, make_impossible_party, note, pick, pick_three_doctors,
-  pick_two_lockpickers_without_tamsin, verdict,
+  add_own, chosen, make_impossible_party, note, pick, pick_three_doctors,
+  pick_two_lockpickers_without_tamsin, untick_starting_obstacles, verdict,
 }
 
 with test_tabs
@@ -107,6 +107,42 @@ test "a copy that would strand the party is closed, and says why" {
   expect note(tab, "0-copy") == ""
   tab.click("Wren: Copy to Bram")
   expect chosen(tab)[3] == "Hedge Doctor"
+}
+
+// Al (1), Odo and Isolde are doctors, which leaves Al (4) and Tamsin to open the vault.
+fn open_vault_with_two_als() -> BrowserTab {
+  tab = open_tab("/")
+  untick_starting_obstacles(tab)
+  add_own(tab, "Vault lock", ["Lockpicking"])
+  for column in [1, 4] { tab.type("Name of character {column}", "Al") }
+  pick(tab, "Al (1)", ["Hedge Doctor"])
+  for name in ["Odo", "Isolde"] { tab.click("Al (1): Copy to {name}") }
+  tab
+}
+
+test "a copy and an option that are closed for the same obstacle give the same reason" {
+  tab = open_vault_with_two_als()
+  expect labels(tab)[0] == "Copy to Al (4)"
+  expect tab.is_disabled("Al (1): Copy to Al (4)") and tab.is_disabled("Hedge Doctor for Al (4)")
+  for id in ["0-copy", "3-hedge_doctor"] { expect note(tab, id) == "Leaves “Vault lock” short" }
+}
+
+test "pressing either explains it for eight seconds, and gives Undo no step" {
+  tab = open_vault_with_two_als()
+  ending = "“Vault lock” would have fewer than two characters, however the rest were filled in."
+  for (control, opening) in [
+    ("Al (1): Copy to Al (4)", "With Al (1) copied to Al (4),"),
+    ("Hedge Doctor for Al (4)", "With Hedge Doctor for Al (4),"),
+  ] {
+    tab.press_in(control, "enter")
+    wait(7s)
+    expect tab.texts(css(".toast")) == ["{opening} {ending} ×"]
+    wait(2s)
+    expect tab.count(css(".toast")) == 0
+  }
+
+  tab.click("Undo")
+  expect chosen(tab) == ["Hedge Doctor", "Hedge Doctor", "", "", ""]
 }
 
 test "nobody can be copied while the party is impossible" {

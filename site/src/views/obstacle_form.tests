@@ -84,6 +84,24 @@ test "Cancel and Escape leave the sheet alone, and the next form is blank" {
   expect tab.value("Name") == "" and not tab.is_checked("Ropework")
 }
 
+test "a click outside the form cancels it, and doesn't reach the option that it lands on" {
+  tab = open_tab("/")
+  tab.resize(1400, 950)
+  calling = tab.bounding_box("Fen Pilot for Tamsin")
+  tab.click("Add an obstacle")
+  tab.type("Name", "Moat")
+  tab.click("Ropework")
+  form = tab.bounding_box(css("dialog"))
+  expect not form.overlaps(calling)
+
+  // A test can't point at what's behind a dialog, so this measures from the form's corner.
+  tab.point_at(css("dialog"), calling.x - form.x + 20.0, calling.y - form.y + 10.0)
+  tab.pointer_down()
+  tab.pointer_up()
+  expect tab.count(css("dialog")) == 0 and listed(tab).size == 10
+  expect chosen(tab)[4] == "" and tab.is_disabled("Undo")
+}
+
 test "an obstacle can be added by keyboard alone" {
   tab = open_tab("/")
   tab.press_in("Add an obstacle", "enter")

@@ -124,6 +124,17 @@ test "an edit finds its obstacle after another tab has renamed it and removed th
   expect listed(other)[10..] == ["Moat: Droving or Ropework", "Pit: Ropework"]
 }
 
+test "when two tabs edit one obstacle, the later edit wins whole" {
+  (tab, other) = (open_tab("/"), open_tab("/"))
+  add_own(tab, "Moat", ["Ropework"])
+  tab.click("Edit Moat")
+  edit_own(other, "Moat", ["Ropework", "Droving"])
+  expect listed(other)[10..] == ["Moat: Droving"]
+  tab.type("Name", "Ditch")
+  tab.click("Save")
+  for it in [tab, other] { expect listed(it)[10..] == ["Ditch: Ropework"] }
+}
+
 test "nothing brings back one whose removal this tab hasn't heard of yet" {
   tab = open_tab("/")
   tab.click("Marsh fever")

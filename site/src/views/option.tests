@@ -1,8 +1,5 @@
 import test_tabs { BrowserTab, css, open_tab, role, wait }
-import ../steps {
-  add_own, chosen, make_impossible_party, note, open_options, pick, pick_three_doctors,
-  pick_two_lockpickers, verdict,
-}
+import ../steps { add_own, chosen, make_impossible_party, note, open_options, pick, pick_three_doctors, pick_two_lockpickers, verdict }
 
 with test_tabs
 
