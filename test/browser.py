@@ -13,6 +13,13 @@ import time
 
 CHROMIUM = os.environ.get("CHROME_PATH") or os.environ.get("CHROME") or shutil.which("chromium")
 
+# Clicks, and waits for the page to answer. Asking for its height has it laid out too.
+PRESS = """async selector => {
+  document.querySelector(selector).click();
+  await new Promise(done => setTimeout(done));
+  return document.body.offsetHeight > 0;
+}"""
+
 
 class Site(http.server.SimpleHTTPRequestHandler):
     def __init__(self, *arguments):
@@ -23,12 +30,31 @@ class Site(http.server.SimpleHTTPRequestHandler):
 
 
 class Tab:
-    def __init__(self, browser, address):
-        self.browser = browser
+    """The one tab of a browser of its own, showing the page."""
+
+    def __init__(self, profile):
+        # Chromium reads its commands from descriptor 3, and answers on 4.
+        self.browser = subprocess.Popen(
+            ["sh", "-c", 'exec "$@" 3<&0 4>&1 </dev/null >/dev/null 2>&1', "sh", CHROMIUM]
+            + ["--headless", "--no-sandbox", "--disable-background-networking"]
+            + ["--remote-debugging-pipe", f"--user-data-dir={profile}", "about:blank"],
+            stdin=subprocess.PIPE,
+            stdout=subprocess.PIPE,
+            start_new_session=True,
+        )
         self.session = {}
-        target = self.send("Target.createTarget", url=address)
+
+    def open(self, address):
+        target = self.send("Target.createTarget", url="about:blank")
         self.session = self.send("Target.attachToTarget", flatten=True, **target)
-        self.expect('document.querySelector(".clerk") != null', True)
+        self.resize(1400, 950)
+        self.send("Page.navigate", url=address)
+        self.wait_for(".clerk")
+
+    def kill_browser(self):
+        if self.browser.returncode is None:
+            os.killpg(self.browser.pid, signal.SIGKILL)
+            self.browser.wait()
 
     def send(self, method, **params):
         request = {"id": 1, "method": method, "params": params, **self.session}
@@ -37,19 +63,8 @@ class Tab:
         while True:
             message = json.loads(bytes(iter(lambda: self.browser.stdout.read(1)[0], 0)))
             if "id" in message:
-                return message.get("result", {})
-
-    def evaluate(self, expression):
-        reply = self.send(
-            "Runtime.evaluate", expression=expression, returnByValue=True, awaitPromise=True
-        )
-        return reply.get("result", {}).get("value")
-
-    def expect(self, expression, wanted):
-        deadline = time.monotonic() + 20
-        while (found := self.evaluate(expression)) != wanted:
-            assert time.monotonic() < deadline, f"expected {wanted}, but found {found}"
-            time.sleep(0.1)
+                assert "result" in message, (method, message)
+                return message["result"]
 
     def call(self, function, *arguments):
         """Calls a JavaScript function in the page, and fails if that throws."""
@@ -57,18 +72,25 @@ class Tab:
         reply = self.send(
             "Runtime.evaluate", expression=expression, returnByValue=True, awaitPromise=True
         )
-        assert "result" in reply and "exceptionDetails" not in reply, (arguments, reply)
+        assert "exceptionDetails" not in reply, (arguments, reply)
         return reply["result"].get("value")
+
+    def expect(self, function, *arguments, returns):
+        """Calls a JavaScript function until it returns what's wanted."""
+        deadline = time.monotonic() + 20
+        while (found := self.call(function, *arguments)) != returns:
+            assert time.monotonic() < deadline, f"expected {returns}, but found {found} {arguments}"
+            time.sleep(0.1)
+
+    def count(self, selector):
+        return self.call("selector => document.querySelectorAll(selector).length", selector)
+
+    def wait_for(self, selector):
+        self.expect("selector => document.querySelector(selector) != null", selector, returns=True)
 
     def press(self, *selectors):
         for selector in selectors:
-            self.call(
-                """selector => {
-                  document.querySelector(selector).click();
-                  return new Promise(done => setTimeout(done));
-                }""",
-                selector,
-            )
+            assert self.call(PRESS, selector), f"the page is blank after pressing {selector}"
 
     def type(self, selector, text):
         self.call("selector => document.querySelector(selector).select()", selector)
@@ -81,30 +103,26 @@ class Tab:
         )
 
 
+def new_profile():
+    """A folder for all that a browser saves."""
+    return tempfile.TemporaryDirectory(ignore_cleanup_errors=True)
+
+
 @contextlib.contextmanager
-def tab_that_is_killed(profile, address):
-    # Chromium reads its commands from descriptor 3, and answers on 4.
-    browser = subprocess.Popen(
-        ["sh", "-c", 'exec "$@" 3<&0 4>&1 </dev/null >/dev/null 2>&1', "sh", CHROMIUM]
-        + ["--headless", "--no-sandbox", "--disable-background-networking"]
-        + ["--remote-debugging-pipe", f"--user-data-dir={profile}", "about:blank"],
-        stdin=subprocess.PIPE,
-        stdout=subprocess.PIPE,
-        start_new_session=True,
-    )
+def open_sheet(address, profile, kind=Tab):
+    """Shows whatever sheet this profile has saved."""
+    tab = kind(profile)
     try:
-        yield Tab(browser, address)
+        tab.open(address)
+        yield tab
     finally:
-        os.killpg(browser.pid, signal.SIGKILL)
-        browser.wait()
+        tab.kill_browser()
 
 
 @contextlib.contextmanager
-def new_sheet(address):
-    with tempfile.TemporaryDirectory(ignore_cleanup_errors=True) as profile:
-        with tab_that_is_killed(profile, address) as tab:
-            tab.resize(1400, 950)
-            yield tab
+def new_sheet(address, kind=Tab):
+    with new_profile() as profile, open_sheet(address, profile, kind) as tab:
+        yield tab
 
 
 def skip_without_chromium():

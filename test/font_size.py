@@ -74,7 +74,7 @@ LINES_NOT_STRUCK = """() => [...document.querySelectorAll(".option.closed .title
 
 def set_font_size(tab, size):
     tab.send("Page.setFontSizes", fontSizes={"standard": size})
-    tab.expect("getComputedStyle(document.documentElement).fontSize", f"{size}px")
+    tab.expect("() => getComputedStyle(document.documentElement).fontSize", returns=f"{size}px")
 
 
 def check_new_sheet(address, width):

@@ -76,7 +76,7 @@ def set_theme(tab, theme):
         "Emulation.setEmulatedMedia",
         features=[{"name": name, "value": value} for name, value in features.items()],
     )
-    tab.expect('matchMedia("(forced-colors: active)").matches', theme is not None)
+    tab.expect('() => matchMedia("(forced-colors: active)").matches', returns=theme is not None)
     tab.call("async () => { for (const _ of [1, 2]) await new Promise(requestAnimationFrame) }")
 
 
@@ -138,8 +138,8 @@ def check_closed_copy(address, theme):
         assert not is_struck_out(tab, theme, copy_button(0))
         tab.press(copy_button(0))
         assert is_struck_out(tab, theme, copy_button(0))
-        lines = "[...document.querySelector('.copy').children].map(it => it.innerText)"
-        tab.expect(lines, ["Copy to Bram", "Leaves the door short"])
+        lines = "() => [...document.querySelector('.copy').children].map(it => it.innerText)"
+        tab.expect(lines, returns=["Copy to Bram", "Leaves the door short"])
 
 
 def without_and_with(tab, selector, state):

@@ -3,12 +3,12 @@
 
 A page test can't kill its browser, so this drives one of its own, through the DevTools pipe.
 """
-import tempfile
 import time
 
-from browser import serve_site, skip_without_chromium, tab_that_is_killed
+from browser import new_profile, open_sheet, serve_site, skip_without_chromium
+from controls import FILL, member, name_box, obstacle
 
-ALL_THAT_IS_ENTERED = """
+ALL_THAT_IS_ENTERED = """() =>
   [...document.querySelectorAll("[aria-checked=true], [aria-pressed=true]")].map(it => it.ariaLabel)
 """
 
@@ -16,22 +16,21 @@ ALL_THAT_IS_ENTERED = """
 def main():
     skip_without_chromium()
     address = serve_site()
-    with tempfile.TemporaryDirectory(ignore_cleanup_errors=True) as profile:
-        with tab_that_is_killed(profile, address) as tab:
+    with new_profile() as profile:
+        with open_sheet(address, profile) as tab:
             # Chromium puts a page's first save on disk after five seconds, and then one a minute.
-            tab.evaluate('document.querySelector(".obstacle").click()')
+            tab.press(obstacle(0))
             time.sleep(7)
 
-            tab.evaluate('document.querySelector(".fill").click()')
-            tab.evaluate('document.querySelector(".member").click()')
-            tab.evaluate('document.querySelector("input").focus()')
-            tab.send("Input.insertText", text="Meg")
+            tab.press(FILL, member(0))
+            tab.type(name_box(0), "Meg")
             time.sleep(5)
-            entered = tab.evaluate(ALL_THAT_IS_ENTERED)
+            entered = tab.call(ALL_THAT_IS_ENTERED)
             assert len(entered) == 2 + 15 + 1 and entered[-1] == "Mark Meg absent", entered
+            tab.kill_browser()
 
-        with tab_that_is_killed(profile, address) as tab:
-            tab.expect(ALL_THAT_IS_ENTERED, entered)
+        with open_sheet(address, profile) as tab:
+            tab.expect(ALL_THAT_IS_ENTERED, returns=entered)
 
 
 main()

@@ -4,10 +4,8 @@
 This counts the page's own processor time. Other work on the machine can only add to that, so a sheet
 gets the best of three tries, each in a new browser.
 """
-import json
-import tempfile
-
-from browser import serve_site, skip_without_chromium, tab_that_is_killed
+from browser import Tab, new_sheet, serve_site, skip_without_chromium
+from controls import FILL, UNDO, obstacle, option, write_in
 
 SKILLS = dict(
     D="droving", G="grave_manners", H="herb_lore", L="lockpicking", Q="quillcraft",
@@ -23,68 +21,57 @@ SHEETS = [
     (
         "DG GLR DBW DTB GT DQT",
         [3, 10, 8, 7, 5, 12, 14, 1, 9, 13, 15, 2, 0, 11, 6, 4],
-        ["Wayfinding for Odo", "Wayfinding for Isolde"],
+        [option(1, "wayfinding"), option(2, "wayfinding")],
     ),
 ]
 
 OPEN_COPY = ".copy button:not([aria-disabled=true])"
 
 
-def seconds_worked(tab):
-    metrics = tab.send("Performance.getMetrics")["metrics"]
-    return next(metric["value"] for metric in metrics if metric["name"] == "TaskDuration")
+class TimedTab(Tab):
+    """Remembers which press took the longest."""
 
+    slowest = (0,)
 
-def press(tab, selector, place=0):
-    before = seconds_worked(tab)
-    was_pressed = tab.evaluate(
-        f"""(async () => {{
-          document.querySelectorAll({json.dumps(selector)})[{place}].click();
-          await new Promise(done => setTimeout(done));
-          return document.body.offsetHeight > 0;
-        }})()"""
-    )
-    seconds = seconds_worked(tab) - before
-    assert was_pressed is True, f"there's no {selector}"
-    assert seconds > 0
-    tab.slowest = max(tab.slowest, (seconds, selector, place))
+    def open(self, address):
+        super().open(address)
+        self.send("Performance.enable", timeDomain="threadTicks")
+
+    def seconds_worked(self):
+        metrics = self.send("Performance.getMetrics")["metrics"]
+        return next(metric["value"] for metric in metrics if metric["name"] == "TaskDuration")
+
+    def press(self, *selectors):
+        for selector in selectors:
+            before = self.seconds_worked()
+            super().press(selector)
+            seconds = self.seconds_worked() - before
+            assert seconds > 0
+            self.slowest = max(self.slowest, (seconds, selector))
 
 
 def play(tab, own, order, choices):
-    tab.slowest = (0,)
-    tab.send("Performance.enable", timeDomain="threadTicks")
-    for place in range(3):
-        press(tab, ".obstacle", place)
-    for choice in choices:
-        press(tab, f'[aria-label="{choice}"]')
-
+    tab.press(obstacle(0), obstacle(1), obstacle(2), *choices)
     for at, letters in enumerate(own.split()):
-        press(tab, "#add-obstacle")
-        tab.send("Input.insertText", text=letters)
-        for letter in letters:
-            press(tab, f"#own-{SKILLS[letter]}")
-        press(tab, "dialog .primary")
-        press(tab, ".obstacle", 10 + at)
+        write_in(tab, letters, *(SKILLS[letter] for letter in letters))
+        tab.press(obstacle(10 + at))
 
     # The clerk fills in each sheet that she can, and a character is copied. Both are undone.
     for place in order:
-        press(tab, ".obstacle", place)
-        if not tab.evaluate('document.querySelector(".fill").disabled'):
-            press(tab, ".fill")
-            press(tab, "[aria-label=Undo]")
-        if tab.evaluate(f"document.querySelector({json.dumps(OPEN_COPY)}) != null"):
-            press(tab, OPEN_COPY)
-            press(tab, "[aria-label=Undo]")
+        tab.press(obstacle(place))
+        if tab.count(f"{FILL}:enabled"):
+            tab.press(FILL, UNDO)
+        if tab.count(OPEN_COPY):
+            tab.press(OPEN_COPY, UNDO)
 
-    tab.expect('document.querySelectorAll(".obstacle[aria-checked=true]").length', 16)
+    assert tab.count(".obstacle[aria-checked=true]") == 16
 
 
 def slowest_press(address, sheet):
-    with tempfile.TemporaryDirectory(ignore_cleanup_errors=True) as profile:
-        with tab_that_is_killed(profile, address) as tab:
-            play(tab, *sheet)
-            print(sheet[0], tab.slowest)
-            return tab.slowest[0]
+    with new_sheet(address, TimedTab) as tab:
+        play(tab, *sheet)
+        print(sheet[0], tab.slowest)
+        return tab.slowest[0]
 
 
 def main():

@@ -1,18 +1,12 @@
 """Takes a new sheet through each kind of thing that the page can show, for scripts that look at it."""
-from controls import copy_button, member, name_box, option
-
-
-def write_in(tab, name, skill):
-    tab.press("#add-obstacle", f"#own-{skill}")
-    tab.type("#own-name", name)
-    tab.press("dialog .primary")
+from controls import copy_button, member, name_box, option, write_in
 
 
 def tour(tab, names=(), obstacles=("Toll bridge", "Vault lock", "Old wall")):
     """Yields the name of each sight, once the page shows it."""
 
     def sight(name, selector):
-        tab.expect(f"document.querySelector('{selector}') != null", True)
+        tab.wait_for(selector)
         return name
 
     for seat, name in enumerate(names):
