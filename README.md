@@ -140,7 +140,7 @@ A saved sheet is checked whenever it's read. It has to have five characters who 
 
 | In site/src | |
 |-|-|
-| rules/ | The rules and their claims, with no state or views. Start at party.stet. The search is in cover.stet, and the checks on a new obstacle in writing_in.stet |
+| rules/ | The rules and their claims, with no state or views. Start at party.stet. The search is in search.stet, and the checks on a new obstacle in writing_in.stet |
 | desk.stet, roster.stet | The state: the sheet and its history, and the names and absences |
 | wording.stet | The reasons and other shared sentences |
 | direction.stet | `isolated`, which any typed name goes through before it's drawn |

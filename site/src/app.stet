@@ -20,7 +20,7 @@ claim never uses Sheet.add_own except [obstacle_form.ObstacleForm]
 claim never uses Sheet.edit_own except [obstacle_form.ObstacleForm]
 claim never uses Sheet.remove_own except [obstacles.OwnTools]
 claim never uses Sheet.choose except [option.press]
-claim never uses Sheet.erase except [option.press]
+claim never uses Sheet.untick except [option.press]
 claim never uses Sheet.copy_character except [copy_button.press]
 claim never uses Sheet.fill_blanks except [clerk.Tools]
 claim never uses Sheet.erase_party except [clerk.Tools]
@@ -36,7 +36,7 @@ claim never uses Storage.set except [
   desk.edit_own,
   desk.remove_own,
   desk.choose,
-  desk.erase,
+  desk.untick,
   desk.copy_character,
   desk.fill_blanks,
   desk.erase_party,

@@ -7,7 +7,7 @@ import ./rules/guild { Obstacle, Skill }
 import ./rules/party { Choice, Seat }
 import ./rules/sheet { Sheet, read_sheet, write_sheet }
 import ./rules/standing { standing_of }
-import ./rules/ways_out { Entry, entries_to_erase }
+import ./rules/ways_out { Entry, entries_to_untick }
 
 var history = undo.History<Sheet>.new()
 
@@ -33,7 +33,7 @@ pub live sheet = @saved.value
 pub live standing = standing_of(@sheet, roster.absent)
 
 pub live in_the_way: List<Entry> = if @standing is :impossible(_) {
-  entries_to_erase(@sheet.party, @sheet.ticked())
+  entries_to_untick(@sheet.party, @sheet.ticked())
 } else {
   []
 }
@@ -70,16 +70,16 @@ pub fn remove_own(id: Int) {
 
 pub fn choose(seat: Seat, choice: Choice) {
   claim Sheet.choose(_, seat, choice) called
-  claim never uses Sheet.erase
+  claim never uses Sheet.untick
 
   change(it => it.choose(seat, choice))
 }
 
-pub fn erase(seat: Seat, choice: Choice) {
-  claim Sheet.erase(_, seat, choice) called
+pub fn untick(seat: Seat, choice: Choice) {
+  claim Sheet.untick(_, seat, choice) called
   claim never uses Sheet.choose
 
-  change(it => it.erase(seat, choice))
+  change(it => it.untick(seat, choice))
 }
 
 pub fn copy_character(from: Seat) {

@@ -2,7 +2,9 @@
 // scrolls, and never get in the way.
 import test_tabs { BoundingBox, BrowserTab, css, open_blank_tab, open_tab, wait }
 import ./rules/guild { Obstacle, guild_obstacles }
-import ./steps { add_own, note, pick, pick_three_doctors, pick_two_lockpickers, untick_starting_obstacles }
+import ./steps {
+  add_own, note, pick, pick_three_doctors, pick_two_lockpickers, untick_starting_obstacles,
+}
 
 with test_tabs
 

@@ -1,11 +1,11 @@
 // Whether a party that's partly filled in can still be made ready.
 import ./characters { every_finished }
-import ./cover { Need, ObstacleSet, Offers, Place, can_meet, is_meetable }
 import ./guild { Obstacle, Obstacles, Skill, most_obstacles }
 import ./party {
   Character, Party, blank_party, party_size, is_completable, is_coverable, is_ready, keeps_all,
 }
 import ./proofs/easing { fewer_obstacles_are_easier }
+import ./search { Need, ObstacleSet, Offers, Place, can_meet, is_meetable }
 
 part proofs/completion
 

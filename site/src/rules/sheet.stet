@@ -35,9 +35,9 @@ pub type Sheet {
   // An obstacle may have made the party impossible, but no character breaks the guild's rules.
   claim are_lawful(@party)
   // No other method loses a choice, not even one that's added later.
-  claim every method except [choose, erase, erase_party] { keeps_all(@party, old @party) }
+  claim every method except [choose, untick, erase_party] { keeps_all(@party, old @party) }
   // Nor does any other make a choice, or change an obstacle.
-  claim every method except [choose, erase, erase_party, fill_blanks, copy_character] {
+  claim every method except [choose, untick, erase_party, fill_blanks, copy_character] {
     identical(@party, old @party)
   }
   claim every method except [set_obstacle, add_own, edit_own, remove_own] {
@@ -177,7 +177,7 @@ pub fn Sheet.choose(edit self, seat: Seat, choice: Choice) {
 }
 
 // A choice can always be taken back, and nothing else goes with it.
-pub fn Sheet.erase(edit self, seat: Seat, choice: Choice) {
+pub fn Sheet.untick(edit self, seat: Seat, choice: Choice) {
   claim terminates
   claim never panics
   claim identical(@obstacles, old @obstacles)

@@ -15,13 +15,13 @@ test "an obstacle that makes the party impossible is ticked, and the party is le
   expect sheet.party.all(character => character == Character { calling: :hedge_doctor })
 }
 
-test "erasing a calling leaves the skills" {
+test "unticking a calling leaves the skills" {
   var sheet = Sheet()
   sheet.choose(1, :calling(:latchwright))
   sheet.choose(1, :skill(:ropework))
-  sheet.erase(1, :calling(:roofrunner))
+  sheet.untick(1, :calling(:roofrunner))
   expect sheet.party[1].calling == :latchwright
-  sheet.erase(1, :calling(:latchwright))
+  sheet.untick(1, :calling(:latchwright))
   expect sheet.party[1] == Character { skills: [:ropework] }
 }
 

@@ -64,9 +64,9 @@ pub fn obstacles_to_untick(party: Party, obstacles: Obstacles) -> List<Obstacle>
   obstacles.filter(obstacle => not kept.has(obstacle))
 }
 
-// Erasing all of these is enough, and erasing only some of them isn't. Which entries don't fit
-// depends on where the copying starts, so this tries every start and takes the shortest list.
-pub fn entries_to_erase(party: Party, obstacles: Obstacles) -> List<Entry> {
+// Unticking all of these is enough, and unticking only some of them isn't. Which entries don't fit
+// depends on which is ticked first, so this tries every start and takes the shortest list.
+pub fn entries_to_untick(party: Party, obstacles: Obstacles) -> List<Entry> {
   claim terminates
   claim never panics except ["deep recursion"]
   claim every entry in result { entry.is_on(party) }
@@ -86,7 +86,7 @@ pub fn entries_to_erase(party: Party, obstacles: Obstacles) -> List<Entry> {
   proof keeping_is_having(blank_party(), party)
   tries =
     List.filled_by(entries.size, start => misfits(entries[start..] + entries[..start], obstacles))
-  shortest = tries.min_by(erased => erased.size) else return []
+  shortest = tries.min_by(unticked => unticked.size) else return []
   prove every start in 0..entries.size {
     every entry: Entry {
       (entries[start..] + entries[..start]).has(entry) == entries.has(entry)
@@ -111,7 +111,7 @@ fn entries_of(party: Party) -> List<Entry> {
   entries
 }
 
-// Copies the entries to a blank sheet in order, and returns those that were closed by their turn.
+// Ticks the entries in order on a blank party, and returns those that were closed by their turn.
 fn misfits(entries: [Entry], obstacles: Obstacles) -> List<Entry> {
   proved require is_completable(blank_party(), obstacles)
   proved require any whole: Party {
@@ -127,7 +127,7 @@ fn misfits(entries: [Entry], obstacles: Obstacles) -> List<Entry> {
 
   var party: Party = blank_party(), left_out = List<Entry>()
   for at, entry in entries {
-    // The copy only grows, so an entry that was closed by its turn stays closed.
+    // This party only gains choices, so an entry that was closed by its turn stays closed.
     invariant is_completable(party, obstacles) and shuts_out(party, left_out, obstacles)
     invariant every it: Entry {
       entries[..at].has(it) == (it.is_on(party) or left_out.has(it))

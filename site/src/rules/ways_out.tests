@@ -1,13 +1,11 @@
 import ./party { Character }
 import ./samples { all_obstacles_but, finished, party_after }
 
-fn after_erasing(party: Party, entries: [Entry]) -> Party {
-  var erased = party
-  for entry in entries {
-    erased[entry.seat] = erased[entry.seat].without(entry.choice)
-  }
+fn after_unticking(party: Party, entries: [Entry]) -> Party {
+  var left = party
+  for entry in entries { left[entry.seat] = left[entry.seat].without(entry.choice) }
 
-  erased
+  left
 }
 
 test "of two obstacles that don't fit together, the later one is the one to untick" {
@@ -17,18 +15,18 @@ test "of two obstacles that don't fit together, the later one is the one to unti
   expect obstacles_to_untick(party, [:fever, :door, :river]) == [:door]
 }
 
-test "the entries to erase are enough, and each is needed" (
+test "the entries to untick are enough, and each is needed" (
   presses: [(Seat, Choice); 16],
   left_out: [Obstacle; 3],
 ) {
   set_time_limit(120s)
   party = party_after(presses)
   obstacles = all_obstacles_but(left_out)
-  entries = entries_to_erase(party, obstacles)
-  expect can_complete(after_erasing(party, entries), obstacles)
+  entries = entries_to_untick(party, obstacles)
+  expect can_complete(after_unticking(party, entries), obstacles)
   for spared in entries {
     expect not can_complete(
-      after_erasing(party, entries.filter(entry => entry != spared)),
+      after_unticking(party, entries.filter(entry => entry != spared)),
       obstacles,
     )
   }

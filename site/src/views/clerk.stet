@@ -114,11 +114,11 @@ view RollCallLink() {
 }
 
 view Impossible(blamed: List<Obstacle>) {
-  live to_erase =
+  live to_untick =
     desk.in_the_way.map(entry => "{roster.names[entry.seat]}’s {wording.title_of(entry.choice)}")
 
   <strong>{wording.impossibility(blamed)}</strong>
-  <p>"{advice_to_drop()}, or untick {wording.series(@to_erase, "and")}."</p>
+  <p>"{advice_to_drop()}, or untick {wording.series(@to_untick, "and")}."</p>
 }
 
 view TooMuch(blamed: List<Obstacle>) {

@@ -1,5 +1,8 @@
 import test_tabs { BrowserTab, css, open_tab }
-import ../steps { add_own, chosen, listed, note, open_options, pick, pick_all_rounders, pick_three_doctors, pick_three_doctors_and_a_drover, pick_two_lockpickers, untick_starting_obstacles, verdict }
+import ../steps {
+  add_own, chosen, listed, note, open_options, pick, pick_all_rounders, pick_three_doctors,
+  pick_three_doctors_and_a_drover, pick_two_lockpickers, untick_starting_obstacles, verdict,
+}
 
 with test_tabs
 

@@ -59,10 +59,10 @@ pub view Option(seat: Seat, choice: Choice) {
 
 fn press(seat: Seat, choice: Choice, status: Status, explanation: Str) {
   claim if status is :open { Sheet.choose(_, seat, choice) called }
-  claim if status is :chosen { Sheet.erase(_, seat, choice) called }
+  claim if status is :chosen { Sheet.untick(_, seat, choice) called }
 
   match status {
-    :chosen => desk.erase(seat, choice)
+    :chosen => desk.untick(seat, choice)
     :open => desk.choose(seat, choice)
     :closed(_) => toasts.show(explanation, duration: 8s)  // A finger gets no tooltip.
   }

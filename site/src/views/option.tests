@@ -1,5 +1,8 @@
 import test_tabs { BrowserTab, css, open_tab, role, wait }
-import ../steps { add_own, chosen, make_impossible_party, note, open_options, pick, pick_three_doctors, pick_two_lockpickers, verdict }
+import ../steps {
+  add_own, chosen, make_impossible_party, note, open_options, pick, pick_three_doctors,
+  pick_two_lockpickers, verdict,
+}
 
 with test_tabs
 
@@ -43,7 +46,7 @@ test "options close elsewhere on the sheet, and open again when a choice is take
   expect chosen(tab) == ["Hedge Doctor", "", "Hedge Doctor", "", ""]
 }
 
-test "changing or erasing a calling keeps the skills" {
+test "changing or unticking a calling keeps the skills" {
   tab = open_tab("/")
   pick(tab, "Bram", ["Fen Pilot", "Ropework", "Wayfinding", "Roofrunner"])
   expect chosen(tab)[3] == "Roofrunner, Ropework, Wayfinding"

@@ -1,4 +1,4 @@
-// Why the entries that didn't fit on a fresh copy of the sheet are the ones to erase.
+// Why the entries that didn't fit, when ticked again on a blank party, are the ones to untick.
 part of ways_out
 
 // No way to complete this party has any of these entries.
@@ -31,10 +31,13 @@ proof fn one_more_entry(party: Party, fuller: Party, entry: Entry) {
   }
 }
 
-proof fn all_have_to_go(party: Party, erased: [Entry], left: Party, obstacles: [Obstacle]) {
-  require is_completable(party, obstacles) and shuts_out(party, erased, obstacles)
-  require every entry: Entry { erased.has(entry) or entry.is_on(left) == entry.is_on(party) }
-  claim is_completable(left, obstacles) == every entry in erased { not entry.is_on(left) }
+proof fn all_have_to_go(party: Party, unticked: [Entry], left: Party, obstacles: [Obstacle]) {
+  require is_completable(party, obstacles) and shuts_out(party, unticked, obstacles)
+  require every entry: Entry {
+    unticked.has(entry) or entry.is_on(left) == entry.is_on(party)
+  }
+
+  claim is_completable(left, obstacles) == every entry in unticked { not entry.is_on(left) }
 
   keeping_is_having(left, party)
   keeping_is_having(party, left)

@@ -2,7 +2,7 @@
 // few sets of obstacles, and it looks for one set from each seat that together meet a need.
 import ./guild { most_obstacles }
 
-part proofs/cover
+part proofs/search
 
 // The search knows an obstacle only by its place in a list.
 pub type Place = Int where 0 <= it < most_obstacles

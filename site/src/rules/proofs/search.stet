@@ -1,5 +1,5 @@
 // Why the search's shortcuts lose nothing.
-part of cover
+part of search
 
 // A need can't be met by seats whose best offers add up to less than it.
 proof fn counting_is_safe(need: Need, seats: [Offers], wanted: ObstacleSet) {
