@@ -33,7 +33,7 @@ pub live sheet = @saved.value
 pub live standing = standing_of(@sheet, roster.absent)
 
 pub live in_the_way: List<Entry> = if @standing is :impossible(_) {
-  entries_to_untick(@sheet.party, @sheet.ticked())
+  entries_to_untick(@sheet.party, @sheet.ticked_for_search())
 } else {
   []
 }

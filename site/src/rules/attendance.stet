@@ -29,16 +29,16 @@ pub spec fn is_anyone_here_for(party: Party, obstacle: Obstacle, absent: [Seat])
   any seat: Seat { party[seat].handles(obstacle) and not absent.has(seat) }
 }
 
-// Those of tonight's obstacles that nobody present handles, in the same order.
-pub fn left_to_nobody(party: Party, tonight: [Obstacle], absent: [Seat]) -> List<Obstacle> {
-  claim result == tonight.filter(it => not is_anyone_here_for(party, it, absent))
-  claim every it in tonight { result.has(it) or is_anyone_here_for(party, it, absent) }
+// Those of these obstacles that nobody present handles, in the same order.
+pub fn left_to_nobody(party: Party, obstacles: [Obstacle], absent: [Seat]) -> List<Obstacle> {
+  claim result == obstacles.filter(it => not is_anyone_here_for(party, it, absent))
+  claim every it in obstacles { result.has(it) or is_anyone_here_for(party, it, absent) }
 
   prove every it: Obstacle {
     who_handles(party, it, absent).is_empty() == not is_anyone_here_for(party, it, absent)
   }
 
-  tonight.filter(it => who_handles(party, it, absent).is_empty())
+  obstacles.filter(it => who_handles(party, it, absent).is_empty())
 }
 
 // Those who handle an obstacle, split by whether they came.
@@ -56,13 +56,13 @@ spec fn Cover.is_true_of(self, party: Party, absent: [Seat]) -> Bool {
 pub fn covers_of(sheet: Sheet, absent: [Seat]) -> List<Cover> {
   claim terminates
   claim never panics
-  claim result.map(cover => cover.obstacle) == sheet.tonight()
+  claim result.map(cover => cover.obstacle) == sheet.ticked_as_listed()
   claim every cover in result { cover.is_true_of(sheet.party, absent) }
-  claim if is_ready(sheet.party, sheet.obstacles) and absent.size <= 1 {
+  claim if is_ready(sheet.party, sheet.ticked_in_turn) and absent.size <= 1 {
     every cover in result { not cover.present.is_empty() }
   }
 
-  sheet.tonight().map(obstacle => cover_of(sheet.party, obstacle, absent))
+  sheet.ticked_as_listed().map(obstacle => cover_of(sheet.party, obstacle, absent))
 }
 
 fn cover_of(party: Party, obstacle: Obstacle, absent: [Seat]) -> Cover {

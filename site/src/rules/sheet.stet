@@ -11,10 +11,10 @@ import ./party {
 import ./proofs/lawful { completable_is_lawful }
 import ./writing_in { Refusal, is_acceptable, written_in }
 
-// `obstacles` has the ticked ones, in the order that they were ticked. `own` has the game master's,
-// ticked or not, in the order that they were added.
+// `ticked_in_turn` has the ticked obstacles in the order that they were ticked, which reasons and
+// advice follow. `own` has the game master's, ticked or not, in the order that they were added.
 pub type Sheet {
-  pub readonly obstacles: List<Obstacle>,
+  pub readonly ticked_in_turn: List<Obstacle>,
   pub readonly party: Party,
   pub readonly own: List<OwnObstacle> = [],
 }
@@ -25,12 +25,12 @@ pub type Sheet {
   }
   // What's ticked is never one that has been removed, or one as it was before an edit.
   // allow(slow-guard): Each is looked for among at most six.
-  claim every obstacle in @obstacles {
+  claim every obstacle in @ticked_in_turn {
     if obstacle is :own(own) { @own.has(own) }
   }
   // allow(slow-guard): There are sixteen obstacles, so a longer list fails by its next entry.
-  claim every later in 0..@obstacles.size {
-    every earlier in 0..later { @obstacles[earlier] != @obstacles[later] }
+  claim every later in 0..@ticked_in_turn.size {
+    every earlier in 0..later { @ticked_in_turn[earlier] != @ticked_in_turn[later] }
   }
   // An obstacle may have made the party impossible, but no character breaks the guild's rules.
   claim are_lawful(@party)
@@ -41,14 +41,15 @@ pub type Sheet {
     identical(@party, old @party)
   }
   claim every method except [set_obstacle, add_own, edit_own, remove_own] {
-    identical(@obstacles, old @obstacles)
+    identical(@ticked_in_turn, old @ticked_in_turn)
   }
   claim every method except [add_own, edit_own, remove_own] { identical(@own, old @own) }
 
-pub Sheet is Json
+// Sheets have always been saved with this key.
+pub Sheet is Json { ticked_in_turn as "obstacles" }
 
 pub fn Sheet.new() -> Sheet {
-  Sheet { obstacles: [:door, :river, :language], party: blank_party() }
+  Sheet { ticked_in_turn: [:door, :river, :language], party: blank_party() }
 }
 
 // Every obstacle, ticked or not, in the sheet's order.
@@ -62,25 +63,26 @@ pub fn Sheet.listed(self) -> List<Obstacle> {
   guild_obstacles + @own.map(own => Obstacle.own(own))
 }
 
-// The ticked obstacles, which are never too many for the search.
-pub fn Sheet.ticked(self) -> Obstacles {
-  claim result == @obstacles
+// The same list as `ticked_in_turn`, in a type that says it's never too long for the search. The
+// field can't have that type, since a saved one mustn't be narrowed.
+pub fn Sheet.ticked_for_search(self) -> Obstacles {
+  claim result == @ticked_in_turn
 
-  proof pigeonhole(@obstacles, it => it, @listed())
-  copy @obstacles
+  proof pigeonhole(@ticked_in_turn, it => it, @listed())
+  copy @ticked_in_turn
 }
 
-// The ticked obstacles, in the sheet's order.
-pub fn Sheet.tonight(self) -> List<Obstacle> {
-  claim every obstacle: Obstacle { result.has(obstacle) == @obstacles.has(obstacle) }
-  claim result == @listed().filter(it => @obstacles.has(it)) and result.all_distinct(it => it)
+// The ticked obstacles in the sheet's order, which the roll call follows.
+pub fn Sheet.ticked_as_listed(self) -> List<Obstacle> {
+  claim every obstacle: Obstacle { result.has(obstacle) == @ticked_in_turn.has(obstacle) }
+  claim result == @listed().filter(it => @ticked_in_turn.has(it)) and result.all_distinct(it => it)
 
-  @listed().filter(obstacle => @obstacles.has(obstacle))
+  @listed().filter(obstacle => @ticked_in_turn.has(obstacle))
 }
 
 // What a skill is good for: the guild's two, and then whichever of the game master's are ticked.
 pub fn Sheet.uses_of(self, skill: Skill) -> List<Obstacle> {
-  ticked_own = @own.map(own => Obstacle.own(own)).filter(it => @obstacles.has(it))
+  ticked_own = @own.map(own => Obstacle.own(own)).filter(it => @ticked_in_turn.has(it))
   skill.obstacles.list() + ticked_own.filter(it => skill.handles(it))
 }
 
@@ -100,14 +102,14 @@ pub fn Sheet.set_obstacle(edit self, drawn: Obstacle, is_ticked: Bool) {
   claim identical(@party, old @party)
   spec latest = old @latest(drawn)
   claim every it: Obstacle {
-    @obstacles.has(it) == if it == latest { is_ticked } else { (old @obstacles).has(it) }
+    @ticked_in_turn.has(it) == if it == latest { is_ticked } else { (old @ticked_in_turn).has(it) }
   }
 
   obstacle = @latest(drawn) else return
   if not is_ticked {
-    @obstacles.retain(other => other != obstacle)
-  } else if not @obstacles.has(obstacle) {
-    @obstacles.push(obstacle)
+    @ticked_in_turn.retain(other => other != obstacle)
+  } else if not @ticked_in_turn.has(obstacle) {
+    @ticked_in_turn.push(obstacle)
   }
 }
 
@@ -119,13 +121,13 @@ pub fn Sheet.add_own(edit self, id: Int, name: Str, skills: [Skill]) {
   claim leaves_the_rest_alone(old self, self, id)
   claim if succeeds {
     added = written_in(id, name, skills, old @listed())
-    @own == old @own + [added] and @obstacles == old @obstacles + [:own(added)]
+    @own == old @own + [added] and @ticked_in_turn == old @ticked_in_turn + [:own(added)]
   }
 
   if @own.size == most_own { fail Refusal.list_is_full }
   added = written_in(id, name, skills, @listed())
   @own.push(added)
-  @obstacles.push(:own(added))
+  @ticked_in_turn.push(:own(added))
 }
 
 pub fn Sheet.edit_own(edit self, id: Int, name: Str, skills: [Skill]) {
@@ -136,22 +138,26 @@ pub fn Sheet.edit_own(edit self, id: Int, name: Str, skills: [Skill]) {
   claim if succeeds {
     edited = written_in(id, name, skills, others)
     @own == (old @own).map(it => if it.id == id { edited } else { it })
-      and @obstacles == (old @obstacles).map(it => if it.has_id(id) { :own(edited) } else { it })
+      and @ticked_in_turn
+        == (old @ticked_in_turn).map(it => if it.has_id(id) { :own(edited) } else { it })
   }
 
   at = @own.find_where(it => it.id == id) else fail Refusal.is_gone
   edited = written_in(id, name, skills, @listed().filter(it => not it.has_id(id)))
-  if @obstacles.find_where(it => it.has_id(id)) is some(turn) { @obstacles[turn] = :own(edited) }
+  if @ticked_in_turn.find_where(it => it.has_id(id)) is some(turn) {
+    @ticked_in_turn[turn] = :own(edited)
+  }
+
   @own[at] = edited
 }
 
 pub fn Sheet.remove_own(edit self, id: Int) {
   claim @own == (old @own).filter(it => it.id != id)
-  claim @obstacles == (old @obstacles).filter(it => not it.has_id(id))
+  claim @ticked_in_turn == (old @ticked_in_turn).filter(it => not it.has_id(id))
   claim leaves_the_rest_alone(old self, self, id)
 
   @own.retain(it => it.id != id)
-  @obstacles.retain(it => not it.has_id(id))
+  @ticked_in_turn.retain(it => not it.has_id(id))
 }
 
 // No character has changed, and nor has any obstacle but this one, or its tick.
@@ -159,7 +165,7 @@ spec fn leaves_the_rest_alone(before: Sheet, after: Sheet, id: Int) -> Bool {
   identical(after.party, before.party)
     and (every it: OwnObstacle { it.id == id or after.own.has(it) == before.own.has(it) })
     and every it: Obstacle {
-      it.has_id(id) or after.obstacles.has(it) == before.obstacles.has(it)
+      it.has_id(id) or after.ticked_in_turn.has(it) == before.ticked_in_turn.has(it)
     }
 }
 
@@ -168,19 +174,19 @@ pub fn Sheet.choose(edit self, seat: Seat, choice: Choice) {
   claim terminates
   claim never panics except ["deep recursion"]
   spec tried = with_choice(old @party, seat, choice)
-  claim identical(@party, if is_completable(tried, @obstacles) { tried } else { old @party })
-  claim identical(@obstacles, old @obstacles)
+  claim identical(@party, if is_completable(tried, @ticked_in_turn) { tried } else { old @party })
+  claim identical(@ticked_in_turn, old @ticked_in_turn)
 
   changed = with_choice(@party, seat, choice)
-  proof completable_is_lawful(changed, @obstacles)
-  if can_complete(changed, @ticked()) { @party = changed }
+  proof completable_is_lawful(changed, @ticked_in_turn)
+  if can_complete(changed, @ticked_for_search()) { @party = changed }
 }
 
 // A choice can always be taken back, and nothing else goes with it.
 pub fn Sheet.untick(edit self, seat: Seat, choice: Choice) {
   claim terminates
   claim never panics
-  claim identical(@obstacles, old @obstacles)
+  claim identical(@ticked_in_turn, old @ticked_in_turn)
   claim every other in 0..party_size {
     other == seat or identical(@party[other], (old @party)[other])
   }
@@ -199,7 +205,7 @@ pub fn Sheet.copy_character(edit self, from: Seat) {
   spec before = old @party
   claim if first_blank(before) is some(to)
       and not is_blank(before[from])
-      and is_completable(with_copy(before, from, to), @obstacles) {
+      and is_completable(with_copy(before, from, to), @ticked_in_turn) {
     identical(@party, with_copy(before, from, to))
   } else {
     identical(@party, before)
@@ -210,27 +216,29 @@ pub fn Sheet.copy_character(edit self, from: Seat) {
     is_blank(before[seat]) or identical(@party[seat], before[seat])
   }
 
-  claim if is_completable(before, @obstacles) { is_completable(@party, @obstacles) }
+  claim if is_completable(before, @ticked_in_turn) { is_completable(@party, @ticked_in_turn) }
 
-  if copy_status_of(@party, @ticked(), from) is :open(to) { @party = with_copy(@party, from, to) }
+  if copy_status_of(@party, @ticked_for_search(), from) is :open(to) {
+    @party = with_copy(@party, from, to)
+  }
 }
 
 // The clerk only ever writes in the blanks.
 pub fn Sheet.fill_blanks(edit self, seed: u32) {
   claim terminates
   claim never panics except ["deep recursion"]
-  claim identical(@obstacles, old @obstacles) and keeps_all(@party, old @party)
-  claim if is_completable(old @party, @obstacles) {
-    is_ready(@party, @obstacles)
+  claim identical(@ticked_in_turn, old @ticked_in_turn) and keeps_all(@party, old @party)
+  claim if is_completable(old @party, @ticked_in_turn) {
+    is_ready(@party, @ticked_in_turn)
   } else {
     identical(@party, old @party)
   }
 
-  if filled_in(@party, @ticked(), seed) is some(party) { @party = party }
+  if filled_in(@party, @ticked_for_search(), seed) is some(party) { @party = party }
 }
 
 pub fn Sheet.erase_party(edit self) {
-  claim identical(@obstacles, old @obstacles) and identical(@party, blank_party())
+  claim identical(@ticked_in_turn, old @ticked_in_turn) and identical(@party, blank_party())
 
   @party = blank_party()
 }

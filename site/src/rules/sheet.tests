@@ -11,7 +11,7 @@ test "an obstacle that makes the party impossible is ticked, and the party is le
   for seat in 0..5 { sheet.choose(seat, :calling(:hedge_doctor)) }
   sheet.set_obstacle(:door, true)
   sheet.set_obstacle(:door, true)
-  expect sheet.obstacles == [:river, :language, :door]
+  expect sheet.ticked_in_turn == [:river, :language, :door]
   expect sheet.party.all(character => character == Character { calling: :hedge_doctor })
 }
 
@@ -35,6 +35,10 @@ test "copies are made until one would strand the party" {
   for _ in 0..4 { sheet.copy_character(2) }
   doctor = Character { calling: :hedge_doctor, skills: [:droving] }
   expect sheet.party == [doctor, doctor, doctor, Character {}, Character {}]
+}
+
+test "a sheet is saved under the keys that earlier versions of the page used" {
+  expect write_sheet(Sheet()).starts_with(`{"obstacles":["door","river","language"],"party":[`)
 }
 
 test "a saved sheet is read only if it has five lawful characters and no repeats" {
@@ -68,8 +72,8 @@ test "an edit keeps an obstacle's place, its tick and its turn" {
   sheet.edit_own(2, "Arch", [:wallbreaking])
   expect sheet.edit_own(2, "moat", [:droving]) fails Refusal.name_is_taken
   expect titles(sheet.listed()[10..]) == "MOAT, Arch"
-  expect titles(sheet.obstacles[3..]) == "MOAT, Shifting maze"
-  expect titles(sheet.tonight()[3..]) == "Shifting maze, MOAT"
+  expect titles(sheet.ticked_in_turn[3..]) == "MOAT, Shifting maze"
+  expect titles(sheet.ticked_as_listed()[3..]) == "Shifting maze, MOAT"
   expect read_sheet(write_sheet(sheet)) == sheet
 }
 
@@ -78,14 +82,14 @@ test "a tick goes to an obstacle as it is now, and can't bring back one that was
   drawn = Obstacle.own(sheet.own[0])
   sheet.edit_own(1, "Ditch", [:droving])
   sheet.set_obstacle(drawn, false)
-  expect titles(sheet.obstacles[3..]) == "Shifting maze, Wall"
+  expect titles(sheet.ticked_in_turn[3..]) == "Shifting maze, Wall"
   sheet.set_obstacle(drawn, true)
-  expect titles(sheet.obstacles[3..]) == "Shifting maze, Wall, Ditch"
+  expect titles(sheet.ticked_in_turn[3..]) == "Shifting maze, Wall, Ditch"
 
   sheet.remove_own(1)
   sheet.set_obstacle(drawn, true)
   expect sheet.edit_own(1, "Moat", [:droving]) fails Refusal.is_gone
-  expect titles(sheet.obstacles[3..]) == "Shifting maze, Wall" and sheet.own.size == 1
+  expect titles(sheet.ticked_in_turn[3..]) == "Shifting maze, Wall" and sheet.own.size == 1
 }
 
 test "six is the most, ticked or not" {

@@ -19,29 +19,30 @@ pub fn Standing.is_stuck(self) -> Bool { self is :impossible(_) | :too_much(_) }
 pub fn standing_of(sheet: Sheet, absent: [Seat]) -> Standing {
   claim terminates
   claim never panics except ["deep recursion"]
-  claim (result is :ready | :short_handed(_)) == is_ready(sheet.party, sheet.obstacles)
+  claim (result is :ready | :short_handed(_)) == is_ready(sheet.party, sheet.ticked_in_turn)
   claim (result is :impossible(_) | :too_much(_))
-    == not is_completable(sheet.party, sheet.obstacles)
-  claim (result is :too_much(_)) == not is_coverable(sheet.obstacles)
+    == not is_completable(sheet.party, sheet.ticked_in_turn)
+  claim (result is :too_much(_)) == not is_coverable(sheet.ticked_in_turn)
   claim if result is :impossible(blamed) {
-    not blamed.is_empty() and are_to_blame(blamed, sheet.party, sheet.obstacles)
+    not blamed.is_empty() and are_to_blame(blamed, sheet.party, sheet.ticked_in_turn)
   }
 
   claim if result is :too_much(blamed) {
-    not blamed.is_empty() and are_to_blame(blamed, blank_party(), sheet.obstacles)
+    not blamed.is_empty() and are_to_blame(blamed, blank_party(), sheet.ticked_in_turn)
   }
 
   // The clerk never says that all is well when the night can't be finished.
   claim if result is :ready {
-    every obstacle in sheet.obstacles { is_anyone_here_for(sheet.party, obstacle, absent) }
+    every obstacle in sheet.ticked_in_turn { is_anyone_here_for(sheet.party, obstacle, absent) }
   }
 
   claim if result is :short_handed(on_nobody) {
-    not on_nobody.is_empty() and on_nobody == left_to_nobody(sheet.party, sheet.tonight(), absent)
+    not on_nobody.is_empty()
+      and on_nobody == left_to_nobody(sheet.party, sheet.ticked_as_listed(), absent)
   }
 
   party = sheet.party
-  obstacles = sheet.ticked()
+  obstacles = sheet.ticked_for_search()
   proof lawful_is_completable(party)
   if not can_cover(obstacles) {
     return :too_much(obstacles_to_blame(blank_party(), obstacles))
@@ -49,9 +50,9 @@ pub fn standing_of(sheet: Sheet, absent: [Seat]) -> Standing {
 
   if not can_complete(party, obstacles) { return :impossible(obstacles_to_blame(party, obstacles)) }
   if not is_ready(party, obstacles) { return :unfinished }
-  tonight = sheet.tonight()
-  prove every it in sheet.obstacles { tonight.has(it) }
-  on_nobody = left_to_nobody(party, tonight, absent)
+  as_listed = sheet.ticked_as_listed()
+  prove every it in sheet.ticked_in_turn { as_listed.has(it) }
+  on_nobody = left_to_nobody(party, as_listed, absent)
   if on_nobody.is_empty() { :ready } else { :short_handed(on_nobody) }
 }
 
@@ -62,15 +63,15 @@ pub fn warning_for(sheet: Sheet, obstacle: Obstacle) -> Warning? {
   require sheet.listed().has(obstacle)
   claim terminates
   claim never panics except ["deep recursion"]
-  spec more = sheet.obstacles + [obstacle]
+  spec more = sheet.ticked_in_turn + [obstacle]
   claim (result == :too_much_for_any_party)
-    == (is_coverable(sheet.obstacles) and not is_coverable(more))
+    == (is_coverable(sheet.ticked_in_turn) and not is_coverable(more))
   claim (result == :makes_party_impossible)
-    == (is_completable(sheet.party, sheet.obstacles)
+    == (is_completable(sheet.party, sheet.ticked_in_turn)
       and is_coverable(more)
       and not is_completable(sheet.party, more))
 
-  ticked = sheet.ticked()
+  ticked = sheet.ticked_for_search()
   if ticked.has(obstacle) or not can_cover(ticked) { return none }
   proof pigeonhole(ticked + [obstacle], it => it, sheet.listed())
   with_it: Obstacles = ticked + [obstacle]

@@ -68,7 +68,7 @@ view Tools() {
 }
 
 view Unfinished() {
-  live obstacles = desk.sheet.obstacles
+  live obstacles = desk.sheet.ticked_in_turn
   live choices_left = desk.sheet.party.sum(character => 3 - character.choices().size)
   live covered = @obstacles.count(obstacle => count_hands(desk.sheet.party, obstacle) >= 2)
 
@@ -85,7 +85,7 @@ view Unfinished() {
 
 view Ready() {
   <strong>"Registered and ready."</strong>
-  if desk.sheet.obstacles.is_empty() {
+  if desk.sheet.ticked_in_turn.is_empty() {
     <p>"But nothing stands in their way. Tick tonight’s obstacles to put them to the test."</p>
   } else if roster.absent.is_empty() {
     <p>
@@ -127,6 +127,6 @@ view TooMuch(blamed: List<Obstacle>) {
 }
 
 fn advice_to_drop() -> Text {
-  to_untick = obstacles_to_untick(desk.sheet.party, desk.sheet.ticked())
+  to_untick = obstacles_to_untick(desk.sheet.party, desk.sheet.ticked_for_search())
   "Your choices are untouched. You could drop {wording.obstacle_series(to_untick, "and")}"
 }

@@ -8,7 +8,7 @@ import ../wording
 
 // The button is never `disabled`, since it would lose the focus when its own press turned it off.
 pub view CopyButton(seat: Seat) {
-  live status = copy_status_of(desk.sheet.party, desk.sheet.ticked(), seat)
+  live status = copy_status_of(desk.sheet.party, desk.sheet.ticked_for_search(), seat)
   live reason = wording.short_copy_reason(@status)
   live explanation = wording.full_copy_reason(@status, seat, roster.names)
 

@@ -76,7 +76,7 @@ view OwnTools(own: OwnObstacle, on.edit) {
 }
 
 view ObstacleBox(obstacle: Obstacle) {
-  live is_ticked = desk.sheet.obstacles.has(obstacle)
+  live is_ticked = desk.sheet.ticked_in_turn.has(obstacle)
   live hands = who_handles(desk.sheet.party, obstacle)
   live hands_here = who_handles(desk.sheet.party, obstacle, roster.absent).size
   live names = @hands.map(seat => if roster.absent.has(seat) {

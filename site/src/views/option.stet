@@ -20,7 +20,7 @@ table class_of(status: Status) -> Literal {
 
 // One calling or skill of one character.
 pub view Option(seat: Seat, choice: Choice) {
-  live status = status_of(desk.sheet.party, desk.sheet.ticked(), seat, choice)
+  live status = status_of(desk.sheet.party, desk.sheet.ticked_for_search(), seat, choice)
   live title = wording.title_of(choice)
   live note_id: HtmlName = match choice {
     :calling(calling) => "note-{seat}-{calling.name}"
@@ -73,6 +73,6 @@ view Uses(skill: Skill) {
   for at, obstacle in desk.sheet.uses_of(skill) key at {
     name = if obstacle is :own(_) { isolated(obstacle.title()) } else { obstacle.word() }
     if at > 0 { ", " }
-    if desk.sheet.obstacles.has(obstacle) { <b>{name}</b> } else { "{name}" }
+    if desk.sheet.ticked_in_turn.has(obstacle) { <b>{name}</b> } else { "{name}" }
   }
 }
