@@ -143,7 +143,7 @@ A saved sheet is checked whenever it's read. It has to have five characters who 
 | rules/ | The rules and their claims, with no state or views. Start at party.stet. The search is in search.stet, and the checks on a new obstacle in writing_in.stet |
 | desk.stet, roster.stet | The state: the sheet and its history, and the names and absences |
 | wording.stet | The reasons and other shared sentences |
-| direction.stet | `isolated`, which any typed name goes through before it's drawn |
+| rules/name.stet | `Name`, whose `drawn` form is the only one to show |
 | views/ | Each part of the sheet, with its styles |
 | model/ | For tests only: the plain model, the steps of a session, and the checks that follow each |
 

@@ -2,8 +2,7 @@
 // or closes an option.
 import json { Json }
 import storage
-import ./direction { isolated }
-import ./rules/names { Names, name_or_stock, number_of, told_apart }
+import ./rules/character_names { Names, name_or_stock, told_apart }
 import ./rules/party { Seat, party_size }
 import ./wording
 
@@ -20,19 +19,12 @@ live saved = storage.slot("roster", @saved_before.value, area: :unsent)
 pub live is_unreadable =
   @saved.is_unreadable or (@saved.found is none and @saved_before.is_unreadable)
 
-pub live typed_names: List<Text> = @saved.value.members.map(member => member.name)
+// What's in a character's name box. Everywhere else, the character goes by `names`.
+pub fn name_box_text(seat: Seat) -> Text { @saved.value.members[seat].name }
 
-live plain_names =
-  List.filled_by(party_size, seat => name_or_stock(@typed_names[seat], stock_names[seat]))
-
-// These are for a screen reader's labels.
-pub live spoken_names = told_apart(@plain_names)
-
-// These are the same names, for drawing. A number follows its name whichever way that reads.
-pub live names: Names = List.filled_by(party_size, seat => {
-  name = isolated(@plain_names[seat])
-  if is_numbered(seat) { "{name} {number_of(seat)}" } else { name }
-})
+pub live names: Names = told_apart(
+  List.filled_by(party_size, seat => name_or_stock(name_box_text(seat), stock_names[seat]))
+)
 
 pub live absent = List
   .filled_by(party_size, seat => Seat(seat))
@@ -44,6 +36,6 @@ pub fn set_absent(seat: Seat, is_absent: Bool) {
   @saved.change(it => it.members[seat].is_absent = is_absent)
 }
 
-pub fn is_numbered(seat: Seat) -> Bool { @spoken_names[seat] != @plain_names[seat] }
-
-pub fn name_series(seats: [Seat]) -> Text { wording.series(seats.map(seat => @names[seat]), "and") }
+pub fn name_series(seats: [Seat]) -> Text {
+  wording.series(seats.map(seat => @names[seat].drawn()), "and")
+}

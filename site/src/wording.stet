@@ -1,8 +1,8 @@
 // The sheet's sentences.
-import ./direction { isolated }
+import ./rules/character_names { Names }
 import ./rules/copying { CopyStatus }
 import ./rules/guild { Calling, Obstacle, Skill }
-import ./rules/names { Names }
+import ./rules/name { Name }
 import ./rules/options { Reason }
 import ./rules/party { Choice, Seat }
 import ./rules/sheet { Sheet }
@@ -37,7 +37,7 @@ pub fn obstacle_series(obstacles: [Obstacle], conjunction: Str) -> Text {
 
 fn in_full(obstacle: Obstacle) -> Text {
   if obstacle is :own(own) {
-    "“{isolated(own.name)}”"
+    "“{Name(own.name).drawn()}”"
   } else {
     "the {obstacle.title().lower_ascii()}"
   }
@@ -86,7 +86,8 @@ pub table motto_of(calling: Calling) -> Str {
 }
 
 // The whole explanation of a closed option, for anyone who points at it or presses it.
-pub fn full_reason(reason: Reason, choice: Choice, name: Str) -> Text {
+pub fn full_reason(reason: Reason, choice: Choice, whose: Name) -> Text {
+  name = whose.drawn()
   title = title_of(choice)
   match reason {
     :has_two_skills([]) =>
@@ -102,11 +103,12 @@ pub fn full_reason(reason: Reason, choice: Choice, name: Str) -> Text {
   }
 }
 
-pub fn copy_label(status: CopyStatus, names: Names) -> Text {
+// The label is both drawn and spoken, so its caller gives the form of the name.
+pub fn copy_label(status: CopyStatus, name_of: fn(Seat) -> Text) -> Text {
   match status {
     :nothing_to_copy => "Nothing to copy yet"
     :nobody_is_blank => "No blank character left"
-    :open(to) | :leaves_short(to, _) | :party_is_impossible(to) => "Copy to {names[to]}"
+    :open(to) | :leaves_short(to, _) | :party_is_impossible(to) => "Copy to {name_of(to)}"
   }
 }
 
@@ -122,7 +124,7 @@ pub fn short_copy_reason(status: CopyStatus) -> Text? {
 pub fn full_copy_reason(status: CopyStatus, from: Seat, names: Names) -> Text? {
   match status {
     :leaves_short(to, blamed) =>
-      "With {names[from]} copied to {names[to]}, {shortage_in_full(blamed)}"
+      "With {names[from].drawn()} copied to {names[to].drawn()}, {shortage_in_full(blamed)}"
     :party_is_impossible(_) => impossible_in_full
     else => none
   }

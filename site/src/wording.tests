@@ -10,14 +10,14 @@ test "a reason with several obstacles stays short, and its explanation names the
   expect short_reason(:leaves_short([:door, :fever]), rope) == "Leaves door or fever short"
   three = Reason.leaves_short([:door, :fever, :ghost])
   expect short_reason(three, rope) == "Leaves door or 2 others short"
-  expect full_reason(three, rope, "Odo").starts_with(
+  expect full_reason(three, rope, Name("Odo")).starts_with(
     "With Ropework for Odo, the sealed door, the marsh fever or the restless ghost would have"
   )
 }
 
 // Why an option of Odo's is closed: the line under it, and then the whole explanation.
 fn both_forms(reason: Reason, choice: Choice) -> List<Text> {
-  [short_reason(reason, choice), full_reason(reason, choice, "Odo")]
+  [short_reason(reason, choice), full_reason(reason, choice, Name("Odo"))]
 }
 
 test "a skill that isn't taught is named, whether it or the calling is what's closed" {

@@ -1,7 +1,6 @@
 import ../desk
 import ../roster
 import ../rules/guild { Calling, Skill }
-import ../rules/names { number_of }
 import ../rules/party { Seat, party_size }
 import ../rules/visible { has_something_visible }
 import ./copy_button { CopyButton }
@@ -23,12 +22,13 @@ pub view Characters() {
 view Column(seat: Seat) {
   var is_typing = false
   live character = desk.sheet.party[seat]
+  live name = roster.names[seat]
 
   // The stock name shows only in an empty box. But a name may start with a space as it's typed.
-  live typed = roster.typed_names[seat]
+  live typed = roster.name_box_text(seat)
   live in_box: Text = if @is_typing or has_something_visible(@typed) { @typed } else { "" }
 
-  <div class="character" id="character-{seat}" role="group" aria-label={roster.spoken_names[seat]}>
+  <div class="character" id="character-{seat}" role="group" aria-label={@name.plain()}>
     <header>
       <Arms calling={@character.calling}/>
       <input
@@ -45,10 +45,10 @@ view Column(seat: Seat) {
         }
         on.blur={@is_typing = false}
       />
-      <p class="printed-name">{roster.names[seat]}</p>
-      if roster.is_numbered(seat) or roster.absent.has(seat) {
+      <p class="printed-name">{@name.drawn()}</p>
+      if @name.suffix() is not none or roster.absent.has(seat) {
         <div class="beside-name">
-          if roster.is_numbered(seat) { <span class="number">{number_of(seat)}</span> }
+          if @name.suffix() is some(suffix) { <span class="number">{suffix}</span> }
           if roster.absent.has(seat) { <AbsentStamp/> }
         </div>
       }

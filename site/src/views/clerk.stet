@@ -114,8 +114,9 @@ view RollCallLink() {
 }
 
 view Impossible(blamed: List<Obstacle>) {
-  live to_untick =
-    desk.in_the_way.map(entry => "{roster.names[entry.seat]}’s {wording.title_of(entry.choice)}")
+  live to_untick = desk.in_the_way.map(
+    entry => "{roster.names[entry.seat].drawn()}’s {wording.title_of(entry.choice)}"
+  )
 
   <strong>{wording.impossibility(blamed)}</strong>
   <p>"{advice_to_drop()}, or untick {wording.series(@to_untick, "and")}."</p>

@@ -9,6 +9,7 @@ import ../wording
 // The button is never `disabled`, since it would lose the focus when its own press turned it off.
 pub view CopyButton(seat: Seat) {
   live status = copy_status_of(desk.sheet.party, desk.sheet.ticked_for_search(), seat)
+  live plain_label = wording.copy_label(@status, to => roster.names[to].plain())
   live reason = wording.short_copy_reason(@status)
   live explanation = wording.full_copy_reason(@status, seat, roster.names)
 
@@ -19,12 +20,12 @@ pub view CopyButton(seat: Seat) {
   >
     <button
       aria-disabled={@status is not :open(_)}
-      aria-label="{roster.spoken_names[seat]}: {wording.copy_label(@status, roster.spoken_names)}"
+      aria-label="{roster.names[seat].plain()}: {@plain_label}"
       aria-describedby="note-{seat}-copy"
       data-tip={@explanation}
       on.click={press(seat, @status, @explanation)}
     >
-      {wording.copy_label(@status, roster.names)}
+      {wording.copy_label(@status, to => roster.names[to].drawn())}
     </button>
     <small id="note-{seat}-copy">{@reason else ""}</small>
   </div>

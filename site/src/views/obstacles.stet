@@ -1,9 +1,9 @@
 import icons { Icon }
 import ../desk
-import ../direction { isolated }
 import ../roster
 import ../rules/attendance { who_handles }
 import ../rules/guild { Obstacle, OwnObstacle, most_own }
+import ../rules/name { Name }
 import ../rules/standing { warning_for }
 import ../wording
 import ./marks { ObstacleIcon, TickBox }
@@ -80,9 +80,9 @@ view ObstacleBox(obstacle: Obstacle) {
   live hands = who_handles(desk.sheet.party, obstacle)
   live hands_here = who_handles(desk.sheet.party, obstacle, roster.absent).size
   live names = @hands.map(seat => if roster.absent.has(seat) {
-    "{roster.names[seat]} (absent)"
+    "{roster.names[seat].drawn()} (absent)"
   } else {
-    "{roster.names[seat]}"
+    roster.names[seat].drawn()
   })
 
   live is_blamed = desk.standing is :impossible(blamed) | :too_much(blamed) and blamed.has(obstacle)
@@ -99,7 +99,7 @@ view ObstacleBox(obstacle: Obstacle) {
     on.click={desk.set_obstacle(obstacle, not @is_ticked)}
   >
     <TickBox is_ticked={@is_ticked}/>
-    <span class="title"><ObstacleIcon obstacle={obstacle}/>{isolated(obstacle.title())}</span>
+    <span class="title"><ObstacleIcon obstacle={obstacle}/>{Name(obstacle.title()).drawn()}</span>
     if @is_ticked {
       <span class="pips" id="pips-{obstacle.word()}">
         for hand in 0..2 {

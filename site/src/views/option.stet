@@ -1,8 +1,8 @@
 import widgets/toasts
 import ../desk
-import ../direction { isolated }
 import ../roster
 import ../rules/guild { Skill }
+import ../rules/name { Name }
 import ../rules/options { Status, status_of }
 import ../rules/party { Choice, Seat }
 import ../rules/sheet { Sheet }
@@ -39,7 +39,7 @@ pub view Option(seat: Seat, choice: Choice) {
     role="checkbox"
     aria-checked={@status is :chosen}
     aria-disabled={@status is :closed(_)}
-    aria-label="{@title} for {roster.spoken_names[seat]}"
+    aria-label="{@title} for {roster.names[seat].plain()}"
     aria-describedby={@note_id}
     data-tip={@explanation}
     data-tip-side="right"
@@ -71,7 +71,7 @@ fn press(seat: Seat, choice: Choice, status: Status, explanation: Str) {
 // The obstacles that a skill handles, with tonight's in bold.
 view Uses(skill: Skill) {
   for at, obstacle in desk.sheet.uses_of(skill) key at {
-    name = if obstacle is :own(_) { isolated(obstacle.title()) } else { obstacle.word() }
+    name = if obstacle is :own(_) { Name(obstacle.title()).drawn() } else { obstacle.word() }
     if at > 0 { ", " }
     if desk.sheet.ticked_in_turn.has(obstacle) { <b>{name}</b> } else { "{name}" }
   }

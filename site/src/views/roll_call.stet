@@ -1,8 +1,8 @@
 import ../desk
-import ../direction { isolated }
 import ../roster
 import ../rules/attendance { Cover, covers_of }
 import ../rules/guild { Obstacle, Skill }
+import ../rules/name { Name }
 import ../rules/party { Seat, party_size }
 import ../wording
 import ./marks { AbsentStamp, Arms, ObstacleIcon }
@@ -32,12 +32,12 @@ view Member(seat: Seat) {
   <button
     class="member plain"
     aria-pressed={@is_absent}
-    aria-label="Mark {roster.spoken_names[seat]} absent"
+    aria-label="Mark {roster.names[seat].plain()} absent"
     on.click={roster.set_absent(seat, not @is_absent)}
   >
     <span class="portrait"><Arms calling={@character.calling}/></span>
     <span class="who">
-      <span class="name">{roster.names[seat]}</span>
+      <span class="name">{roster.names[seat].drawn()}</span>
       <small>{@character.calling?.title else "No calling yet"}</small>
     </span>
     <span class="mark">
@@ -86,7 +86,7 @@ view CoverCard(cover: Cover) {
     id="cover-{cover.obstacle.word()}"
   >
     <header>
-      <h3><ObstacleIcon obstacle={cover.obstacle}/>{isolated(cover.obstacle.title())}</h3>
+      <h3><ObstacleIcon obstacle={cover.obstacle}/>{Name(cover.obstacle.title()).drawn()}</h3>
       <span class="depth">{depth_of(cover.present.size)}</span>
     </header>
     <p>{sentence_for(cover)}</p>
@@ -111,7 +111,7 @@ fn sentence_for(cover: Cover) -> Text {
 view Hand(seat: Seat, obstacle: Obstacle) {
   live character = desk.sheet.party[seat]
   live skills = Skill.all.filter(skill => @character.skills.has(skill) and skill.handles(obstacle))
-  live line = "{roster.names[seat]}, with {wording.skill_series(@skills, "or")}"
+  live line = "{roster.names[seat].drawn()}, with {wording.skill_series(@skills, "or")}"
 
   <div class="hand">
     <Arms calling={@character.calling}/>
