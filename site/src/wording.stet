@@ -32,19 +32,17 @@ pub fn title_of(choice: Choice) -> Text {
 
 // Gives "the sealed door and “Toll bridge”".
 pub fn obstacle_series(obstacles: [Obstacle], conjunction: Str) -> Text {
-  series(obstacles.map(in_full), conjunction)
+  series(obstacles.map(obstacle => mention(obstacle, :in_full)), conjunction)
 }
 
-fn in_full(obstacle: Obstacle) -> Text {
-  if obstacle is :own(own) {
-    "“{Name(own.name).drawn()}”"
-  } else {
-    "the {obstacle.title().lower_ascii()}"
-  }
-}
+type Length = in_full | in_brief | bare
 
-fn in_brief(obstacle: Obstacle) -> Text {
-  if obstacle is :own(_) { in_full(obstacle) } else { obstacle.word() }
+// A sentence quotes the game master's obstacles, and runs the guild's in with its other words.
+table mention(obstacle: Obstacle, length: Length) -> Text {
+  :own(_) | _         => "“{obstacle.name().drawn()}”"
+  _       | :in_full  => "the {obstacle.name().drawn().lower_ascii()}"  // the sealed door
+  _       | :in_brief => "the {obstacle.short_name().drawn()}"          // the door
+  _       | :bare     => obstacle.short_name().drawn()                  // door
 }
 
 // This goes on one line under a closed option, where a long name may be cut short.
@@ -65,10 +63,9 @@ const impossible_in_full = "The party can’t be completed as it stands, and thi
 
 fn shortage_in_brief(blamed: [Obstacle]) -> Text {
   match blamed {
-    [:own(_)] => "Leaves {in_full(blamed[0])} short"
-    [one] => "Leaves the {one.word()} short"
-    [one, other] => "Leaves {in_brief(one)} or {in_brief(other)} short"
-    else => "Leaves {in_brief(blamed[0])} or {blamed.size - 1} others short"
+    [one] => "Leaves {mention(one, :in_brief)} short"
+    [one, other] => "Leaves {mention(one, :bare)} or {mention(other, :bare)} short"
+    else => "Leaves {mention(blamed[0], :bare)} or {blamed.size - 1} others short"
   }
 }
 

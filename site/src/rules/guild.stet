@@ -1,4 +1,5 @@
 // What the guild recognizes: its obstacles, skills and callings, and the skills that clash.
+import ./name { Name }
 
 pub type Obstacle =
   | door
@@ -34,33 +35,33 @@ pub fn Obstacle.count_skills(self) -> Int {
   if self is :own(own) { own.skills.size } else { 2 }
 }
 
-pub table Obstacle.title(self) -> Text {
-  :door     => "Sealed door"
-  :river    => "Flooded river"
-  :language => "Dead language"
-  :traps    => "Hall of traps"
-  :sentry   => "Wakeful sentry"
-  :ghost    => "Restless ghost"
-  :fever    => "Marsh fever"
-  :beast    => "Hungry beast"
-  :cliff    => "Sheer cliff"
-  :maze     => "Shifting maze"
-  :own(own) => own.name
+pub table Obstacle.name(self) -> Name {
+  :door     => Name("Sealed door")
+  :river    => Name("Flooded river")
+  :language => Name("Dead language")
+  :traps    => Name("Hall of traps")
+  :sentry   => Name("Wakeful sentry")
+  :ghost    => Name("Restless ghost")
+  :fever    => Name("Marsh fever")
+  :beast    => Name("Hungry beast")
+  :cliff    => Name("Sheer cliff")
+  :maze     => Name("Shifting maze")
+  :own(own) => Name(own.name)
 }
 
-// One word that no other obstacle has, and that an edit doesn't change.
-pub table Obstacle.word(self) -> Text {
-  :door     => "door"
-  :river    => "river"
-  :language => "language"
-  :traps    => "traps"
-  :sentry   => "sentry"
-  :ghost    => "ghost"
-  :fever    => "fever"
-  :beast    => "beast"
-  :cliff    => "cliff"
-  :maze     => "maze"
-  :own(own) => "own-{own.id}"
+// For the small print. Each of the guild's has one word, which no other has.
+pub table Obstacle.short_name(self) -> Name {
+  :door     => Name("door")
+  :river    => Name("river")
+  :language => Name("language")
+  :traps    => Name("traps")
+  :sentry   => Name("sentry")
+  :ghost    => Name("ghost")
+  :fever    => Name("fever")
+  :beast    => Name("beast")
+  :cliff    => Name("cliff")
+  :maze     => Name("maze")
+  :own(own) => Name(own.name)
 }
 
 // Each skill handles two of the guild's obstacles and each of those yields to two skills, so no

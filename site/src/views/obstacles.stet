@@ -3,10 +3,9 @@ import ../desk
 import ../roster
 import ../rules/attendance { who_handles }
 import ../rules/guild { Obstacle, OwnObstacle, most_own }
-import ../rules/name { Name }
 import ../rules/standing { warning_for }
 import ../wording
-import ./marks { ObstacleIcon, TickBox }
+import ./marks { ObstacleIcon, TickBox, id_of }
 import ./obstacle_form { ObstacleForm }
 
 pub view Obstacles() {
@@ -31,7 +30,7 @@ pub view Obstacles() {
     <header class="part-heading"><h2><span>"I. "</span>"Tonight’s Obstacles"</h2></header>
     <p class="rule">"Tick each one in the adventure. It will need two different characters."</p>
     <ul>
-      for obstacle in desk.sheet.listed() key obstacle.word() {
+      for obstacle in desk.sheet.listed() key id_of(obstacle) {
         <li>
           <ObstacleBox obstacle={obstacle}/>
           if obstacle is :own(own) { <OwnTools own={own} on.edit={@edited = own}/> }
@@ -94,20 +93,20 @@ view ObstacleBox(obstacle: Obstacle) {
     class.one-too-many={@warning is not none}
     role="checkbox"
     aria-checked={@is_ticked}
-    aria-label={obstacle.title()}
-    aria-describedby="note-{obstacle.word()}"
+    aria-label={obstacle.name().plain()}
+    aria-describedby="note-{id_of(obstacle)}"
     on.click={desk.set_obstacle(obstacle, not @is_ticked)}
   >
     <TickBox is_ticked={@is_ticked}/>
-    <span class="title"><ObstacleIcon obstacle={obstacle}/>{Name(obstacle.title()).drawn()}</span>
+    <span class="title"><ObstacleIcon obstacle={obstacle}/>{obstacle.name().drawn()}</span>
     if @is_ticked {
-      <span class="pips" id="pips-{obstacle.word()}">
+      <span class="pips" id="pips-{id_of(obstacle)}">
         for hand in 0..2 {
           <span class="pip" class.filled={hand < @hands_here}></span>
         }
       </span>
     }
-    <small id="note-{obstacle.word()}">
+    <small id="note-{id_of(obstacle)}">
       if @warning == :too_much_for_any_party {
         "Too much for any party"
       } else if @warning == :makes_party_impossible {

@@ -2,7 +2,6 @@ import widgets/toasts
 import ../desk
 import ../roster
 import ../rules/guild { Skill }
-import ../rules/name { Name }
 import ../rules/options { Status, status_of }
 import ../rules/party { Choice, Seat }
 import ../rules/sheet { Sheet }
@@ -71,7 +70,7 @@ fn press(seat: Seat, choice: Choice, status: Status, explanation: Str) {
 // The obstacles that a skill handles, with tonight's in bold.
 view Uses(skill: Skill) {
   for at, obstacle in desk.sheet.uses_of(skill) key at {
-    name = if obstacle is :own(_) { Name(obstacle.title()).drawn() } else { obstacle.word() }
+    name = obstacle.short_name().drawn()
     if at > 0 { ", " }
     if desk.sheet.ticked_in_turn.has(obstacle) { <b>{name}</b> } else { "{name}" }
   }

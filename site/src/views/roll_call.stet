@@ -2,10 +2,9 @@ import ../desk
 import ../roster
 import ../rules/attendance { Cover, covers_of }
 import ../rules/guild { Obstacle, Skill }
-import ../rules/name { Name }
 import ../rules/party { Seat, party_size }
 import ../wording
-import ./marks { AbsentStamp, Arms, ObstacleIcon }
+import ./marks { AbsentStamp, Arms, ObstacleIcon, id_of }
 
 pub view RollCall() {
   live covers = covers_of(desk.sheet, roster.absent)
@@ -20,7 +19,7 @@ pub view RollCall() {
     </div>
     <div class="summary" role="status"><Summary covers={@covers}/></div>
     <ul class="covers">
-      for cover in @covers key cover.obstacle.word() { <CoverCard cover={cover}/> }
+      for cover in @covers key id_of(cover.obstacle) { <CoverCard cover={cover}/> }
     </ul>
   </section>
 }
@@ -83,10 +82,10 @@ view CoverCard(cover: Cover) {
     class="cover"
     class.thin={cover.present.size == 1}
     class.bare={cover.present.is_empty()}
-    id="cover-{cover.obstacle.word()}"
+    id="cover-{id_of(cover.obstacle)}"
   >
     <header>
-      <h3><ObstacleIcon obstacle={cover.obstacle}/>{Name(cover.obstacle.title()).drawn()}</h3>
+      <h3><ObstacleIcon obstacle={cover.obstacle}/>{cover.obstacle.name().drawn()}</h3>
       <span class="depth">{depth_of(cover.present.size)}</span>
     </header>
     <p>{sentence_for(cover)}</p>
