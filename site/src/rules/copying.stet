@@ -2,7 +2,7 @@
 import ./completion { can_complete }
 import ./guild { Obstacle, Obstacles }
 import ./options { are_to_blame, obstacles_to_blame }
-import ./party { Character, Choice, Party, Seat, is_completable, party_size }
+import ./party { Character, Choice, Party, Seat, is_completable, party_size, with_character }
 import ./proofs/lawful { completable_is_lawful, lawful_is_completable }
 
 pub type CopyStatus =
@@ -34,9 +34,7 @@ pub fn with_copy(party: Party, from: Seat, to: Seat) -> Party {
   claim identical(result[to], party[from])
   claim every other in 0..party_size { other == to or identical(result[other], party[other]) }
 
-  var changed = copy party
-  changed[to] = party[from]
-  changed
+  with_character(party, to, party[from])
 }
 
 // A copy makes choices, so like an option it's open exactly when the party can be completed with

@@ -5,6 +5,7 @@ import ./completion { can_complete }
 import ./guild { Obstacle, Obstacles, Skill }
 import ./party {
   Character, Party, Seat, count_hands, is_completable, is_ready, keeps_all, party_size,
+  with_character,
 }
 
 pub fn filled_in(drafts: Party, obstacles: Obstacles, seed: u32) -> Party? {
@@ -24,12 +25,6 @@ pub fn filled_in(drafts: Party, obstacles: Obstacles, seed: u32) -> Party? {
 
   proof finished_party_is_ready(party, obstacles)
   party
-}
-
-fn with_character(party: Party, seat: Seat, character: Character) -> Party {
-  var changed = copy party
-  changed[seat] = character
-  changed
 }
 
 // The ways to finish one character that leave the others a way to finish too.

@@ -67,22 +67,27 @@ pub fn Character.without(self, choice: Choice) -> Character {
   }
 }
 
+pub fn with_character(party: Party, seat: Seat, take character: Character) -> Party {
+  claim identical(result[seat], character)
+  claim every other in 0..party_size { other == seat or identical(result[other], party[other]) }
+
+  var changed = copy party
+  changed[seat] = character
+  changed
+}
+
 pub fn with_choice(party: Party, seat: Seat, choice: Choice) -> Party {
   claim identical(result[seat], party[seat].with_choice(choice))
   claim every other in 0..party_size { other == seat or identical(result[other], party[other]) }
 
-  var changed = copy party
-  changed[seat] = party[seat].with_choice(choice)
-  changed
+  with_character(party, seat, party[seat].with_choice(choice))
 }
 
 pub fn without_choice(party: Party, seat: Seat, choice: Choice) -> Party {
   claim identical(result[seat], party[seat].without(choice))
   claim every other in 0..party_size { other == seat or identical(result[other], party[other]) }
 
-  var changed = copy party
-  changed[seat] = party[seat].without(choice)
-  changed
+  with_character(party, seat, party[seat].without(choice))
 }
 
 pub fn Character.handles(self, obstacle: Obstacle) -> Bool {
