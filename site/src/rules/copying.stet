@@ -1,7 +1,7 @@
 // Where a copy of a character would go, and whether it can be made.
+import ./blame { are_to_blame, obstacles_to_blame }
 import ./completion { can_complete }
 import ./guild { Obstacle, Obstacles }
-import ./options { are_to_blame, obstacles_to_blame }
 import ./party { Character, Choice, Party, Seat, is_completable, party_size, with_character }
 import ./proofs/lawful { completable_is_lawful, lawful_is_completable }
 

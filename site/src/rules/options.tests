@@ -1,5 +1,5 @@
 import ./party { blank_party }
-import ./samples { all_obstacles_but, finished, party_after }
+import ./samples { finished }
 
 fn status_for(character: Character, choice: Choice) -> Status {
   var party = blank_party()
@@ -63,12 +63,4 @@ test "a character that breaks none of the guild's rules can always be finished" 
   calling = each(Calling.all)
   skill = each(calling.skills)
   expect status_for(Character { calling }, :skill(skill)) == :open
-}
-
-test "no blamed obstacle is a bystander" (presses: [(Seat, Choice); 16], left_out: [Obstacle; 3]) {
-  party = party_after(presses)
-  blamed = obstacles_to_blame(party, all_obstacles_but(left_out))
-  for spared in blamed {
-    expect can_complete(party, blamed.filter(obstacle => obstacle != spared))
-  }
 }

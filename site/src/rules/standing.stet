@@ -1,8 +1,8 @@
 // The clerk's verdict on the sheet as a whole.
 import ./attendance { is_anyone_here_for, left_to_nobody }
+import ./blame { are_to_blame, obstacles_to_blame }
 import ./completion { can_complete, can_cover }
 import ./guild { Obstacle, Obstacles }
-import ./options { are_to_blame, obstacles_to_blame }
 import ./party { Seat, blank_party, is_completable, is_coverable, is_ready }
 import ./proofs/lawful { lawful_is_completable }
 import ./sheet { Sheet }
