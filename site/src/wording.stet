@@ -1,8 +1,8 @@
 // The sheet's sentences.
-import ./rules/character_names { Names }
 import ./rules/copying { CopyStatus }
 import ./rules/guild { Calling, Obstacle, Skill }
 import ./rules/name { Name }
+import ./rules/objections { Objection }
 import ./rules/options { Reason }
 import ./rules/party { Choice, Seat }
 import ./rules/sheet { Sheet }
@@ -53,24 +53,18 @@ pub fn short_reason(reason: Reason, choice: Choice) -> Text {
     :not_taught(calling, _) => "Not a {calling.title}’s skill"
     :clashes_with(held, _) => "Clashes with {held.title}"
     :never_taught_with(held) => "Not taught with {held.title}"
-    :leaves_short(blamed) => shortage_in_brief(blamed)
-    :party_is_impossible => impossible_in_brief
+    :objection(objection) => short_objection(objection)
   }
 }
 
-const impossible_in_brief = "The party is impossible"
-const impossible_in_full = "The party can’t be completed as it stands, and this wouldn’t mend it."
-
-fn shortage_in_brief(blamed: [Obstacle]) -> Text {
-  match blamed {
-    [one] => "Leaves {mention(one, :in_brief)} short"
-    [one, other] => "Leaves {mention(one, :bare)} or {mention(other, :bare)} short"
-    else => "Leaves {mention(blamed[0], :bare)} or {blamed.size - 1} others short"
+// This goes under a closed option or a closed copy.
+pub fn short_objection(objection: Objection) -> Text {
+  match objection {
+    :leaves_short([one]) => "Leaves {mention(one, :in_brief)} short"
+    :leaves_short([one, other]) => "Leaves {mention(one, :bare)} or {mention(other, :bare)} short"
+    :leaves_short(blamed) => "Leaves {mention(blamed[0], :bare)} or {blamed.size - 1} others short"
+    :party_is_impossible => "The party is impossible"
   }
-}
-
-fn shortage_in_full(blamed: [Obstacle]) -> Text {
-  "{obstacle_series(blamed, "or")} would have fewer than two characters, however the rest were filled in."
 }
 
 pub table motto_of(calling: Calling) -> Str {
@@ -95,8 +89,16 @@ pub fn full_reason(reason: Reason, choice: Choice, whose: Name) -> Text {
       "A {calling.title} isn’t taught {skill.title}, only {skill_series(calling.skills, "and")}."
     :clashes_with(held, clash) => "{title} clashes with {held.title}. {clash.why}"
     :never_taught_with(held) => "No calling teaches both {held.title} and {title}."
-    :leaves_short(blamed) => "With {title} for {name}, {shortage_in_full(blamed)}"
-    :party_is_impossible => impossible_in_full
+    :objection(objection) => full_objection(objection, "{title} for {name}")
+  }
+}
+
+// `change` is what was asked for, such as "Droving for Odo" or "Wren copied to Odo".
+pub fn full_objection(objection: Objection, change: Str) -> Text {
+  match objection {
+    :leaves_short(blamed) => "With {change}, {obstacle_series(blamed, "or")} "
+      + "would have fewer than two characters, however the rest were filled in."
+    :party_is_impossible => "The party can’t be completed as it stands, and this wouldn’t mend it."
   }
 }
 
@@ -105,25 +107,7 @@ pub fn copy_label(status: CopyStatus, name_of: fn(Seat) -> Text) -> Text {
   match status {
     :nothing_to_copy => "Nothing to copy yet"
     :nobody_is_blank => "No blank character left"
-    :open(to) | :leaves_short(to, _) | :party_is_impossible(to) => "Copy to {name_of(to)}"
-  }
-}
-
-// Why a copy is closed, where its label doesn't say.
-pub fn short_copy_reason(status: CopyStatus) -> Text? {
-  match status {
-    :leaves_short(_, blamed) => shortage_in_brief(blamed)
-    :party_is_impossible(_) => impossible_in_brief
-    else => none
-  }
-}
-
-pub fn full_copy_reason(status: CopyStatus, from: Seat, names: Names) -> Text? {
-  match status {
-    :leaves_short(to, blamed) =>
-      "With {names[from].drawn()} copied to {names[to].drawn()}, {shortage_in_full(blamed)}"
-    :party_is_impossible(_) => impossible_in_full
-    else => none
+    :open(to) | :closed(to, _) => "Copy to {name_of(to)}"
   }
 }
 

@@ -7,8 +7,9 @@ expect series(["a", "b", "c"], "and") == "a, b and c"
 
 test "a reason with several obstacles stays short, and its explanation names them all" {
   rope = Choice.skill(:ropework)
-  expect short_reason(:leaves_short([:door, :fever]), rope) == "Leaves door or fever short"
-  three = Reason.leaves_short([:door, :fever, :ghost])
+  expect short_reason(:objection(:leaves_short([:door, :fever])), rope)
+    == "Leaves door or fever short"
+  three = Reason.objection(:leaves_short([:door, :fever, :ghost]))
   expect short_reason(three, rope) == "Leaves door or 2 others short"
   expect full_reason(three, rope, Name("Odo")).starts_with(
     "With Ropework for Odo, the sealed door, the marsh fever or the restless ghost would have"
@@ -41,11 +42,11 @@ test "the other reasons say who or what is at fault" {
   rope = Choice.skill(:ropework)
   expect both_forms(:has_two_skills([:droving, :wayfinding]), rope)
     == ["Already has two skills", "Odo already has two skills. Untick either one first."]
-  expect both_forms(:leaves_short([:door]), rope) == [
+  expect both_forms(:objection(:leaves_short([:door])), rope) == [
     "Leaves the door short",
     "With Ropework for Odo, the sealed door would have fewer than two characters, however the rest were filled in.",
   ]
-  expect both_forms(:party_is_impossible, rope) == [
+  expect both_forms(:objection(:party_is_impossible), rope) == [
     "The party is impossible",
     "The party can’t be completed as it stands, and this wouldn’t mend it.",
   ]
@@ -56,9 +57,10 @@ expect describe(:skill(:ropework), Sheet())
 
 test "an own obstacle is named as it was typed, in quotes" {
   (rope, vault) = (Choice.skill(:ropework), own("The VAULT", [:lockpicking]))
-  expect short_reason(:leaves_short([vault]), rope) == "Leaves “The VAULT” short"
-  expect short_reason(:leaves_short([:door, vault]), rope) == "Leaves door or “The VAULT” short"
-  expect short_reason(:leaves_short([vault, :door, :maze]), rope)
+  expect short_reason(:objection(:leaves_short([vault])), rope) == "Leaves “The VAULT” short"
+  expect short_reason(:objection(:leaves_short([:door, vault])), rope)
+    == "Leaves door or “The VAULT” short"
+  expect short_reason(:objection(:leaves_short([vault, :door, :maze])), rope)
     == "Leaves “The VAULT” or 2 others short"
   expect impossibility([vault, :door])
     == "This party is impossible: it can’t cover “The VAULT” and the sealed door twice each."

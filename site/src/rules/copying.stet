@@ -1,16 +1,13 @@
 // Where a copy of a character would go, and whether it can be made.
-import ./blame { are_to_blame, obstacles_to_blame }
-import ./completion { can_complete }
-import ./guild { Obstacle, Obstacles }
+import ./guild { Obstacles }
+import ./objections { Objection, objection_to }
 import ./party { Character, Choice, Party, Seat, is_completable, party_size, with_character }
-import ./proofs/lawful { completable_is_lawful, lawful_is_completable }
 
 pub type CopyStatus =
   | nothing_to_copy
   | nobody_is_blank
   | open(to: Seat)
-  | leaves_short(to: Seat, blamed: List<Obstacle>)
-  | party_is_impossible(to: Seat)
+  | closed(to: Seat, Objection)
 
 pub fn is_blank(character: Character) -> Bool {
   claim result == every choice: Choice { not character.has(choice) }
@@ -44,24 +41,18 @@ pub fn copy_status_of(party: Party, obstacles: Obstacles, from: Seat) -> CopySta
   claim never panics except ["deep recursion"]
   claim (result is :nothing_to_copy) == is_blank(party[from])
   claim (result is :nobody_is_blank) == (first_blank(party) is none)
-  claim if result is :open(to) | :leaves_short(to, _) | :party_is_impossible(to) {
+  claim if result is :open(to) | :closed(to, _) {
     to == first_blank(party)
       and (result is :open(_)) == is_completable(with_copy(party, from, to), obstacles)
-      and (result is :party_is_impossible(_)) == not is_completable(party, obstacles)
+      and (result is :closed(_, :party_is_impossible)) == not is_completable(party, obstacles)
   }
 
-  claim if result is :leaves_short(to, blamed) {
-    not blamed.is_empty() and are_to_blame(blamed, with_copy(party, from, to), obstacles)
+  claim if result is :closed(to, objection) {
+    objection.is_true_of(with_copy(party, from, to), party, obstacles)
   }
 
   if is_blank(party[from]) { return :nothing_to_copy }
   to = first_blank(party) else return :nobody_is_blank
-  changed = with_copy(party, from, to)
-  if can_complete(changed, obstacles) { return :open(to) }
-  if not can_complete(party, obstacles) { return :party_is_impossible(to) }
-
-  // The copy is as lawful as its original, so some obstacle is at fault.
-  proof completable_is_lawful(party, obstacles)
-  proof lawful_is_completable(changed)
-  :leaves_short(to, obstacles_to_blame(changed, obstacles))
+  objection = objection_to(with_copy(party, from, to), party, obstacles) else return :open(to)
+  :closed(to, objection)
 }

@@ -1,12 +1,10 @@
 // Which options are open, and why the others are closed.
-import ./blame { are_to_blame, obstacles_to_blame }
 import ./completion { can_complete }
-import ./guild { Calling, Clash, Obstacle, Obstacles, Skill, clash_between }
+import ./guild { Calling, Clash, Obstacles, Skill, clash_between }
+import ./objections { Objection, objection_to }
 import ./party {
-  Character, Choice, Party, Seat, are_lawful, is_completable, is_coverable, with_choice,
-  without_choice,
+  Character, Choice, Party, Seat, is_completable, is_coverable, with_choice, without_choice,
 }
-import ./proofs/lawful { completable_is_lawful, lawful_is_completable }
 
 pub type Status = chosen | open | closed(Reason)
 
@@ -15,8 +13,7 @@ pub type Reason =
   | not_taught(Calling, Skill)
   | clashes_with(Skill, Clash)
   | never_taught_with(Skill)
-  | leaves_short(List<Obstacle>)
-  | party_is_impossible
+  | objection(Objection)
 
 pub fn status_of(party: Party, obstacles: Obstacles, seat: Seat, choice: Choice) -> Status {
   claim terminates
@@ -32,7 +29,6 @@ pub fn status_of(party: Party, obstacles: Obstacles, seat: Seat, choice: Choice)
   }
 
   if party[seat].has(choice) { return :chosen }
-  changed = with_choice(party, seat, choice)
   if broken_rule(party[seat], choice) is some(rule) {
     proof broken_rules_stay_broken(rule, party, obstacles, seat, choice)
     return :closed(rule)
@@ -42,13 +38,8 @@ pub fn status_of(party: Party, obstacles: Obstacles, seat: Seat, choice: Choice)
     return :closed(:has_two_skills(skills_to_untick(party, obstacles, seat, choice)))
   }
 
-  if can_complete(changed, obstacles) { return :open }
-  if not can_complete(party, obstacles) { return :closed(:party_is_impossible) }
-
-  // No rule is broken, so some obstacle is at fault.
-  proof completable_is_lawful(party, obstacles)
-  proof lawful_is_completable(changed)
-  :closed(:leaves_short(obstacles_to_blame(changed, obstacles)))
+  objection = objection_to(with_choice(party, seat, choice), party, obstacles) else return :open
+  :closed(:objection(objection))
 }
 
 // What each reason asserts.
@@ -60,10 +51,8 @@ spec fn is_true(
   choice: Choice,
 ) -> Bool {
   match reason {
-    :leaves_short(blamed) => is_completable(party, obstacles)
-      and not blamed.is_empty()
-      and are_to_blame(blamed, with_choice(party, seat, choice), obstacles)
-    :party_is_impossible => not is_completable(party, obstacles)
+    :objection(objection) =>
+      objection.is_true_of(with_choice(party, seat, choice), party, obstacles)
     :has_two_skills(to_untick) => choice is :skill(_)
       and party[seat].skills.size >= 2
       and to_untick

@@ -1,3 +1,4 @@
+import ./guild { Obstacle }
 import ./party { blank_party }
 import ./samples { finished }
 
@@ -36,8 +37,10 @@ test "the last two who could open the door are kept for it" {
   var party = blank_party()
   for seat in 0..3 { party[seat] = Character { calling: :hedge_doctor } }
   tonight: List<Obstacle> = [:river, :door, :language]
-  expect status_of(party, tonight, 3, :calling(:fen_pilot)) == :closed(:leaves_short([:door]))
-  expect status_of(party, tonight, 4, :skill(:herb_lore)) == :closed(:leaves_short([:door]))
+  expect status_of(party, tonight, 3, :calling(:fen_pilot))
+    == :closed(:objection(:leaves_short([:door])))
+  expect status_of(party, tonight, 4, :skill(:herb_lore))
+    == :closed(:objection(:leaves_short([:door])))
   expect status_of(party, tonight, 4, :skill(:ropework)) == :open
 }
 
@@ -47,14 +50,16 @@ test "a reason names several obstacles when none is at fault alone, and no bysta
 
   // Ropework would leave one skill, which can open the door or read the language but not both.
   expect status_of(party, [:door, :river, :language], 3, :skill(:ropework))
-    == :closed(:leaves_short([:door, :language]))
+    == :closed(:objection(:leaves_short([:door, :language])))
 }
 
 test "in an impossible party, only a change of calling that mends it is open" {
   var party = blank_party()
   for seat in 0..4 { party[seat] = Character { calling: :fen_pilot } }
-  expect status_of(party, [:door], 4, :skill(:lockpicking)) == :closed(:party_is_impossible)
-  expect status_of(party, [:door], 0, :calling(:hedge_doctor)) == :closed(:party_is_impossible)
+  expect status_of(party, [:door], 4, :skill(:lockpicking))
+    == :closed(:objection(:party_is_impossible))
+  expect status_of(party, [:door], 0, :calling(:hedge_doctor))
+    == :closed(:objection(:party_is_impossible))
   expect status_of(party, [:door], 0, :calling(:latchwright)) == :open
 }
 

@@ -1,22 +1,26 @@
-import widgets/toasts
 import ../desk
 import ../roster
 import ../rules/copying { CopyStatus, copy_status_of }
 import ../rules/party { Seat }
 import ../rules/sheet { Sheet }
 import ../wording
+import ./explaining { explain }
 
 // The button is never `disabled`, since it would lose the focus when its own press turned it off.
 pub view CopyButton(seat: Seat) {
   live status = copy_status_of(desk.sheet.party, desk.sheet.ticked_for_search(), seat)
   live plain_label = wording.copy_label(@status, to => roster.names[to].plain())
-  live reason = wording.short_copy_reason(@status)
-  live explanation = wording.full_copy_reason(@status, seat, roster.names)
+  live explanation: Text? = if @status is :closed(to, objection) {
+    change = "{roster.names[seat].drawn()} copied to {roster.names[to].drawn()}"
+    wording.full_objection(objection, change)
+  } else {
+    none
+  }
 
   <div
     class="copy"
-    class.closed={@reason is not none}
-    class.for-the-party={@status is :leaves_short(_, _)}
+    class.closed={@status is :closed(_, _)}
+    class.for-the-party={@status is :closed(_, :leaves_short(_))}
   >
     <button
       aria-disabled={@status is not :open(_)}
@@ -27,7 +31,9 @@ pub view CopyButton(seat: Seat) {
     >
       {wording.copy_label(@status, to => roster.names[to].drawn())}
     </button>
-    <small id="note-{seat}-copy">{@reason else ""}</small>
+    <small id="note-{seat}-copy">
+      if @status is :closed(_, objection) { "{wording.short_objection(objection)}" }
+    </small>
   </div>
 }
 
@@ -37,6 +43,6 @@ fn press(seat: Seat, status: CopyStatus, explanation: Text?) {
   if status is :open(_) {
     desk.copy_character(seat)
   } else if explanation is some(text) {
-    toasts.show(text, duration: 8s)  // A finger gets no tooltip.
+    explain(text)
   }
 }

@@ -1,4 +1,3 @@
-import widgets/toasts
 import ../desk
 import ../roster
 import ../rules/guild { Skill }
@@ -7,14 +6,15 @@ import ../rules/party { Choice, Seat }
 import ../rules/sheet { Sheet }
 import ../rules/ways_out { Entry }
 import ../wording
+import ./explaining { explain }
 import ./marks { TickBox }
 
 // An option that's closed for the sake of the whole party is news, so it stands out from the rest.
 table class_of(status: Status) -> Literal {
-  :chosen                   => "chosen"
-  :open                     => "open"
-  :closed(:leaves_short(_)) => "closed for-the-party"
-  :closed(_)                => "closed"
+  :chosen                               => "chosen"
+  :open                                 => "open"
+  :closed(:objection(:leaves_short(_))) => "closed for-the-party"
+  :closed(_)                            => "closed"
 }
 
 // One calling or skill of one character.
@@ -63,7 +63,7 @@ fn press(seat: Seat, choice: Choice, status: Status, explanation: Str) {
   match status {
     :chosen => desk.untick(seat, choice)
     :open => desk.choose(seat, choice)
-    :closed(_) => toasts.show(explanation, duration: 8s)  // A finger gets no tooltip.
+    :closed(_) => explain(explanation)
   }
 }
 
