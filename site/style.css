@@ -25,6 +25,17 @@
   --amber-ink: #86540a;
   --gold: #e6c77e;
 
+  /* The washes go behind whatever is ticked, blamed, or closed for the party's sake. */
+  --pen-wash: #dfe5ea;
+  --red-wash: #9c2a1c1c;
+  --faint-red-wash: #9c2a1c12;
+
+  /* The roll call's cards, for an obstacle that rests on one person or on nobody. */
+  --amber-paper: #f8e5b2;
+  --amber-rule: #c99a3c;
+  --red-paper: #f3dccb;
+  --red-rule: #cf9484;
+
   /* The most of the window that the clerk's note may cover. A longer note scrolls. */
   --clerk-room: 40dvh;
 }
@@ -64,6 +75,25 @@ h2, h3, p { margin: 0; }
   h2 { font-size: 1.2rem; font-variant: small-caps; letter-spacing: 0.03em; }
   h2 span { color: var(--red-ink); }
   p { color: var(--faded-ink); font-size: 0.95rem; font-style: italic; }
+}
+
+/* A button that's printed on the sheet, and how it looks when it's off. */
+.paper-button { border: 1px solid var(--rule); background: var(--paper-light); }
+.paper-button[aria-disabled="true"] { border-style: dashed; background: none; box-shadow: none; color: var(--faded-ink); font-style: italic; opacity: 1; }
+
+/* The line under an option or a copy button. This face is narrow enough to keep most reasons whole. */
+.small-print { color: var(--faded-ink); font: italic 0.77rem / 1.15 "Times New Roman", "Liberation Serif", serif; }
+
+/* A dotted line on which a character's or an obstacle's name is written in pen. */
+.name-box {
+  border: 0;
+  border-bottom: 1px dotted var(--faded-ink);
+  border-radius: 0;
+  box-shadow: none;
+  color: var(--pen);
+  font-size: 1.35rem;
+  font-style: italic;
+  text-align: left;
 }
 
 @media (prefers-reduced-motion: reduce) {

@@ -36,7 +36,6 @@ hgroup .guild {
 }
 
 nav { display: flex; flex-wrap: wrap; align-items: center; gap: 0.4rem 1.2rem; }
-nav button { border: 1px solid var(--rule); background: var(--paper-light); }
 nav a { color: var(--red-ink); }
 
 .parts {

@@ -73,7 +73,9 @@ view Page() {
       <nav>
         <a href="#roll-call">"Roll call"</a>
         <a href="#bylaws">"Bylaws"</a>
-        <button on.click={Window.print()}><Icon name={icons.printer}/>"Print"</button>
+        <button class="paper-button" on.click={Window.print()}>
+          <Icon name={icons.printer}/>"Print"
+        </button>
       </nav>
     </header>
     <div class="parts">

@@ -19,21 +19,7 @@
   box-shadow: 0 1px var(--rule);
 }
 
-input {
-  width: 100%;
-  min-width: 0;
-  padding: 0 0.15rem;
-  border: 0;
-  border-bottom: 1px dotted var(--faded-ink);
-  border-radius: 0;
-  background: none;
-  box-shadow: none;
-  color: var(--pen);
-  font-size: 1.35rem;
-  font-style: italic;
-  text-align: left;
-  text-overflow: ellipsis;
-}
+input { width: 100%; min-width: 0; padding: 0 0.15rem; background: none; text-overflow: ellipsis; }
 
 /* The stock name is the character's name until another is typed. */
 input:not(:focus)::placeholder { color: var(--pen); opacity: 1; }

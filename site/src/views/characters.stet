@@ -32,6 +32,7 @@ view Column(seat: Seat) {
     <header>
       <Arms calling={@character.calling}/>
       <input
+        class="name-box"
         aria-label="Name of character {seat + 1}"
         placeholder={roster.stock_names[seat]}
         dir="auto"

@@ -5,8 +5,6 @@ button {
   height: auto;
   min-height: 1.8rem;
   padding: 0.15rem 0.4rem;
-  border: 1px solid var(--rule);
-  background: var(--paper-light);
   color: var(--ink);
   font-size: 0.85rem;
   line-height: 1.15;
@@ -15,12 +13,11 @@ button {
 }
 
 button:hover { background: var(--paper-dark); }
-button[aria-disabled="true"] { border-style: dashed; background: none; box-shadow: none; color: var(--faded-ink); font-style: italic; opacity: 1; }
 .closed button { text-decoration: line-through; cursor: help; }
 
-small { color: var(--faded-ink); font: italic 0.77rem / 1.15 "Times New Roman", "Liberation Serif", serif; overflow-wrap: anywhere; }
+small { overflow-wrap: anywhere; }
 small:empty { display: none; }
-.for-the-party :is(button, small) { color: var(--red-ink); }
+.for-the-party :is(.paper-button, small) { color: var(--red-ink); }
 
 @media (pointer: coarse) {
   button { min-height: 2.75rem; }

@@ -23,6 +23,7 @@ pub view CopyButton(seat: Seat) {
     class.for-the-party={@status is :closed(_, :leaves_short(_))}
   >
     <button
+      class="paper-button"
       aria-disabled={@status is not :open(_)}
       aria-label="{roster.names[seat].plain()}: {@plain_label}"
       aria-describedby="note-{seat}-copy"
@@ -31,7 +32,7 @@ pub view CopyButton(seat: Seat) {
     >
       {wording.copy_label(@status, to => roster.names[to].drawn())}
     </button>
-    <small id="note-{seat}-copy">
+    <small class="small-print" id="note-{seat}-copy">
       if @status is :closed(_, objection) { "{wording.short_objection(objection)}" }
     </small>
   </div>

@@ -15,20 +15,7 @@ label, legend { font-size: 0.7rem; font-weight: 700; letter-spacing: 0.14em; tex
 legend { padding: 0; }
 legend i { margin-inline-start: 0.6rem; color: var(--faded-ink); font-size: 0.9rem; font-weight: 400; letter-spacing: 0; text-transform: none; }
 
-input {
-  padding: 0 0.3rem;
-  border: 0;
-  border-bottom: 1px dotted var(--faded-ink);
-  border-radius: 0;
-  background: var(--paper-light);
-  box-shadow: none;
-  color: var(--pen);
-  font-size: 1.35rem;
-  font-style: italic;
-  font-weight: 400;
-  letter-spacing: 0;
-  text-align: left;
-}
+input { padding: 0 0.3rem; background: var(--paper-light); font-weight: 400; letter-spacing: 0; }
 
 [role="alert"] { min-height: 1.3em; color: var(--red-ink); font-weight: 700; line-height: 1.3; }
 fieldset { display: grid; grid-template-columns: repeat(auto-fit, minmax(max(7.5rem, 40%), 1fr)); gap: 0; margin: 0; padding: 0; border: 0; }
@@ -47,5 +34,4 @@ fieldset { display: grid; grid-template-columns: repeat(auto-fit, minmax(max(7.5
 }
 
 .skill:hover { background: var(--paper-dark); }
-.skill[aria-checked="true"] { background: #dfe5ea; color: var(--pen); }
-footer button:not(.primary) { border: 1px solid var(--rule); background: var(--paper-light); }
+.skill[aria-checked="true"] { background: var(--pen-wash); color: var(--pen); }

@@ -46,6 +46,7 @@ pub view ObstacleForm(edited: OwnObstacle?, on.close) {
         "Name"
         <input
           id="own-name"
+          class="name-box"
           dir="auto"
           autocomplete="off"
           aria-describedby="own-refusal"
@@ -71,7 +72,7 @@ pub view ObstacleForm(edited: OwnObstacle?, on.close) {
         }
       </fieldset>
       <footer>
-        <button type="button" on.click={on.close()}>"Cancel"</button>
+        <button type="button" class="paper-button" on.click={on.close()}>"Cancel"</button>
         <button class="primary">
           if edited is none { "Add" } else { "Save" }
         </button>

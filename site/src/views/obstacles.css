@@ -36,20 +36,19 @@ li { display: grid; grid-template: 1fr auto / minmax(0, 1fr); margin: 0; border-
 .title { display: flex; align-items: center; gap: 0.4rem; font-size: 1.03rem; overflow-wrap: anywhere; }
 small { grid-column: 2 / -1; overflow-wrap: anywhere; color: var(--faded-ink); font-size: 0.82rem; font-style: italic; }
 .one-too-many small { color: var(--red-ink); }
-.obstacle.blamed { background: #9c2a1c1c; color: var(--red-ink); }
+.obstacle.blamed { background: var(--red-wash); color: var(--red-ink); }
 
 .own-tools { display: flex; justify-content: end; gap: 0.3rem; }
 .own-tools button { min-height: 1.6rem; padding: 0 0.5rem; color: var(--red-ink); font-size: 0.85rem; text-decoration: underline; cursor: pointer; }
 .own-tools button:hover { background: var(--paper-dark); }
 .obstacle[aria-checked="true"] + .own-tools { background: var(--paper-light); }
-.obstacle.blamed + .own-tools { background: #9c2a1c1c; }
+.obstacle.blamed + .own-tools { background: var(--red-wash); }
 
 @media (pointer: coarse) {
   .own-tools button { min-height: 2.5rem; padding-inline: 0.8rem; }
 }
 
-.add { margin-top: 0.6rem; height: auto; border: 1px solid var(--rule); background: var(--paper-light); white-space: normal; }
-.add[aria-disabled="true"] { border-style: dashed; background: none; box-shadow: none; color: var(--faded-ink); font-style: italic; opacity: 1; }
+.add { margin-top: 0.6rem; height: auto; white-space: normal; }
 
 .pips { display: flex; gap: 0.2rem; }
 .pip { width: 0.8rem; height: 0.8rem; border: 1px dashed currentColor; border-radius: 50%; transition: background-color 0.3s; }

@@ -39,7 +39,7 @@ pub view Obstacles() {
     </ul>
     <button
       id="add-obstacle"
-      class="add"
+      class="add paper-button"
       aria-disabled={@is_full}
       on.click={@is_adding = not @is_full}
     >

@@ -21,12 +21,7 @@
   transition: background-size 0.35s ease-out;
 }
 
-/* This face is narrow enough to keep most reasons whole on one line. */
-small {
-  grid-column: 2;
-  color: var(--faded-ink);
-  font: italic 0.77rem / 1.15 "Times New Roman", "Liberation Serif", serif;
-}
+small { grid-column: 2; }
 
 /* One line keeps the columns' rows level. The padding is for the lean of the last letter. */
 @media screen and (width >= 62rem) {
@@ -40,14 +35,14 @@ small {
 b { color: var(--green-ink); font-weight: 700; }
 
 .open:hover { background: var(--paper-dark); }
-.chosen, .chosen:hover { background: #dfe5ea; color: var(--pen); }
+.chosen, .chosen:hover { background: var(--pen-wash); color: var(--pen); }
 .chosen .title { font-weight: 700; }
 .chosen small { color: #4d5a72; }
 .circled { border-radius: 0.9rem 0.5rem 1rem 0.6rem; box-shadow: inset 0 0 0 2px var(--red-ink); }
 
 .closed { --box-opacity: 0.25; color: #8f8163; opacity: 1; cursor: help; }
 .closed .title { background-size: 100% 1px; }
-.for-the-party, .for-the-party:hover { background: #9c2a1c12; }
+.for-the-party, .for-the-party:hover { background: var(--faint-red-wash); }
 .for-the-party, .for-the-party small { color: var(--red-ink); }
 
 @media (forced-colors: active) {

@@ -46,7 +46,7 @@ pub view Option(seat: Seat, choice: Choice) {
   >
     <TickBox is_ticked={@status is :chosen}/>
     <span><span class="title">{@title}</span></span>
-    <small id={@note_id}>
+    <small class="small-print" id={@note_id}>
       match (@status, choice) {
         (:closed(reason), _) => "{wording.short_reason(reason, choice)}"
         (_, :calling(calling)) => "{wording.motto_of(calling)}"

@@ -43,8 +43,8 @@ small { color: var(--ink); font-size: 0.9rem; }
   overflow-wrap: anywhere;
 }
 
-.cover.thin { --tone: var(--amber-ink); border-color: #c99a3c; background: #f8e5b2; }
-.cover.bare { --tone: var(--red-ink); border-color: #cf9484; background: #f3dccb; }
+.cover.thin { --tone: var(--amber-ink); border-color: var(--amber-rule); background: var(--amber-paper); }
+.cover.bare { --tone: var(--red-ink); border-color: var(--red-rule); background: var(--red-paper); }
 .cover header { display: flex; align-items: center; justify-content: space-between; gap: 0.5rem; }
 h3 { display: flex; align-items: center; gap: 0.4rem; font-size: 1.03rem; }
 .depth { flex: none; color: var(--tone); font-size: 0.68rem; font-weight: 700; letter-spacing: 0.1em; text-transform: uppercase; }
