@@ -38,7 +38,7 @@ test "the keyboard can use whatever stays put without scrolling the sheet" {
   controls: List<Text> = each(
     ["Call the roll.", "Undo", "Erase party"],
     List.filled_by(5, seat => "Name of character {seat + 1}"),
-    guild_obstacles.map(obstacle => obstacle.name().plain()),
+    guild_obstacles.map(obstacle => obstacle.name().plain),
   )
   for control in controls {
     tab.press_in(control, "x")
@@ -63,7 +63,7 @@ fn open_hopeless_sheet() -> BrowserTab {
     pick(tab, name, ["Fen Pilot", "Ropework", "Wayfinding"])
   }
 
-  for obstacle in guild_obstacles { tab.press_in(obstacle.name().plain(), "enter") }
+  for obstacle in guild_obstacles { tab.press_in(obstacle.name().plain, "enter") }
   tab
 }
 

@@ -6,12 +6,12 @@ import ./rules/guild { Obstacle, guild_obstacles }
 pub const starting_obstacles: List<Obstacle> = [:door, :river, :language]
 
 pub fn untick_starting_obstacles(tab: BrowserTab) {
-  for obstacle in starting_obstacles { tab.click(obstacle.name().plain()) }
+  for obstacle in starting_obstacles { tab.click(obstacle.name().plain) }
 }
 
 // With the starting obstacles, that makes all ten of the guild's.
 pub fn tick_the_other_obstacles(tab: BrowserTab) {
-  for obstacle in guild_obstacles[starting_obstacles.size..] { tab.click(obstacle.name().plain()) }
+  for obstacle in guild_obstacles[starting_obstacles.size..] { tab.click(obstacle.name().plain) }
 }
 
 pub fn pick(tab: BrowserTab, name: Str, options: [Str]) {

@@ -43,7 +43,7 @@ fn card_for(session: Session, obstacle: Obstacle) -> List<Text> {
   }
 
   depth = ["Nobody", "Rests on one", "Safe"][min(here.size, 2)]
-  [obstacle.name().plain(), "{depth}", "{who} {does}."] + hand_lines(session, obstacle, here + away)
+  [obstacle.name().plain, "{depth}", "{who} {does}."] + hand_lines(session, obstacle, here + away)
 }
 
 fn hand_lines(session: Session, obstacle: Obstacle, seats: [Int]) -> List<Text> {

@@ -178,7 +178,7 @@ pub fn obstacle_words(obstacles: [Obstacle], conjunction: Str) -> Text {
   words = obstacles.map(it => if it is :own(own) {
     "“{own.name}”"
   } else {
-    "the {it.name().plain().lower_ascii()}"
+    "the {it.name().plain.lower_ascii()}"
   })
 
   joined(words, conjunction)

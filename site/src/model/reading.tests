@@ -20,8 +20,8 @@ pub fn check_page(session: Session, seat: Int) {
 fn check_ticks(session: Session) {
   (tab, paper) = (session.tab, session.paper)
   expect tab.texts(css(".obstacle[aria-checked=true] .title"))
-    == paper.tonight.map(it => it.name().plain())
-  expect tab.texts(css(".obstacle .title")) == paper.listed().map(it => it.name().plain())
+    == paper.tonight.map(it => it.name().plain)
+  expect tab.texts(css(".obstacle .title")) == paper.listed().map(it => it.name().plain)
   expect chosen(tab) == paper.party.map(ticks => ticks.join(", "))
   for seat in 0..5 { expect open_options(tab, seat) == paper.open_options(seat) }
 }

@@ -31,7 +31,7 @@ pub fn check_reasons(session: Session, seat: Int) {
 
 fn uses_line(paper: Paper, skill: Skill) -> Text {
   own = paper.own.filter(it => paper.tonight.has(it) and remedies(it).has(skill.title))
-  (skill.obstacles.map(it => it.short_name().plain()) + own.map(it => it.name().plain())).join(", ")
+  (skill.obstacles.map(it => it.short_name().plain) + own.map(it => it.name().plain)).join(", ")
 }
 
 // Each true reason why an option is closed, in short and in full.
@@ -52,7 +52,7 @@ fn party_reason(paper: Paper, tried: Paper, change: Str, blamed: [Obstacle]) -> 
   }
 
   check_blame(tried, blamed)
-  names = blamed.map(it => if it is :own(own) { "“{own.name}”" } else { it.short_name().plain() })
+  names = blamed.map(it => if it is :own(own) { "“{own.name}”" } else { it.short_name().plain })
   which = match blamed.size {
     1 if blamed[0] is :own(_) => names[0]
     1 => "the {names[0]}"
@@ -147,7 +147,7 @@ pub fn check_verdict(session: Session) {
     who = if is_too_much { "No party can" } else { "This party is impossible: it can’t" }
     twice = if blamed.size == 1 { "twice" } else { "twice each" }
     expect lines[0] == "{who} cover {obstacle_words(blamed, "and")} {twice}."
-    expect tab.texts(css(".blamed .title")).sorted() == blamed.map(it => it.name().plain()).sorted()
+    expect tab.texts(css(".blamed .title")).sorted() == blamed.map(it => it.name().plain).sorted()
     check_advice(session, lines[1], is_too_much)
     return
   }

@@ -54,7 +54,7 @@ pub fn Session.press_copy(edit self, seat: Int) {
 }
 
 pub fn Session.press_obstacle(edit self, obstacle: Obstacle) {
-  @tab.click(obstacle.name().plain())
+  @tab.click(obstacle.name().plain)
   if @paper.tonight.has(obstacle) {
     @change_to(@paper.without_obstacle(obstacle))
   } else {
@@ -76,10 +76,10 @@ pub fn Session.change_own(edit self, name: Str, edit dice: random.Rng) {
 
   chosen = copy @paper.own[at]
   if dice.below(3) == 0 {
-    @tab.click("Remove {chosen.name().plain()}")
+    @tab.click("Remove {chosen.name().plain}")
     @change_to(@paper.replacing(chosen, []))
   } else {
-    @tab.click("Edit {chosen.name().plain()}")
+    @tab.click("Edit {chosen.name().plain}")
     for title in remedies(chosen) { @tab.click(title) }
     @fill_form(written, "Save")
     @change_to(@paper.replacing(chosen, [written]))
@@ -87,7 +87,7 @@ pub fn Session.change_own(edit self, name: Str, edit dice: random.Rng) {
 }
 
 fn Session.fill_form(self, obstacle: Obstacle, button: Str) {
-  @tab.type("Name", obstacle.name().plain())
+  @tab.type("Name", obstacle.name().plain)
   for title in remedies(obstacle) { @tab.click(title) }
   @tab.click(button)
 }

@@ -29,16 +29,16 @@ fn is_shared(names: Texts, seat: Seat) -> Bool {
 pub fn told_apart(names: Texts) -> Names {
   // No two characters ever go by the same name.
   claim every one: Seat {
-    every other: Seat { one == other or result[one].plain() != result[other].plain() }
+    every other: Seat { one == other or result[one].plain != result[other].plain }
   }
 
   // A name only ever gains its own number, and names that all differ are left alone.
   claim every seat: Seat {
-    result[seat].plain() == "{names[seat]} ({seat + 1})"
-      or (result[seat].plain() == names[seat] and not is_shared(names, seat))
+    result[seat].plain == "{names[seat]} ({seat + 1})"
+      or (result[seat].plain == names[seat] and not is_shared(names, seat))
   }
 
-  claim result.map(name => name.plain()) == names or any seat: Seat { is_shared(names, seat) }
+  claim result.map(name => name.plain) == names or any seat: Seat { is_shared(names, seat) }
 
   tried: Names = List.filled_by(party_size, seat => if is_shared(names, seat) {
     numbered(names, seat)
@@ -46,7 +46,7 @@ pub fn told_apart(names: Texts) -> Names {
     Name(names[seat])
   })
 
-  in_full: Texts = tried.map(name => name.plain())
+  in_full: Texts = tried.map(name => name.plain)
   if every seat in 0..party_size { not is_shared(in_full, seat) } { return tried }
   List.filled_by(party_size, seat => numbered(names, seat))
 }

@@ -1,6 +1,6 @@
 import ../model/plain { names_for }
 
-fn go_by(names: Texts) -> List<Text> { told_apart(names).map(name => name.plain()) }
+fn go_by(names: Texts) -> List<Text> { told_apart(names).map(name => name.plain) }
 
 expect go_by(["Odo", "odo", "Odo (1)", "Al", "Meg"]) == ["Odo", "odo", "Odo (1)", "Al", "Meg"]
 

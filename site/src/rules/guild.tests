@@ -18,4 +18,4 @@ test "every clash works both ways, and rules out a pair that some calling teache
 expect clash_between(:lockpicking, :soft_tread) is none
 
 // The page makes its ids from these.
-expect Set.of(guild_obstacles.map(obstacle => obstacle.short_name().plain())).size == 10
+expect Set.of(guild_obstacles.map(obstacle => obstacle.short_name().plain)).size == 10

@@ -1,28 +1,29 @@
 // A name that may have been typed, in any alphabet. A Name can't go in a string or in markup as it
 // is, so each use has to say which form it wants: `drawn` for whatever is seen, or else `plain`.
 
-// `number` tells a character from a namesake.
-pub type Name { text: Text, number: Int? = none }
+pub type Name {
+  // For a screen reader's label, or to compare. If this is drawn, it can turn a line back to front.
+  pub readonly plain: Text,
 
-pub fn Name.new(text: Str) -> Name {
-  claim result.plain() == text and result.suffix() is none
-
-  Name { text }
+  // A namesake's name is in two parts, such as "Odo" and "(2)".
+  stem: Text,
+  pub readonly suffix: Text? = none,
 }
 
-pub fn Name.numbered(text: Str, number: Int) -> Name { Name { text, number } }
+pub fn Name.new(text: Str) -> Name {
+  claim result.plain == text
+
+  Name { plain: text, stem: text }
+}
+
+pub fn Name.numbered(stem: Str, number: Int) -> Name {
+  suffix = "({number})"
+  Name { plain: "{stem} {suffix}", stem, suffix }
+}
 
 // For the page, a tooltip or a toast. It reads in its own direction, and moves nothing around it.
-pub fn Name.drawn(self) -> Text { @with_suffix(isolated(@text)) }
-
-// For a screen reader's label, or to compare. If this is drawn, it can turn a line back to front.
-pub fn Name.plain(self) -> Text { @with_suffix(@text) }
-
-// The "(2)" of "Odo (2)".
-pub fn Name.suffix(self) -> Text? { "({try @number})" }
-
-fn Name.with_suffix(self, text: Str) -> Text {
-  if @suffix() is some(suffix) { "{text} {suffix}" } else { text }
+pub fn Name.drawn(self) -> Text {
+  if @suffix is some(suffix) { "{isolated(@stem)} {suffix}" } else { isolated(@stem) }
 }
 
 // Nothing before Hebrew is written from right to left, or changes the direction.

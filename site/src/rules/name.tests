@@ -10,5 +10,5 @@ test "nothing in a name ends its isolate early, outlasts it, or hides its first 
 test "a number follows its name, outside the isolate, and only the drawn form has one" {
   dana = Name.numbered("דנה", 2)
   expect dana.drawn() == "\u{2068}דנה\u{2069} (2)"
-  expect dana.plain() == "דנה (2)" and dana.suffix() == "(2)"
+  expect dana.plain == "דנה (2)" and dana.suffix == "(2)"
 }

@@ -29,6 +29,7 @@ pub fn status_of(party: Party, obstacles: Obstacles, seat: Seat, choice: Choice)
   }
 
   if party[seat].has(choice) { return :chosen }
+  changed = with_choice(party, seat, choice)
   if broken_rule(party[seat], choice) is some(rule) {
     proof broken_rules_stay_broken(rule, party, obstacles, seat, choice)
     return :closed(rule)
@@ -38,7 +39,7 @@ pub fn status_of(party: Party, obstacles: Obstacles, seat: Seat, choice: Choice)
     return :closed(:has_two_skills(skills_to_untick(party, obstacles, seat, choice)))
   }
 
-  objection = objection_to(with_choice(party, seat, choice), party, obstacles) else return :open
+  objection = objection_to(changed, party, obstacles) else return :open
   :closed(:objection(objection))
 }
 

@@ -63,7 +63,7 @@ fn with_moat_and_wall() -> Sheet {
   sheet
 }
 
-fn titles(obstacles: [Obstacle]) -> Text { obstacles.map(it => it.name().plain()).join(", ") }
+fn titles(obstacles: [Obstacle]) -> Text { obstacles.map(it => it.name().plain).join(", ") }
 
 test "an edit keeps an obstacle's place, its tick and its turn" {
   var sheet = with_moat_and_wall()

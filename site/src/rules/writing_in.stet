@@ -24,7 +24,7 @@ pub fn written_in(id: Int, typed: Str, ticked: [Skill], others: [Obstacle]) -> O
   skills = Skill.all.filter(skill => ticked.has(skill))
   if not has_something_visible(name) { fail Refusal.no_name }
   if unicode.grapheme_count(name) > longest_name { fail Refusal.name_is_long }
-  if others.any(other => are_alike(other.name().plain(), name)) { fail Refusal.name_is_taken }
+  if others.any(other => are_alike(other.name().plain, name)) { fail Refusal.name_is_taken }
   if not 1 <= skills.size <= most_skills { fail Refusal.skill_count }
   OwnObstacle { id, name, skills }
 }
@@ -33,7 +33,7 @@ pub spec fn is_acceptable(typed: Str, ticked: [Skill], others: [Obstacle]) -> Bo
   name = unicode.trim(typed)
   has_something_visible(name)
     and unicode.grapheme_count(name) <= 30
-    and (every other in others { not are_alike(other.name().plain(), name) })
+    and (every other in others { not are_alike(other.name().plain, name) })
     and 1 <= Skill.all.count(skill => ticked.has(skill)) <= 3
 }
 

@@ -28,7 +28,7 @@ view Column(seat: Seat) {
   live typed = roster.name_box_text(seat)
   live in_box: Text = if @is_typing or has_something_visible(@typed) { @typed } else { "" }
 
-  <div class="character" id="character-{seat}" role="group" aria-label={@name.plain()}>
+  <div class="character" id="character-{seat}" role="group" aria-label={@name.plain}>
     <header>
       <Arms calling={@character.calling}/>
       <input
@@ -47,9 +47,9 @@ view Column(seat: Seat) {
         on.blur={@is_typing = false}
       />
       <p class="printed-name">{@name.drawn()}</p>
-      if @name.suffix() is not none or roster.absent.has(seat) {
+      if @name.suffix is not none or roster.absent.has(seat) {
         <div class="beside-name">
-          if @name.suffix() is some(suffix) { <span class="number">{suffix}</span> }
+          if @name.suffix is some(suffix) { <span class="number">{suffix}</span> }
           if roster.absent.has(seat) { <AbsentStamp/> }
         </div>
       }

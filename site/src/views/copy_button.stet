@@ -9,7 +9,7 @@ import ./explaining { explain }
 // The button is never `disabled`, since it would lose the focus when its own press turned it off.
 pub view CopyButton(seat: Seat) {
   live status = copy_status_of(desk.sheet.party, desk.sheet.ticked_for_search(), seat)
-  live plain_label = wording.copy_label(@status, to => roster.names[to].plain())
+  live plain_label = wording.copy_label(@status, to => roster.names[to].plain)
   live explanation: Text? = if @status is :closed(to, objection) {
     change = "{roster.names[seat].drawn()} copied to {roster.names[to].drawn()}"
     wording.full_objection(objection, change)
@@ -25,7 +25,7 @@ pub view CopyButton(seat: Seat) {
     <button
       class="paper-button"
       aria-disabled={@status is not :open(_)}
-      aria-label="{roster.names[seat].plain()}: {@plain_label}"
+      aria-label="{roster.names[seat].plain}: {@plain_label}"
       aria-describedby="note-{seat}-copy"
       data-tip={@explanation}
       on.click={press(seat, @status, @explanation)}

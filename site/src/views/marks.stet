@@ -4,7 +4,7 @@ import ../rules/guild { Calling, Obstacle }
 
 // For an element's id or a row's key, and never to show. An edit doesn't change it.
 pub fn id_of(obstacle: Obstacle) -> Text {
-  if obstacle is :own(own) { "own-{own.id}" } else { obstacle.short_name().plain() }
+  if obstacle is :own(own) { "own-{own.id}" } else { obstacle.short_name().plain }
 }
 
 table icon_of_obstacle(obstacle: Obstacle) -> icons.Drawing {

@@ -93,7 +93,7 @@ view ObstacleBox(obstacle: Obstacle) {
     class.one-too-many={@warning is not none}
     role="checkbox"
     aria-checked={@is_ticked}
-    aria-label={obstacle.name().plain()}
+    aria-label={obstacle.name().plain}
     aria-describedby="note-{id_of(obstacle)}"
     on.click={desk.set_obstacle(obstacle, not @is_ticked)}
   >

@@ -38,7 +38,7 @@ pub view Option(seat: Seat, choice: Choice) {
     role="checkbox"
     aria-checked={@status is :chosen}
     aria-disabled={@status is :closed(_)}
-    aria-label="{@title} for {roster.names[seat].plain()}"
+    aria-label="{@title} for {roster.names[seat].plain}"
     aria-describedby={@note_id}
     data-tip={@explanation}
     data-tip-side="right"

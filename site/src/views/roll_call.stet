@@ -31,7 +31,7 @@ view Member(seat: Seat) {
   <button
     class="member plain"
     aria-pressed={@is_absent}
-    aria-label="Mark {roster.names[seat].plain()} absent"
+    aria-label="Mark {roster.names[seat].plain} absent"
     on.click={roster.set_absent(seat, not @is_absent)}
   >
     <span class="portrait"><Arms calling={@character.calling}/></span>
